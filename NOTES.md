@@ -1,0 +1,24 @@
+# Notes
+
+## Open questions
+- **Is the leftover measured or worked out?** The spec says that acknowledging a change records it,
+  with single keys. It's worked out from the rows woven, and the attendant types no number.
+- **How far does "impossible to reach in time" go?** A bobbin may be too far away even by itself, or
+  there may be too many at once for one attendant. Both are flagged, each with its reason.
+- **What does the loom's log look like?** The spec gives no format for any file, so they're our own.
+
+## Rules that must always hold
+1. **The count is exact.** A bobbin's yarn is summed from the actual rows, in whole units, through
+   every repeat, and the forecast names the very row that it can't finish.
+2. **A stopped loom uses no yarn.** Only a woven row takes any, and no row is counted twice.
+3. **No bobbin runs out unannounced.** Each that's due to empty is either in a round that changes it
+   beforehand, or flagged.
+4. **I can really walk the rounds.** They allow for every step and every change, never overlap, and
+   never need more bobbins than I can carry.
+5. **A change that I acknowledge is kept,** with its leftover, through a restart or a power cut, and
+   it touches no other bobbin. If it can't be saved, I'm told, and the forecast stays as it was.
+6. **A stale forecast says so.** If the log can't be read or goes quiet, the screen warns me.
+
+## Other rules
+- Each column of the pattern has one bobbin of every color. In each row, one shows and the rest lie
+  in the backing.
