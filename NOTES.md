@@ -22,3 +22,8 @@
 ## Other rules
 - Each column of the pattern has one bobbin of every color. In each row, one shows and the rest lie
   in the backing.
+- A bobbin is due before the first row that it can't supply in full. The row on the loom gives no
+  time, since it may be all but finished.
+- A bobbin that outlasts the carpet isn't due. If the loom weaves past the carpet's end, the pattern
+  is taken to go on for ever.
+- If the loom weaves on past an empty bobbin, its leftover is 0.

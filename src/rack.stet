@@ -1,0 +1,111 @@
+// The yarn on the rack now, which follows from the job, the rows woven and the bobbins changed.
+// There's no clock here, so time by itself can't use any yarn.
+import ./job { Bobbin, Job, Positive, RowCount, Units }
+import ./yarn { Usage, summed }
+
+// A bobbin was replaced when `row` rows had been woven, and had `leftover` units on it.
+pub data Change { row: RowCount, bobbin: Bobbin, leftover: Units }
+
+// A bobbin had `length` units when `since` rows had been woven.
+pub data Mounted { length: Units, since: RowCount }
+
+pub data Outlook {
+  left: Units,
+  // It can supply this many more rows, and not one more.
+  rows_left: RowCount,
+  // The weaving time in which to change it, in milliseconds, or none if it outlasts the carpet.
+  deadline: Int?,
+}
+
+pub type Rack {
+  pub readonly job: Job,
+  pub readonly woven: RowCount = 0,
+  pub readonly changes: List<Change> = [],
+  pub readonly mounted: List<Mounted>,
+  pub readonly usages: List<Usage>,
+}
+  claim @mounted.size == @usages.size
+  claim every each in @mounted { each.since <= @woven }
+
+pub fn Rack.new(take job: Job) -> Rack {
+  usages = List.filled_by(job.bobbin_count(), bobbin => Usage.new(uses_of(job, bobbin)))
+  mounted = List.filled_by(job.bobbin_count(), bobbin => first_mounted(job, bobbin))
+  Rack { job, mounted, usages }
+}
+
+fn uses_of(job: Job, bobbin: Bobbin) -> List<Positive> {
+  column = job.column_of(bobbin)
+  letter = job.color_of(bobbin).letter[0]
+  job.pattern.map(row => if row[column] == letter {
+    job.loom.shown_use
+  } else {
+    job.loom.hidden_use
+  })
+}
+
+fn first_mounted(job: Job, bobbin: Bobbin) -> Mounted {
+  Mounted { length: job.color_of(bobbin).lengths[job.column_of(bobbin)], since: 0 }
+}
+
+// Takes the total of rows woven. Yarn can't be unwoven, so a lower total changes nothing.
+pub fn Rack.weave_to(edit self, rows: RowCount) {
+  claim @woven == max(old @woven, rows) and @mounted == old @mounted
+
+  @woven = max(@woven, rows)
+}
+
+pub fn Rack.outlook(self, bobbin: Bobbin) -> Outlook {
+  require bobbin < @mounted.size
+
+  spec uses = @usages[bobbin].uses
+  spec used = summed(uses, @woven) - summed(uses, @mounted[bobbin].since)
+  claim result.left == max(@mounted[bobbin].length - used, 0)
+  claim summed(uses, @woven + result.rows_left) - summed(uses, @woven) <= result.left
+  claim summed(uses, @woven + result.rows_left + 1) - summed(uses, @woven) > result.left
+
+  // However far along the current row is, the deadline comes before the row that it can't finish.
+  claim if result.deadline is some(deadline) {
+    deadline == 0 or deadline + @job.loom.row_ms <= result.rows_left * @job.loom.row_ms
+  }
+
+  left = @left_at(bobbin, @woven)
+  rows_left = @usages[bobbin].rows_from(left, @woven)
+  if @rows_to_go() is some(rows) and rows_left >= rows {
+    return Outlook { left, rows_left, deadline: none }
+  }
+
+  // The row on the loom may be all but finished, so it gives no time.
+  Outlook { left, rows_left, deadline: max(rows_left - 1, 0) * @job.loom.row_ms }
+}
+
+fn Rack.left_at(self, bobbin: Bobbin, row: RowCount) -> Units {
+  @usages[bobbin].left_of(@mounted[bobbin].length, @mounted[bobbin].since, row)
+}
+
+// Returns none if there's no end in sight, which is also so once the loom has woven past the end.
+pub fn Rack.rows_to_go(self) -> Size? { Size.of((try @job.total_rows()) - @woven) }
+
+// Describes replacing a bobbin when `row` rows had been woven, without doing it.
+pub fn Rack.change_at(self, bobbin: Bobbin, row: RowCount) -> Change {
+  require bobbin < @mounted.size and @mounted[bobbin].since <= row <= @woven
+
+  Change { row, bobbin, leftover: @left_at(bobbin, row) }
+}
+
+// A change also shows that its row has been woven, even if the log hasn't said so.
+pub fn Rack.record(edit self, change: Change) {
+  require change.bobbin < @mounted.size
+
+  claim @changes == old @changes + [change]
+  claim @mounted[change.bobbin].length == @job.color_of(change.bobbin).full
+  claim @mounted[change.bobbin].since == change.row
+  claim every bobbin, each in old @mounted { bobbin == change.bobbin or @mounted[bobbin] == each }
+
+  @weave_to(change.row)
+  @mounted[change.bobbin] = mounted_by(@job, change)
+  @changes.push(change)
+}
+
+fn mounted_by(job: Job, change: Change) -> Mounted {
+  Mounted { length: job.color_of(change.bobbin).full, since: change.row }
+}

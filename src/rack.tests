@@ -1,0 +1,108 @@
+import ./job { Color, Loom }
+import ./samples { sample_job }
+
+test "a bobbin's outlook comes from its own column and color" {
+  var rack = Rack.new(sample_job())
+  expect rack.outlook(0) == Outlook { left: 210, rows_left: 30, deadline: 290_000 }
+  expect rack.outlook(1) == Outlook { left: 100, rows_left: 100, deadline: 990_000 }
+
+  rack.weave_to(2)
+  expect rack.outlook(0).left == 190 and rack.outlook(3).left == 598
+}
+
+test "a total that's repeated or goes back uses no yarn and returns none" {
+  var rack = Rack.new(sample_job())
+  for rows in [5, 5, 2] { rack.weave_to(rows) }
+  expect rack.woven == 5 and rack.outlook(0).left == 169
+}
+
+test "a bobbin that outlasts the carpet isn't due, unless the loom weaves on" {
+  expect Rack.new(Job { ..sample_job(), repeats: 11 }).outlook(0).deadline == 290_000
+
+  var rack = Rack.new(Job { ..sample_job(), repeats: 10 })
+  rack.weave_to(each(0, 30))
+  expect rack.outlook(0).deadline is none
+  rack.weave_to(31)
+  expect rack.outlook(0).deadline == 0 and rack.outlook(1).deadline == 680_000
+}
+
+test "a change records the leftover, and mounts a full bobbin" {
+  var rack = Rack.new(sample_job())
+  rack.weave_to(28)
+  rack.record(rack.change_at(0, 27))
+  expect rack.changes == [Change { row: 27, bobbin: 0, leftover: 21 }]
+  expect rack.outlook(0).left == 8990
+}
+
+type Small = Int where 0 <= it <= 5
+type Step = weave(Small) | change(Small)
+
+// A loom of three columns and two colors, which takes its yarn one row at a time.
+data PlainLoom { job: Job, woven: Size = 0, left: List<Int> }
+
+fn PlainLoom.use(self, bobbin: Size, row: Size) -> Int {
+  shows = @job.pattern[row % @job.pattern.size][bobbin % 3] == "RB"[bobbin / 3]
+  if shows { @job.loom.shown_use } else { @job.loom.hidden_use }
+}
+
+fn PlainLoom.weave_row(edit self) {
+  for bobbin in 0..6 { @left[bobbin] = max(@left[bobbin] - @use(bobbin, @woven), 0) }
+  @woven += 1
+}
+
+fn PlainLoom.rows_left(self, bobbin: Size) -> Int {
+  var left = @left[bobbin], rows = 0
+  while left >= @use(bobbin, @woven + rows) {
+    left -= @use(bobbin, @woven + rows)
+    rows += 1
+  }
+
+  rows
+}
+
+test "the rack agrees with a loom that weaves one row at a time" (
+  first_row: [Bool; 3],
+  more_rows: List<[Bool; 3]>,
+  lengths: [u8; 6],
+  uses: (Small, Small),
+  repeats: Small,
+  steps: List<Step>,
+) {
+  var job = sample_job()
+  job.loom = Loom { row_ms: 7, shown_use: uses.0 + 1, hidden_use: uses.1 + 1 }
+  job.repeats = Positive.of(repeats)
+  job.pattern = []
+  for row in List.filled(1, first_row) + more_rows {
+    job.pattern.push(row.map(is_red => if is_red { "R" } else { "B" }).join(""))
+  }
+
+  for shelf in 0..2 {
+    job.colors[shelf].full = 40 + shelf
+    for column in 0..3 {
+      job.colors[shelf].lengths[column] = lengths[3 * shelf + column]
+    }
+  }
+
+  var rack = Rack.new(job), plain = PlainLoom { job, left: lengths.map(length => Int(length)) }
+  for step in steps {
+    match step {
+      :weave(rows) => {
+        for _ in 0..rows { plain.weave_row() }
+        rack.weave_to(plain.woven)
+      }
+      :change(bobbin) => {
+        rack.record(rack.change_at(bobbin, rack.woven))
+        expect rack.changes.last()?.leftover == plain.left[bobbin]
+        plain.left[bobbin] = 40 + bobbin / 3
+      }
+    }
+
+    total = repeats * job.pattern.size
+    for bobbin in 0..6 {
+      rows_left = plain.rows_left(bobbin)
+      lasts = repeats > 0 and plain.woven <= total <= plain.woven + rows_left
+      deadline: Int? = if lasts { none } else { 7 * max(rows_left - 1, 0) }
+      expect rack.outlook(bobbin) == Outlook { left: plain.left[bobbin], rows_left, deadline }
+    }
+  }
+}
