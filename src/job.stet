@@ -28,7 +28,7 @@ pub data Attendant {
   margin_ms: Millis = 120_000,
   // A bobbin may join the round of one that's due this much sooner.
   gather_ms: Millis = 600_000,
-}
+} where change_ms > 0, "change_ms can't be 0"
 
 pub type Letter = Text where it.size == 1 and it[0].is_letter(), "must be one letter"
 

@@ -31,6 +31,7 @@ test "a pattern that doesn't fit the rack is refused" {
 test "a number that's out of range or a misspelled setting is refused by name" {
   expect refusal("210", each("-1", "2.5", "1000000001")).contains("colors[0].lengths[0]")
   expect refusal(`"row_ms": 10000`, `"row_ms": 0`).contains("row_ms")
+  expect refusal(`"change_ms": 5000`, `"change_ms": 0`).contains("change_ms")
   expect refusal(`"carries": 2`, `"carries": 0`).contains("carries")
   expect refusal(`"letter": "B"`, `"letter": "1"`).contains("must be one letter")
   expect refusal("margin_ms", "margin").contains("margin")
