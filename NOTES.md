@@ -27,3 +27,5 @@
 - A bobbin that outlasts the carpet isn't due. If the loom weaves past the carpet's end, the pattern
   is taken to go on for ever.
 - If the loom weaves on past an empty bobbin, its leftover is 0.
+- Every bobbin on the rack that's due is planned, however far off. Its replacement is planned once
+  the change is acknowledged.

@@ -1,0 +1,93 @@
+// Rounds in the making. They're timed as if each left as early as it could, which shows whether one
+// more bobbin will fit, and at the end they're put off for as long as is safe.
+import ./job { Attendant }
+import ./plan { Due, Proposal, screen_place, visit_time, walk_time }
+
+// One round. It takes `duration`, and is in time if it leaves by `latest`.
+type Tour { dues: List<Due> = [], duration: Int = 0, latest: Int = Int.max_value() }
+
+// A position in a tour, the time that a bobbin adds there, and the time then left to spare.
+type Slot { at: Size, delay: Int, spare: Int }
+
+fn Tour.new(attendant: Attendant, take dues: List<Due>) -> Tour {
+  var place = screen_place, elapsed = 0, latest = Int.max_value()
+  for due in dues {
+    elapsed += visit_time(attendant, place, due)
+    latest = min(latest, due.deadline - elapsed)
+    place = due.place
+  }
+
+  Tour { dues, duration: elapsed + walk_time(attendant, place, screen_place), latest }
+}
+
+// Finds where a bobbin adds the least walking without making any change late. The tour may come
+// back up to `allowance` later than it does now.
+fn Tour.slot_for(self, attendant: Attendant, leaves: Int, allowance: Int, due: Due) -> Slot? {
+  if @dues.size >= attendant.carries { return none }
+
+  // This goes backward from the return, so `spare` covers all that comes after the slot.
+  var best: Slot? = none, spare = allowance, next = screen_place, time = leaves + @duration
+  for at in reverse 0..=@dues.size {
+    previous = if at > 0 { @dues[at - 1].place } else { screen_place }
+    direct = walk_time(attendant, previous, next)
+    time -= direct
+    visit = visit_time(attendant, previous, due)
+    delay = visit + walk_time(attendant, due.place, next) - direct
+    slot = Slot { at, delay, spare: min(spare - delay, due.deadline - time - visit) }
+    if slot.spare >= 0 and slot.beats(best) { best = slot }
+
+    if at > 0 { spare = min(spare, @dues[at - 1].deadline - time) }
+    time -= attendant.change_ms
+    next = previous
+  }
+
+  best
+}
+
+fn Slot.beats(self, other: Slot?) -> Bool {
+  rival = other else return true
+  (@delay, -@spare) < (rival.delay, -rival.spare)
+}
+
+fn Tour.insert(edit self, attendant: Attendant, slot: Slot, due: Due) {
+  var dues = @dues
+  dues.insert(slot.at, due)
+  self = Tour.new(attendant, dues)
+}
+
+// The attendant is free at `starts`, and back from the last tour at `ends`.
+pub type Route { attendant: Attendant, starts: Int, ends: Int, tours: List<Tour> = [] }
+
+pub fn Route.new(attendant: Attendant, free_at: Int) -> Route {
+  Route { attendant, starts: free_at, ends: free_at }
+}
+
+// Adds a round after the others, unless it would be late.
+pub fn Route.add_round(edit self, take dues: List<Due>) -> Bool {
+  tour = Tour.new(@attendant, dues)
+  if @ends > tour.latest { return false }
+  @ends += tour.duration
+  @tours.push(tour)
+  true
+}
+
+// Adds a bobbin to the last round, if there's room and time.
+pub fn Route.join_last_round(edit self, due: Due) -> Bool {
+  edit tour = @tours.last() else return false
+  slot = tour.slot_for(@attendant, @ends - tour.duration, Int.max_value(), due) else return false
+  tour.insert(@attendant, slot, due)
+  @ends += slot.delay
+  true
+}
+
+// Yarn that's taken off early is wasted, so each round leaves as late as it can with the margin in
+// hand. Plan.new holds back any that would leave before the attendant is free.
+pub fn Route.proposals(self) -> List<Proposal> {
+  var proposals = List<Proposal>(), leaves = Int.max_value()
+  for _, tour in reverse @tours {
+    leaves = min(tour.latest - @attendant.margin_ms, leaves - tour.duration)
+    proposals.push(Proposal { leaves, dues: tour.dues })
+  }
+
+  proposals.reversed()
+}
