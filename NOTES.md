@@ -29,3 +29,5 @@
 - If the loom weaves on past an empty bobbin, its leftover is 0.
 - Every bobbin on the rack that's due is planned, however far off. Its replacement is planned once
   the change is acknowledged.
+- Saving a bobbin comes before the margin, short walks and a small leftover. When not all can be
+  saved, the plan tries for the most bobbins, and not for the most urgent.

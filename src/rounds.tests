@@ -1,3 +1,4 @@
+import random
 import ./plan { Plan }
 
 const attendant = Attendant { step_ms: 1, change_ms: 10, carries: 3, margin_ms: 50, gather_ms: 500 }
@@ -58,5 +59,105 @@ test "with time in hand, each change keeps its margin and no round doubles back"
     farthest = round.stops.map(stop => stop.due.place).max() else panic("a round has a stop")
     expect round.returns - round.leaves == 2 * farthest + 10 * round.stops.size
     expect round.stops.all(stop => stop.done + 50 <= stop.due.deadline)
+  }
+}
+
+test "a near bobbin goes ahead of a more urgent far one, if that saves both" {
+  made = plan_for(Attendant { ..attendant, carries: 1 }, [(50, 75), (1, 80)])
+  expect places(made) == [[1], [50]]
+}
+
+test "a bobbin joins a round early, if that's the only way to save it" {
+  made = plan_for(Attendant { ..attendant, gather_ms: 0 }, [(50, 60), (51, 80), (9, 900_000)])
+  expect places(made) == [[50, 51], [9]]
+}
+
+test "when not all can be saved, two are saved in place of one" {
+  made = plan_for(attendant, [(20, 30), (1, 31), (2, 32)])
+  expect made.flagged.map(due => due.place) == [20]
+}
+
+test "a whole rack that's due at once is started early enough" {
+  // Each three neighbors need a trip to the farthest of them, and three changes.
+  needed = 2 * (3 + 300) * 100 / 2 + 300 * 10
+  expect plan_for(attendant, List.filled_by(300, at => (at + 1, needed))).flagged.is_empty()
+}
+
+// Tries every order, with and without a return to the screen before each bobbin.
+fn most_saved(walker: Attendant, bobbins: [(Size, Int)], time: Int, place: Int, used: Int) -> Int {
+  var most = 0
+  for at, (target, deadline) in bobbins {
+    others = bobbins[..at] + bobbins[at + 1..]
+    direct = time + (target - place).abs() * walker.step_ms + walker.change_ms
+    if used < walker.carries and direct <= deadline {
+      most = max(most, 1 + most_saved(walker, others, direct, target, used + 1))
+    }
+
+    restocked = time + (target + place) * walker.step_ms + walker.change_ms
+    if place > 0 and restocked <= deadline {
+      most = max(most, 1 + most_saved(walker, others, restocked, target, 1))
+    }
+  }
+
+  most
+}
+
+type Place = Size where 1 <= it <= 30
+type Few = Int where 1 <= it <= 4
+type UpToEight = Size where it <= 8
+
+test "among a few bobbins, no plan at all flags fewer" (
+  drawn: [(Place, u8); 8],
+  count: UpToEight,
+  carries: Few,
+  gather_ms: u8,
+  free_at: Few,
+) {
+  walker = Attendant { ..attendant, carries, gather_ms }
+  bobbins = drawn[..count].map(((place, deadline)) => (Size(place), Int(deadline) % 150))
+  expect plan_for(walker, bobbins, free_at).flagged.size
+    == count - most_saved(walker, bobbins, free_at, 0, 0)
+}
+
+fn is_on_time(walker: Attendant, rounds: [List<Due>]) -> Bool {
+  var time = 0
+  for round in rounds {
+    if round.size > walker.carries { return false }
+    var place = 0
+    for due in round {
+      time += (due.place - place).abs() * walker.step_ms + walker.change_ms
+      if time > due.deadline { return false }
+      place = due.place
+    }
+
+    time += place * walker.step_ms
+  }
+
+  true
+}
+
+test "among many bobbins, none that's flagged would fit anywhere in the rounds" (
+  seed: u64,
+  carries: Few,
+) {
+  var rng = random.new(seed)
+  walker = Attendant { ..attendant, carries, gather_ms: rng.below(200) }
+  bobbins = List.filled_by(30, _ => (Size(1 + rng.below(30)), Int(rng.below(700))))
+  made = plan_for(walker, bobbins)
+  rounds = made.rounds.map(round => round.stops.map(stop => stop.due))
+  for due in made.flagged {
+    for index in 0..=rounds.size {
+      var with_trip = copy rounds
+      with_trip.insert(index, [due])
+      expect not is_on_time(walker, with_trip)
+    }
+
+    for index, round in rounds {
+      for at in 0..=round.size {
+        var with_stop = copy rounds
+        with_stop[index].insert(at, due)
+        expect not is_on_time(walker, with_stop)
+      }
+    }
   }
 }

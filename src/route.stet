@@ -80,6 +80,32 @@ pub fn Route.join_last_round(edit self, due: Due) -> Bool {
   true
 }
 
+// Fits a bobbin in wherever it adds the least time: in any round, or on a trip of its own before
+// one.
+pub fn Route.squeeze_in(edit self, due: Due) {
+  var best: Slot? = none, best_tour = 0, is_own_trip = false
+  var allowance = Int.max_value(), leaves = @ends
+  for index, tour in reverse @tours {
+    if allowance < @attendant.change_ms { break }
+    leaves -= tour.duration
+    if tour.slot_for(@attendant, leaves, allowance, due) is some(slot) and slot.beats(best) {
+      (best, best_tour, is_own_trip) = (slot, index, false)
+    }
+
+    allowance = min(allowance, tour.latest - leaves)
+    if Tour {}.slot_for(@attendant, leaves, allowance, due) is some(slot) and slot.beats(best) {
+      (best, best_tour, is_own_trip) = (slot, index, true)
+    }
+  }
+
+  slot = best else return
+  if is_own_trip { @tours.insert(best_tour, Tour {}) }
+  @tours[best_tour].insert(@attendant, slot, due)
+  @ends += slot.delay
+}
+
+pub fn Route.bobbin_count(self) -> Int { @tours.sum(tour => tour.dues.size) }
+
 // Yarn that's taken off early is wasted, so each round leaves as late as it can with the margin in
 // hand. Plan.new holds back any that would leave before the attendant is free.
 pub fn Route.proposals(self) -> List<Proposal> {
