@@ -31,3 +31,6 @@
   the change is acknowledged.
 - Saving a bobbin comes before the margin, short walks and a small leftover. When not all can be
   saved, the plan tries for the most bobbins, and not for the most urgent.
+- The count of woven rows never goes back. If the log's does, the screen warns until it catches up.
+- A stopped loom may start at any moment, so the plan and its flags assume that it does.
+- A running loom counts as quiet after three rows' time with no new row, and at least 10 seconds.
