@@ -1,6 +1,7 @@
 // The state of the display, and what the loom and the attendant can do to it. There are no ports
 // here, so the caller says how long the program has been running.
 import ./forecast { Forecast }
+import ./job { Bobbin }
 import ./loom_log { LoomLog }
 import ./rack { Rack }
 
@@ -15,6 +16,7 @@ pub type App {
   pub readonly rack: Rack,
   pub readonly forecast: Forecast,
   pub readonly log: LoomLog,
+  pub readonly selected: Bobbin = 0,
   log_failure: Text? = none,
   last_moved: Duration = 0s,
 }
@@ -53,3 +55,17 @@ pub fn App.warning(self, now: Duration) -> Warning? {
 }
 
 pub fn App.is_finished(self) -> Bool { @rack.rows_to_go() == 0 }
+
+// Returns the bobbins of the round that comes next, in the order to change them.
+pub fn App.next_bobbins(self) -> List<Bobbin> {
+  round = @forecast.plan.rounds.first() else return []
+  round.stops.map(stop => stop.due.bobbin)
+}
+
+// The selection stops at the edges of the rack.
+pub fn App.move_selection(edit self, shelves: Int, columns: Int) {
+  job = @rack.job
+  shelf = (job.shelf_of(@selected) + shelves).clamp(0, job.colors.size - 1)
+  column = (job.column_of(@selected) + columns).clamp(0, job.columns() - 1)
+  @selected = job.bobbin_at(shelf, column)
+}

@@ -2,6 +2,7 @@
 import extra/term_ui as ui
 import extra/tui { Run, Style }
 import ./app { App, Warning }
+import ./rack_map
 import ./wording { time_text }
 
 const alarm = Style { color: :red, bold: true, reverse: true }
@@ -9,7 +10,12 @@ const alarm = Style { color: :red, bold: true, reverse: true }
 pub fn show(edit state: App) {
   loom_status(state)
   if state.warning(ui.elapsed()) is some(warning) { ui.text(warning_text(warning), style: alarm) }
-  ui.spacer()
+  ui.with_size((_, rows) => {
+    rack_panel(state, rows)
+    ui.spacer()
+  })
+
+  selection_keys(edit state)
   if ui.is_pressed(:char('q'), help: "quit") { ui.quit() }
   ui.key_help()
 }
@@ -42,4 +48,42 @@ table warning_text(warning: Warning) -> Text {
   :log_behind(row)        => "The forecast may be wrong. The log has gone back to row {row}."
   :quiet_for(time)        => "The forecast may be stale. No row has been logged for {time_text(time.ms())}."
   :past_the_end           => "The loom has woven past the end of the carpet."
+}
+
+// The shelves get up to a third of the screen, and the pattern a part of what's still to spare.
+fn rack_panel(state: App, rows: Size) {
+  shelves = min(state.rack.job.colors.size, max(rows / 3, 1))
+  pattern_lines = ((rows - shelves - 13) / 2).clamp(0, 12)
+  ui.panel("Rack", padding: (1, 0), () => {
+    ui.canvas(height: :fixed(1 + shelves), (edit frame) => rack_map.draw(edit frame, state))
+    ui.canvas(
+      height: :fixed(pattern_lines),
+      (edit frame) => rack_map.draw_coming_rows(edit frame, state),
+    )
+    ui.styled_text(rack_map.legend(), wraps: false)
+  })
+
+  ui.label(selection_text(state), style: Style { bold: true })
+}
+
+fn selection_text(state: App) -> Text {
+  job = state.rack.job
+  outlook = state.forecast.outlooks[state.selected]
+  future = match outlook.deadline {
+    none => "lasts to the end"
+    _ if outlook.rows_left == 0 => "can't finish this row"
+    some(time) => "{outlook.rows_left.with_noun("row", "rows")} · due in {time_text(time)}"
+  }
+
+  name = "{job.name_of(state.selected)} {job.color_of(state.selected).name}"
+  " ◆ {name} · {outlook.left.with_commas()} left · {future}"
+}
+
+fn selection_keys(edit state: App) {
+  if ui.is_pressed(:left) { state.move_selection(0, -1) }
+  if ui.is_pressed(:right) { state.move_selection(0, 1) }
+  if ui.is_pressed(:up) { state.move_selection(-1, 0) }
+  if ui.is_pressed(:down) { state.move_selection(1, 0) }
+  if ui.is_pressed(:home) { state.move_selection(0, -state.rack.job.columns()) }
+  if ui.is_pressed(:end) { state.move_selection(0, state.rack.job.columns()) }
 }

@@ -3,6 +3,11 @@ import ./job { Job }
 import ./rack { Rack }
 import ./samples { sample_job }
 
+const up = "\x1b[A"
+const down = "\x1b[B"
+const right = "\x1b[C"
+const end = "\x1b[F"
+
 data Display { state: App, session: ui.Session }
 
 fn Display.new(take job: Job, log: Str = "", size: (Int, Int) = (80, 24)) -> Display {
@@ -30,4 +35,47 @@ test "the top line says what the loom is doing" {
   expect display.press().contains("STOPPED  7 of 1,200 rows woven · repeat 3 · times count from")
   display.hear("row 1200\n")
   expect display.press().starts_with(" FINISHED  1,200 of 1,200 rows woven")
+}
+
+test "the map marks each bobbin by the time that it has left" {
+  var display = Display.new(Job { ..sample_job(), repeats: 400 })
+  screen = display.press(down + end)
+  expect screen.contains("■ R ● ▒ ░") and screen.contains("■ B ▒ ░ ◆")
+  display.hear("row 80\n")
+  screen_later = display.press(down + end)
+  expect screen_later.contains("■ R ! ● ░") and screen_later.contains("■ B ● ░ ◆")
+  expect display.press(up).contains("■ B ● ░ ·")
+}
+
+test "a band ends exactly at its time" {
+  deadlines = [0, 299_999, 300_000, 899_999, 900_000, 3_599_999, 3_600_000]
+  expect deadlines.map(ms => rack_map.band_of(ms).glyph).join("") == "██▓▓▒▒░"
+}
+
+test "the arrows select a bobbin, and stop at the edges" {
+  var display = Display.new(Job { ..sample_job(), repeats: 400 }, "row 1\n")
+  expect display.press(up).contains("R1 red · 200 left · 29 rows · due in 4m40s")
+  expect display.press(down + down + right.repeat(5))
+    .contains("B3 blue · 6,999 left · lasts to the end")
+}
+
+test "a rack that's wider than the screen follows the selection" {
+  var job = Job { ..sample_job(), repeats: 10 }
+  job.pattern = ["R".repeat(200)]
+  for edit color in job.colors { color.lengths = List.filled(200, 9000) }
+  var display = Display.new(job)
+  expect not display.press().contains("190")
+  expect display.press(end).contains("190") and display.press().contains("·◆ │")
+}
+
+test "the coming rows are drawn up to the end of the carpet" {
+  var display = Display.new(Job { ..sample_job(), repeats: 2 }, "row 4\n")
+  expect display.press().count("▀▀▀▀▀▀") == 1
+  display.hear("row 6\n")
+  expect not display.press().contains("▀")
+}
+
+test "a screen of any size can be drawn" (columns: u8, rows: u8) {
+  var display = Display.new(sample_job(), "row 40\n?\n", (Int(columns), Int(rows)))
+  _ = display.press(down + end)
 }
