@@ -3,6 +3,7 @@
 import ./forecast { Forecast }
 import ./job { Bobbin }
 import ./loom_log { LoomLog }
+import ./plan { Due }
 import ./rack { Rack }
 
 pub type Warning =
@@ -68,4 +69,26 @@ pub fn App.move_selection(edit self, shelves: Int, columns: Int) {
   shelf = (job.shelf_of(@selected) + shelves).clamp(0, job.colors.size - 1)
   column = (job.column_of(@selected) + columns).clamp(0, job.columns() - 1)
   @selected = job.bobbin_at(shelf, column)
+}
+
+pub fn App.is_within_reach(self, due: Due) -> Bool {
+  plan.is_within_reach(@rack.job.attendant, 0, due)
+}
+
+// Returns the bobbins that need changing, in the order that the screen lists them.
+fn App.to_do(self) -> List<Bobbin> {
+  var bobbins = @forecast.plan.flagged.sorted_by(due => due.deadline).map(due => due.bobbin)
+  for round in @forecast.plan.rounds { bobbins.append(round.stops.map(stop => stop.due.bobbin)) }
+  bobbins
+}
+
+pub fn App.select_most_urgent(edit self) {
+  if @to_do().first() is some(bobbin) { @selected = bobbin }
+}
+
+// Moves the selection forward or back through the bobbins that need changing.
+pub fn App.step_selection(edit self, step: Int) {
+  bobbins = @to_do()
+  at = bobbins.find(@selected) else return @select_most_urgent()
+  @selected = bobbins[(at + step).floor_mod(bobbins.size)]
 }

@@ -43,6 +43,7 @@ fn follow_log(edit file: LogFile, edit state: App, now: Duration) {
 fn run(folder: Path) -> ui.Ending {
   var state = App.new(load(folder)), log = LogFile.new("{folder}/woven.log")
   follow_log(edit log, edit state, 0s)
+  state.select_most_urgent()
   (ending, received) = terminal.full_screen(time_to_stop, screen => with ScreenIo = screen.io() {
     // After a panic it's better to end than to keep showing a forecast that has stopped moving.
     ui.run_without_undo(

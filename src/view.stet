@@ -2,6 +2,7 @@
 import extra/term_ui as ui
 import extra/tui { Run, Style }
 import ./app { App, Warning }
+import ./plan_view
 import ./rack_map
 import ./wording { time_text }
 
@@ -12,7 +13,8 @@ pub fn show(edit state: App) {
   if state.warning(ui.elapsed()) is some(warning) { ui.text(warning_text(warning), style: alarm) }
   ui.with_size((_, rows) => {
     rack_panel(state, rows)
-    ui.spacer()
+    plan_view.flags(state)
+    plan_view.rounds(state)
   })
 
   selection_keys(edit state)
@@ -80,6 +82,8 @@ fn selection_text(state: App) -> Text {
 }
 
 fn selection_keys(edit state: App) {
+  if ui.is_pressed(:char('n'), help: "next due") { state.step_selection(1) }
+  if ui.is_pressed(:char('p')) { state.step_selection(-1) }
   if ui.is_pressed(:left) { state.move_selection(0, -1) }
   if ui.is_pressed(:right) { state.move_selection(0, 1) }
   if ui.is_pressed(:up) { state.move_selection(-1, 0) }

@@ -3,9 +3,12 @@ import ./job { Job }
 import ./rack { Rack }
 import ./samples { sample_job }
 
+const demo_json: [u8] = embed "../demo/job.json"
+
 const up = "\x1b[A"
 const down = "\x1b[B"
 const right = "\x1b[C"
+const page_down = "\x1b[6~"
 const end = "\x1b[F"
 
 data Display { state: App, session: ui.Session }
@@ -78,4 +81,44 @@ test "the coming rows are drawn up to the end of the carpet" {
 test "a screen of any size can be drawn" (columns: u8, rows: u8) {
   var display = Display.new(sample_job(), "row 40\n?\n", (Int(columns), Int(rows)))
   _ = display.press(down + end)
+}
+
+test "the rounds are listed with when to leave" {
+  var display = Display.new(Job { ..sample_job(), repeats: 100 })
+  screen = display.press()
+  expect screen.contains("Rounds (2) · next: 4m24s")
+  expect screen.contains("1     4m24s      7s  R1")
+    and screen.contains("2    16m03s     14s  R2 B1")
+  display.hear("row 27\n")
+  expect display.press().contains("1       now      7s  R1")
+}
+
+test "a flag says why the bobbin can't be saved" {
+  var job = sample_job()
+  job.colors[0].lengths = [0, 2, 8000]
+  job.colors[1].lengths[2] = 11
+  var display = Display.new(job)
+  screen = display.press()
+  expect screen.contains("! 1 can't be reached in time  R1 (0s)")
+  expect screen.contains("! 1 can't be fitted in with the others  B3 (10s)")
+}
+
+test "n and p go through the bobbins that need changing, flagged ones first" {
+  var display = Display.new(Job { ..sample_job(), repeats: 100 }, "row 29\n")
+  expect display.press(right + right + "n").contains("◆ R1")
+  expect display.press("n").contains("◆ R2") and display.press("nn").contains("◆ R1")
+  expect display.press("p").contains("◆ B1")
+}
+
+test "with nothing due, there's no round" {
+  var display = Display.new(Job { ..sample_job(), repeats: 1 })
+  expect display.press("np").contains("There's no round to walk.")
+}
+
+test "Page Down scrolls a long list of rounds, and the arrows stay on the map" {
+  var display = Display.new(Job.parse(demo_json))
+  _ = display.press()
+  screen = display.press(down + end)
+  expect screen.contains("◆ N64") and screen.contains("│   1 ")
+  expect not display.press(page_down).contains("│   1 ")
 }

@@ -1,0 +1,91 @@
+// The lists under the map: the bobbins that are flagged, and the rounds.
+import extra/term_ui as ui
+import extra/tui { Run, Style }
+import ./app { App }
+import ./job { Bobbin }
+import ./plan { Round }
+import ./rack_map { Band, band_of }
+import ./wording { time_text }
+
+const max_names_flagged = 12
+
+pub fn flags(state: App) {
+  flagged = state.forecast.plan.flagged.sorted_by(due => due.deadline)
+  flag_line(
+    state,
+    "can't be reached in time",
+    flagged.filter(due => not state.is_within_reach(due)),
+  )
+  flag_line(
+    state,
+    "can't be fitted in with the others",
+    flagged.filter(due => state.is_within_reach(due)),
+  )
+}
+
+// The count comes first, so that it's there even if the names don't all fit.
+fn flag_line(state: App, reason: Str, dues: [plan.Due]) {
+  if dues.is_empty() { return }
+  var runs: List<Run> = [Run { text: " ! {dues.size} {reason} ", style: Band.flagged.style() }]
+  for due in dues.first_items(max_names_flagged) {
+    runs.append([Run { text: " " }, name_run(state, due.bobbin)])
+    runs.push(Run { text: " ({time_text(due.deadline)})" })
+  }
+
+  if dues.size > max_names_flagged { runs.push(Run { text: " …" }) }
+  ui.styled_text(runs, wraps: false)
+}
+
+pub fn rounds(state: App) {
+  all = state.forecast.plan.rounds
+
+  // The title keeps the next round in sight when the list is scrolled.
+  next = if all.first() is some(round) { " · next: {leave_text(round)}" } else { "" }
+  ui.panel("Rounds ({all.size}){next}", height: :fill, padding: (1, 0), () => {
+    if all.is_empty() { return ui.label("There's no round to walk.") }
+    ui.label(round_columns("", "leave in", "takes", "bobbins, in walking order"), style: Style {
+      dim: true,
+    })
+
+    ui.scroll_list(
+      "rounds",
+      all.size,
+      takes_focus: false,
+      index => round_line(state, index, all[index]),
+    )
+  })
+}
+
+fn round_line(state: App, index: Size, round: Round) {
+  text =
+    round_columns("{index + 1}", leave_text(round), time_text(round.returns - round.leaves), "")
+  var runs: List<Run> = [
+    Run {
+      text,
+      style: Style { bold: index == 0, color: if is_time_to_leave(round) { :red } else { :usual } },
+    },
+  ]
+  for stop in round.stops {
+    runs.append([name_run(state, stop.due.bobbin), Run { text: " " }])
+  }
+
+  ui.styled_text(runs)
+}
+
+fn is_time_to_leave(round: Round) -> Bool { round.leaves < 1000 }
+
+fn leave_text(round: Round) -> Text {
+  if is_time_to_leave(round) { "now" } else { time_text(round.leaves) }
+}
+
+fn round_columns(number: Str, leave: Str, takes: Str, bobbins: Str) -> Text {
+  "{number.pad_start(3)} {leave.pad_start(9)} {takes.pad_start(7)}  {bobbins}"
+}
+
+fn name_run(state: App, bobbin: Bobbin) -> Run {
+  color = band_of(state.forecast.outlooks[bobbin].deadline).color
+  Run {
+    text: state.rack.job.name_of(bobbin),
+    style: Style { color, reverse: bobbin == state.selected },
+  }
+}
