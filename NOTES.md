@@ -34,3 +34,6 @@
 - The count of woven rows never goes back. If the log's does, the screen warns until it catches up.
 - A stopped loom may start at any moment, so the plan and its flags assume that it does.
 - A running loom counts as quiet after three rows' time with no new row, and at least 10 seconds.
+- A change mounts a full bobbin of that color. Any bobbin may be changed, due or not.
+- Only one display may use a folder. It reads job.json and changes.csv once, so edit them only while
+  it's closed. It won't start on a damaged one.

@@ -1,10 +1,11 @@
 // The state of the display, and what the loom and the attendant can do to it. There are no ports
 // here, so the caller says how long the program has been running.
+import io
 import ./forecast { Forecast }
 import ./job { Bobbin }
 import ./loom_log { LoomLog }
 import ./plan { Due }
-import ./rack { Rack }
+import ./rack { Change, Rack }
 
 pub type Warning =
   | unreadable_log(Text)
@@ -18,6 +19,10 @@ pub type App {
   pub readonly forecast: Forecast,
   pub readonly log: LoomLog,
   pub readonly selected: Bobbin = 0,
+  // The changes that the attendant is being asked to confirm. They're fixed when the question is
+  // put, so a row that's woven meanwhile can't alter what's agreed to.
+  pub readonly question: List<Change>? = none,
+  pub readonly save_failure: Text? = none,
   log_failure: Text? = none,
   last_moved: Duration = 0s,
 }
@@ -91,4 +96,26 @@ pub fn App.step_selection(edit self, step: Int) {
   bobbins = @to_do()
   at = bobbins.find(@selected) else return @select_most_urgent()
   @selected = bobbins[(at + step).floor_mod(bobbins.size)]
+}
+
+pub fn App.ask_about_selected(edit self) { @question = [@rack.change_at(@selected, @rack.woven)] }
+
+pub fn App.dismiss(edit self) { (@question, @save_failure) = (none, none) }
+
+// `save` is given the whole record of changes. If it fails, the question stays open.
+pub fn App.confirm(edit self, save: fn([Change]) fails io.Error) {
+  claim if @question is not none {
+    @rack.changes == old @rack.changes and @rack.mounted == old @rack.mounted
+  }
+
+  changes = @question else return
+  save(@rack.changes + changes) catch e {
+    @save_failure = "{e}"
+    return
+  }
+
+  for change in changes { @rack.record(change) }
+  @dismiss()
+  @refresh()
+  @select_most_urgent()
 }

@@ -8,13 +8,14 @@ import system
 import terminal
 import extra/term_ui as ui
 import ./app { App }
+import ./changes_file
 import ./job { InvalidJob, Job }
 import ./log_file { LogFile }
-import ./rack { Rack }
+import ./rack { Change, Rack }
 import ./view
 
 // Forecasts when each bobbin of a carpet loom will empty. FOLDER holds job.json and the loom's
-// woven.log.
+// woven.log. The changes that you acknowledge are kept there in changes.csv.
 data Options { folder: cli.File }
 
 Options is cli.Cli { folder as "FOLDER" }
@@ -31,8 +32,17 @@ fn load(folder: Path) -> Rack {
     fail Failure { message: "job.json: {system.unquoted_line(invalid.reason)}" }
   }
 
-  Rack.new(job)
+  var rack = Rack.new(job)
+  saved = io.read_text(changes_path(folder)) catch io.Error { reason: :missing, .. } { return rack }
+  changes = changes_file.parse(rack.job, saved) catch line {
+    fail Failure { message: "changes.csv: line {line.number} isn't valid for this job" }
+  }
+
+  for change in changes { rack.record(change) }
+  rack
 }
+
+fn changes_path(folder: Path) -> Path { "{folder}/changes.csv" }
 
 // The loom won't wait for its log, so a failure is shown and the display carries on.
 fn follow_log(edit file: LogFile, edit state: App, now: Duration) {
@@ -41,16 +51,25 @@ fn follow_log(edit file: LogFile, edit state: App, now: Duration) {
 }
 
 fn run(folder: Path) -> ui.Ending {
+  // Two displays would each save over the other's changes.
+  _lock = io.lock("{folder}/", 0s) catch io.Error { reason: :busy, .. } {
+    fail Failure { message: "another display is using that folder" }
+  }
+
   var state = App.new(load(folder)), log = LogFile.new("{folder}/woven.log")
   follow_log(edit log, edit state, 0s)
   state.select_most_urgent()
+  job = copy state.rack.job
   (ending, received) = terminal.full_screen(time_to_stop, screen => with ScreenIo = screen.io() {
     // After a panic it's better to end than to keep showing a forecast that has stopped moving.
     ui.run_without_undo(
       ui.Options { uses_mouse: false },
       (edit provider) => with ui.View = edit provider {
         if ui.every("poll", poll_interval) { follow_log(edit log, edit state, ui.elapsed()) }
-        view.show(edit state)
+        view.show(
+          edit state,
+          changes => io.save(changes_path(folder), changes_file.format(job, changes)),
+        )
       },
     )
   }) catch e {

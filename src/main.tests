@@ -1,8 +1,8 @@
 // These tests run the real main on a simulated machine, where waiting takes no time.
 import extra/tui
 import server/scenarios {
-  CommandResult, HostProcess, becomes_true, remove_file, run_command, start_command, wait,
-  write_file,
+  CommandResult, HostProcess, becomes_true, read_file, remove_file, run_command, start_command,
+  wait, write_file,
 }
 import ./samples { sample_json }
 
@@ -78,5 +78,62 @@ test "it says why it can't start" with scenarios {
     expect run_command("loom") == CommandResult { exit_code: 1, stderr }
     remove_file("loom/job.json")
     expect run_command("loom").stderr == "bobbins: \"loom/job.json\": no such file or folder\n"
+  })
+}
+
+const one_change = "row,bobbin,leftover\n3,R1,189\n"
+
+test "an acknowledged change survives a power cut" with scenarios {
+  with_loom(() => {
+    display = start_display()
+    display.type_text("\ry")
+    expect shows(display, "1 changed")
+    scenarios.power_loss()
+    expect read_file("loom/changes.csv") == one_change
+
+    loom_writes("row 4\n")
+    again = start_display()
+    again.type_text("\x1b[H")
+    expect shows(again, "1 changed, with 189 left over") and shows(again, "R1 red · 8,990 left")
+  })
+}
+
+test "a change that can't be saved isn't counted, and can be tried again" with scenarios {
+  with_loom(() => {
+    display = start_display()
+    scenarios.set_disk_fault(:full)
+    display.type_text("\ry")
+    expect shows(display, "Not recorded")
+    display.type_text("n")
+    expect shows(display, "R1 red · 189 left ·") and read_file("loom/changes.csv") is none
+
+    scenarios.set_disk_fault(:ok)
+    display.type_text("\ry")
+    expect shows(display, "1 changed") and read_file("loom/changes.csv") == one_change
+  })
+}
+
+test "a second display is kept out of the folder" with scenarios {
+  with_loom(() => {
+    _ = start_display()
+    second = start_command("loom", has_terminal: true)
+    expect second.wait_for_exit(1s) == 1
+    expect (second.stderr() + second.terminal_output()).contains("another display")
+  })
+}
+
+test "a damaged record of changes is left alone" with scenarios {
+  with_loom(() => {
+    write_file("loom/changes.csv", "{one_change}4,Z9,0\n")
+    stderr = "bobbins: changes.csv: line 3 isn't valid for this job\n"
+    expect run_command("loom") == CommandResult { exit_code: 1, stderr }
+    expect read_file("loom/changes.csv") == "{one_change}4,Z9,0\n"
+  })
+}
+
+test "changes from a longer log than this one draw a warning" with scenarios {
+  with_loom(() => {
+    write_file("loom/changes.csv", "row,bobbin,leftover\n500,R1,0\n")
+    expect shows(start_display(), "gone back to row 3")
   })
 }

@@ -1,14 +1,17 @@
 // What the screen shows, and what each key does.
+import io
 import extra/term_ui as ui
 import extra/tui { Run, Style }
 import ./app { App, Warning }
+import ./job { Bobbin }
 import ./plan_view
+import ./rack { Change }
 import ./rack_map
 import ./wording { time_text }
 
 const alarm = Style { color: :red, bold: true, reverse: true }
 
-pub fn show(edit state: App) {
+pub fn show(edit state: App, save: fn([Change]) fails io.Error) {
   loom_status(state)
   if state.warning(ui.elapsed()) is some(warning) { ui.text(warning_text(warning), style: alarm) }
   ui.with_size((_, rows) => {
@@ -18,8 +21,29 @@ pub fn show(edit state: App) {
   })
 
   selection_keys(edit state)
+  if ui.is_pressed(:enter, help: "changed") { state.ask_about_selected() }
   if ui.is_pressed(:char('q'), help: "quit") { ui.quit() }
   ui.key_help()
+  if state.question is some(changes) { confirmation(edit state, changes, save) }
+}
+
+// A bobbin that's wrongly taken for full would run out unannounced, so one key isn't enough.
+fn confirmation(edit state: App, changes: [Change], save: fn([Change]) fails io.Error) {
+  ui.dialog("confirm", "Changed for a full bobbin?", () => {
+    if state.save_failure is some(reason) { ui.text("Not recorded: {reason}", style: alarm) }
+    for change in changes { ui.label(change_text(state, change)) }
+    if ui.is_pressed(:char('y'), help: "yes") { state.confirm(save) }
+    if ui.is_pressed(:char('n'), help: "no") or ui.is_pressed(:escape) { state.dismiss() }
+    ui.key_help()
+  })
+}
+
+fn change_text(state: App, change: Change) -> Text {
+  "{full_name(state, change.bobbin)} · {change.leftover.with_commas()} left over at row {change.row.with_commas()}"
+}
+
+fn full_name(state: App, bobbin: Bobbin) -> Text {
+  "{state.rack.job.name_of(bobbin)} {state.rack.job.color_of(bobbin).name}"
 }
 
 fn loom_status(state: App) {
@@ -56,7 +80,7 @@ table warning_text(warning: Warning) -> Text {
 fn rack_panel(state: App, rows: Size) {
   shelves = min(state.rack.job.colors.size, max(rows / 3, 1))
   pattern_lines = ((rows - shelves - 13) / 2).clamp(0, 12)
-  ui.panel("Rack", padding: (1, 0), () => {
+  ui.panel(rack_title(state), padding: (1, 0), () => {
     ui.canvas(height: :fixed(1 + shelves), (edit frame) => rack_map.draw(edit frame, state))
     ui.canvas(
       height: :fixed(pattern_lines),
@@ -68,8 +92,14 @@ fn rack_panel(state: App, rows: Size) {
   ui.label(selection_text(state), style: Style { bold: true })
 }
 
+fn rack_title(state: App) -> Text {
+  changes = state.rack.changes
+  if changes.is_empty() { return "Rack" }
+  leftover = changes.sum(change => change.leftover)
+  "Rack · {changes.size.with_commas()} changed, with {leftover.with_commas()} left over"
+}
+
 fn selection_text(state: App) -> Text {
-  job = state.rack.job
   outlook = state.forecast.outlooks[state.selected]
   future = match outlook.deadline {
     none => "lasts to the end"
@@ -77,8 +107,7 @@ fn selection_text(state: App) -> Text {
     some(time) => "{outlook.rows_left.with_noun("row", "rows")} · due in {time_text(time)}"
   }
 
-  name = "{job.name_of(state.selected)} {job.color_of(state.selected).name}"
-  " ◆ {name} · {outlook.left.with_commas()} left · {future}"
+  " ◆ {full_name(state, state.selected)} · {outlook.left.with_commas()} left · {future}"
 }
 
 fn selection_keys(edit state: App) {

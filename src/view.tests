@@ -11,7 +11,7 @@ const right = "\x1b[C"
 const page_down = "\x1b[6~"
 const end = "\x1b[F"
 
-data Display { state: App, session: ui.Session }
+data Display { state: App, session: ui.Session, saved: List<Change> = [] }
 
 fn Display.new(take job: Job, log: Str = "", size: (Int, Int) = (80, 24)) -> Display {
   var display = Display { state: App.new(Rack.new(job)), session: ui.Session.new(size) }
@@ -28,7 +28,11 @@ fn Display.hear(edit self, lines: Str) {
 // Returns the screen after these keys are typed.
 fn Display.press(edit self, keys: Str = "") -> Text {
   @session.send_keys(keys)
-  @session.render((edit provider) => with ui.View = edit provider { show(edit @state) }).text()
+  @session
+    .render((edit provider) => with ui.View = edit provider {
+      show(edit @state, changes => @saved = copy changes)
+    })
+    .text()
 }
 
 test "the top line says what the loom is doing" {
@@ -121,4 +125,29 @@ test "Page Down scrolls a long list of rounds, and the arrows stay on the map" {
   screen = display.press(down + end)
   expect screen.contains("◆ N64") and screen.contains("│   1 ")
   expect not display.press(page_down).contains("│   1 ")
+}
+
+test "a change is recorded with its leftover, and the forecast moves on" {
+  var display = Display.new(sample_job(), "row 27\n")
+  expect display.press("\r").contains("R1 red · 21 left over at row 27")
+    and display.saved.is_empty()
+  screen = display.press("y")
+  expect display.saved == [Change { row: 27, bobbin: 0, leftover: 21 }]
+  expect screen.contains("1 changed, with 21 left over") and screen.contains("◆ R2")
+  expect display.press("\x1b[D").contains("R1 red · 9,000 left")
+}
+
+test "nothing is recorded without a yes" {
+  var display = Display.new(sample_job())
+  _ = display.press(each("\r\r\r", "\rny", "y"))
+  expect display.saved.is_empty() and display.state.rack.changes.is_empty()
+}
+
+test "rows woven while the question is open come off the new bobbin" {
+  var display = Display.new(sample_job(), "row 27\n")
+  _ = display.press("\r")
+  display.hear("row 28\n")
+  _ = display.press("y")
+  expect display.saved == [Change { row: 27, bobbin: 0, leftover: 21 }]
+  expect display.state.forecast.outlooks[0].left == 8990
 }
