@@ -37,3 +37,8 @@
 - A change mounts a full bobbin of that color. Any bobbin may be changed, due or not.
 - Only one display may use a folder. It reads job.json and changes.csv once, so edit them only while
   it's closed. It won't start on a damaged one.
+- A change on a walk dates from the row at which the attendant set off. So its leftover may be a
+  little high, and the new bobbin never has less yarn than is shown. Any other change dates from the
+  row at which Enter was pressed.
+- A walk is trusted until it's overdue. From then on, its bobbins are flagged as they go out of reach.
+  A walk isn't saved, so after a restart its bobbins are back in the plan.

@@ -1,7 +1,7 @@
 // The state of the display, and what the loom and the attendant can do to it. There are no ports
 // here, so the caller says how long the program has been running.
 import io
-import ./forecast { Forecast }
+import ./forecast { Forecast, Walk }
 import ./job { Bobbin }
 import ./loom_log { LoomLog }
 import ./plan { Due }
@@ -18,6 +18,7 @@ pub type App {
   pub readonly rack: Rack,
   pub readonly forecast: Forecast,
   pub readonly log: LoomLog,
+  pub readonly walk: Walk? = none,
   pub readonly selected: Bobbin = 0,
   // The changes that the attendant is being asked to confirm. They're fixed when the question is
   // put, so a row that's woven meanwhile can't alter what's agreed to.
@@ -45,7 +46,7 @@ pub fn App.follow(edit self, log: LoomLog, now: Duration) {
 
 pub fn App.lose_log(edit self, take reason: Text) { @log_failure = reason }
 
-fn App.refresh(edit self) { @forecast = Forecast.new(@rack) }
+fn App.refresh(edit self) { @forecast = Forecast.new(@rack, @walk) }
 
 // Returns the first reason not to trust the forecast.
 pub fn App.warning(self, now: Duration) -> Warning? {
@@ -62,8 +63,9 @@ pub fn App.warning(self, now: Duration) -> Warning? {
 
 pub fn App.is_finished(self) -> Bool { @rack.rows_to_go() == 0 }
 
-// Returns the bobbins of the round that comes next, in the order to change them.
+// Returns the bobbins of the round that's under way or comes next, in the order to change them.
 pub fn App.next_bobbins(self) -> List<Bobbin> {
+  if @walk is some(walk) { return walk.bobbins }
   round = @forecast.plan.rounds.first() else return []
   round.stops.map(stop => stop.due.bobbin)
 }
@@ -77,12 +79,16 @@ pub fn App.move_selection(edit self, shelves: Int, columns: Int) {
 }
 
 pub fn App.is_within_reach(self, due: Due) -> Bool {
-  plan.is_within_reach(@rack.job.attendant, 0, due)
+  plan.is_within_reach(@rack.job.attendant, @forecast.free_at, due)
 }
 
 // Returns the bobbins that need changing, in the order that the screen lists them.
 fn App.to_do(self) -> List<Bobbin> {
   var bobbins = @forecast.plan.flagged.sorted_by(due => due.deadline).map(due => due.bobbin)
+  if @walk is some(walk) {
+    for bobbin in walk.bobbins { bobbins.push_unique(bobbin) }
+  }
+
   for round in @forecast.plan.rounds { bobbins.append(round.stops.map(stop => stop.due.bobbin)) }
   bobbins
 }
@@ -98,7 +104,36 @@ pub fn App.step_selection(edit self, step: Int) {
   @selected = bobbins[(at + step).floor_mod(bobbins.size)]
 }
 
-pub fn App.ask_about_selected(edit self) { @question = [@rack.change_at(@selected, @rack.woven)] }
+// Starts the next round, which may be before its time.
+pub fn App.set_off(edit self) {
+  if @walk is not none { return }
+  round = @forecast.plan.rounds.first() else return
+  @walk = Walk {
+    bobbins: @next_bobbins(),
+    row: @rack.woven,
+    duration: round.returns - round.leaves,
+  }
+
+  @refresh()
+}
+
+pub fn App.call_off(edit self) {
+  @walk = none
+  @refresh()
+}
+
+pub fn App.ask_about_selected(edit self) { @question = [@change_of(@selected)] }
+
+pub fn App.ask_about_walk(edit self) {
+  if @walk is some(walk) { @question = walk.bobbins.map(bobbin => @change_of(bobbin)) }
+}
+
+// Nobody knows just when on a walk a bobbin was changed. Dating it from the start means that the
+// new one never has less yarn than the forecast says, however late it's acknowledged.
+fn App.change_of(self, bobbin: Bobbin) -> Change {
+  row = if @walk is some(walk) and walk.bobbins.has(bobbin) { walk.row } else { @rack.woven }
+  @rack.change_at(bobbin, row)
+}
 
 pub fn App.dismiss(edit self) { (@question, @save_failure) = (none, none) }
 
@@ -115,6 +150,11 @@ pub fn App.confirm(edit self, save: fn([Change]) fails io.Error) {
   }
 
   for change in changes { @rack.record(change) }
+  if edit @walk is some(walk) {
+    walk.bobbins.retain(bobbin => not changes.any(change => change.bobbin == bobbin))
+    if walk.bobbins.is_empty() { @walk = none }
+  }
+
   @dismiss()
   @refresh()
   @select_most_urgent()

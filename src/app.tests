@@ -48,3 +48,51 @@ test "a finished carpet is no worry, unless the loom weaves on" {
   app.hear("row 7\n", 1h)
   expect app.warning(1h) == :past_the_end
 }
+
+// An attendant obeys the screen for a whole carpet, beside a real rack that the app can't see.
+test "an attendant who follows the rounds never lets a bobbin run out" {
+  job = Job.parse(small_carpet)
+  var app = App.new(Rack.new(job)), errands = List<(Int, Bobbin)>(), back_at = 0
+  var real_left = job.colors.flat_map(color => color.lengths.map(length => Int(length)))
+  for row in 0..1500 {
+    now = row * job.loom.row_ms
+    if app.walk is not none and now >= back_at {
+      app.ask_about_walk()
+      app.confirm(_ => {})
+    }
+
+    if app.walk is none and app.forecast.plan.rounds.first() is some(round) and round.leaves <= 0 {
+      errands = round.stops.map(stop => (now + stop.done, stop.due.bobbin))
+      back_at = now + round.returns
+      app.set_off()
+    }
+
+    for (done, bobbin) in errands {
+      if now - job.loom.row_ms < done <= now { real_left[bobbin] = job.color_of(bobbin).full }
+    }
+
+    for bobbin, _ in copy real_left {
+      shows = job.pattern[row % 3][bobbin % 6] == "RB"[bobbin / 6]
+      real_left[bobbin] -= if shows { 10 } else { 1 }
+      expect real_left[bobbin] >= 0
+    }
+
+    app.hear("row {row + 1}\n")
+    expect app.forecast.plan.flagged.is_empty()
+  }
+
+  expect app.rack.changes.size > 24
+}
+
+const small_carpet = """
+  \{
+    "loom": \{"row_ms": 1000, "shown_use": 10, "hidden_use": 1},
+    "attendant": \{"step_ms": 500, "change_ms": 4000, "carries": 3, "margin_ms": 5000, "gather_ms": 40000},
+    "repeats": 500,
+    "colors": [
+      \{"letter": "R", "name": "red", "rgb": [200, 0, 0], "full": 2500, "lengths": [600, 90, 700, 400, 400, 2500]},
+      \{"letter": "B", "name": "blue", "rgb": [0, 0, 200], "full": 2000, "lengths": [70, 600, 300, 500, 900, 250]}
+    ],
+    "pattern": ["RBRRBB", "RBBRRB", "RBRBBR"]
+  }
+  """

@@ -20,3 +20,26 @@ test "a bobbin that's left too long is flagged, until it's changed" {
   rack.record(rack.change_at(0, rack.woven))
   expect Forecast.new(rack).plan.flagged.is_empty()
 }
+
+test "a walk's bobbins leave the plan, which waits for the attendant" {
+  var rack = Rack.new(Job { ..sample_job(), repeats: 100 })
+  rack.weave_to(2)
+  forecast = Forecast.new(rack, Walk { bobbins: [1, 3], row: 1, duration: 270_000 })
+  expect bobbins_by_round(forecast) == [[0]] and forecast.plan.rounds[0].leaves == 260_000
+}
+
+test "a walk that's never acknowledged can't hide a bobbin" {
+  var job = sample_job()
+  job.attendant.change_ms = 15_000
+  var rack = Rack.new(job)
+  on_time = Walk { bobbins: [0], row: 27, duration: 20_000 }
+  overdue = Walk { ..on_time, row: 20 }
+  rack.weave_to(27)
+  expect Forecast.new(rack, overdue).plan.flagged.is_empty()
+  rack.weave_to(28)
+  expect Forecast.new(rack, overdue).plan.flagged.map(due => due.bobbin) == [0]
+  rack.weave_to(29)
+  expect Forecast.new(rack, on_time).plan.flagged.is_empty()
+  rack.weave_to(30)
+  expect Forecast.new(rack, on_time).plan.flagged.map(due => due.bobbin) == [0]
+}

@@ -1,4 +1,4 @@
-// The lists under the map: the bobbins that are flagged, and the rounds.
+// The lists under the map: the bobbins that are flagged, the walk that's under way, and the rounds.
 import extra/term_ui as ui
 import extra/tui { Run, Style }
 import ./app { App }
@@ -34,6 +34,20 @@ fn flag_line(state: App, reason: Str, dues: [plan.Due]) {
 
   if dues.size > max_names_flagged { runs.push(Run { text: " …" }) }
   ui.styled_text(runs, wraps: false)
+}
+
+pub fn walk(state: App) {
+  current = state.walk else return
+  time_left = current.time_left(state.rack)
+  (text, color): (Text, tui.Color) = if time_left >= 0 {
+    (" Under way, back in {time_text(time_left)} ", :cyan)
+  } else {
+    (" Under way, overdue by {time_text(-time_left)} ", :red)
+  }
+
+  var runs: List<Run> = [Run { text, style: Style { color, bold: true, reverse: true } }]
+  for bobbin in current.bobbins { runs.append([Run { text: " " }, name_run(state, bobbin)]) }
+  ui.styled_text(runs)
 }
 
 pub fn rounds(state: App) {

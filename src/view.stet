@@ -17,11 +17,13 @@ pub fn show(edit state: App, save: fn([Change]) fails io.Error) {
   ui.with_size((_, rows) => {
     rack_panel(state, rows)
     plan_view.flags(state)
+    plan_view.walk(state)
     plan_view.rounds(state)
   })
 
+  walk_keys(edit state)
   selection_keys(edit state)
-  if ui.is_pressed(:enter, help: "changed") { state.ask_about_selected() }
+  if ui.is_pressed(:enter, help: "changed ◆") { state.ask_about_selected() }
   if ui.is_pressed(:char('q'), help: "quit") { ui.quit() }
   ui.key_help()
   if state.question is some(changes) { confirmation(edit state, changes, save) }
@@ -108,6 +110,15 @@ fn selection_text(state: App) -> Text {
   }
 
   " ◆ {full_name(state, state.selected)} · {outlook.left.with_commas()} left · {future}"
+}
+
+fn walk_keys(edit state: App) {
+  if state.walk is none {
+    if ui.is_pressed(:char(' '), help: "set off") { state.set_off() }
+  } else {
+    if ui.is_pressed(:char('a'), help: "all changed") { state.ask_about_walk() }
+    if ui.is_pressed(:escape, help: "call off") { state.call_off() }
+  }
 }
 
 fn selection_keys(edit state: App) {

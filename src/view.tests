@@ -151,3 +151,22 @@ test "rows woven while the question is open come off the new bobbin" {
   expect display.saved == [Change { row: 27, bobbin: 0, leftover: 21 }]
   expect display.state.forecast.outlooks[0].left == 8990
 }
+
+test "a round that's under way stays put, and its changes date from setting off" {
+  var display = Display.new(sample_job(), "row 27\n")
+  _ = display.press("\ry")
+  expect display.press(" ").contains("Under way, back in 14s  R2 B1")
+  display.hear("row 30\n")
+  expect display.press(" ").contains("Under way, overdue by 16s  R2 B1")
+  expect not display.press("ay").contains("Under way")
+  expect display.saved[1..]
+    == [Change { row: 27, bobbin: 1, leftover: 73 }, Change { row: 27, bobbin: 3, leftover: 492 }]
+}
+
+test "what's left of a round that's called off goes back in the plan" {
+  var display = Display.new(Job { ..sample_job(), repeats: 100 })
+  expect display.press("\ry \ry").contains("Under way, back in 14s  B1")
+  expect display.press().contains("There's no round to walk.")
+  screen = display.press("\x1b")
+  expect not screen.contains("Under way") and screen.contains("7s  B1")
+}
