@@ -14,15 +14,17 @@ pub type Warning =
   | quiet_for(Duration)
   | past_the_end
 
+// What the attendant is asked to confirm. Its changes are fixed when it's put, so a row that's
+// woven meanwhile can't alter what's agreed to.
+pub type Question = record(List<Change>) | undo(Change)
+
 pub type App {
   pub readonly rack: Rack,
   pub readonly forecast: Forecast,
   pub readonly log: LoomLog,
   pub readonly walk: Walk? = none,
   pub readonly selected: Bobbin = 0,
-  // The changes that the attendant is being asked to confirm. They're fixed when the question is
-  // put, so a row that's woven meanwhile can't alter what's agreed to.
-  pub readonly question: List<Change>? = none,
+  pub readonly question: Question? = none,
   pub readonly save_failure: Text? = none,
   log_failure: Text? = none,
   last_moved: Duration = 0s,
@@ -122,10 +124,16 @@ pub fn App.call_off(edit self) {
   @refresh()
 }
 
-pub fn App.ask_about_selected(edit self) { @question = [@change_of(@selected)] }
+pub fn App.ask_about_selected(edit self) { @question = :record([@change_of(@selected)]) }
 
 pub fn App.ask_about_walk(edit self) {
-  if @walk is some(walk) { @question = walk.bobbins.map(bobbin => @change_of(bobbin)) }
+  if @walk is some(walk) {
+    @question = :record(walk.bobbins.map(bobbin => @change_of(bobbin)))
+  }
+}
+
+pub fn App.ask_about_undo(edit self) {
+  if @rack.changes.last() is some(change) { @question = :undo(change) }
 }
 
 // Nobody knows just when on a walk a bobbin was changed. Dating it from the start means that the
@@ -137,25 +145,44 @@ fn App.change_of(self, bobbin: Bobbin) -> Change {
 
 pub fn App.dismiss(edit self) { (@question, @save_failure) = (none, none) }
 
-// `save` is given the whole record of changes. If it fails, the question stays open.
+// `save` is given the whole record of changes. If it fails, the question stays open, and the
+// forecast stays as it was.
 pub fn App.confirm(edit self, save: fn([Change]) fails io.Error) {
   claim if @question is not none {
-    @rack.changes == old @rack.changes and @rack.mounted == old @rack.mounted
+    @rack.changes == old @rack.changes
+      and @rack.mounted == old @rack.mounted
+      and @forecast == old @forecast
   }
 
-  changes = @question else return
-  save(@rack.changes + changes) catch e {
+  question = @question else return
+  {
+    match question {
+      :record(changes) => @record(changes, save)
+      :undo(change) => @undo(change, save)
+    }
+  } catch e {
     @save_failure = "{e}"
     return
   }
 
+  @dismiss()
+}
+
+fn App.record(edit self, changes: [Change], save: fn([Change]) fails io.Error) {
+  save(@rack.changes + changes)
   for change in changes { @rack.record(change) }
   if edit @walk is some(walk) {
     walk.bobbins.retain(bobbin => not changes.any(change => change.bobbin == bobbin))
     if walk.bobbins.is_empty() { @walk = none }
   }
 
-  @dismiss()
   @refresh()
   @select_most_urgent()
+}
+
+fn App.undo(edit self, latest: Change, save: fn([Change]) fails io.Error) {
+  save(@rack.changes[..@rack.changes.size - 1])
+  @rack.undo()
+  @refresh()
+  @selected = latest.bobbin
 }

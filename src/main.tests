@@ -103,7 +103,7 @@ test "a change that can't be saved isn't counted, and can be tried again" with s
     display = start_display()
     scenarios.set_disk_fault(:full)
     display.type_text("\ry")
-    expect shows(display, "Not recorded")
+    expect shows(display, "Not saved")
     display.type_text("n")
     expect shows(display, "R1 red · 189 left ·") and read_file("loom/changes.csv") is none
 

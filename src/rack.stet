@@ -26,6 +26,7 @@ pub type Rack {
 }
   claim @mounted.size == @usages.size
   claim every each in @mounted { each.since <= @woven }
+  claim every change in @changes { change.row <= @woven }
 
 pub fn Rack.new(take job: Job) -> Rack {
   usages = List.filled_by(job.bobbin_count(), bobbin => Usage.new(uses_of(job, bobbin)))
@@ -108,4 +109,15 @@ pub fn Rack.record(edit self, change: Change) {
 
 fn mounted_by(job: Job, change: Change) -> Mounted {
   Mounted { length: job.color_of(change.bobbin).full, since: change.row }
+}
+
+// Takes back the latest change, as if its bobbin had stayed on the rack all along.
+pub fn Rack.undo(edit self) {
+  undone = @changes.pop() else return
+  earlier = @changes.last_where(change => change.bobbin == undone.bobbin)
+  @mounted[undone.bobbin] = if earlier is some(change) {
+    mounted_by(@job, change)
+  } else {
+    first_mounted(@job, undone.bobbin)
+  }
 }

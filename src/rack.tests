@@ -34,6 +34,22 @@ test "a change records the leftover, and mounts a full bobbin" {
   expect rack.outlook(0).left == 8990
 }
 
+test "undoing a change leaves the rack as if it had never been made" (
+  bobbins: List<Small>,
+  last: Small,
+) {
+  var rack = Rack.new(sample_job())
+  for bobbin in bobbins {
+    rack.record(rack.change_at(bobbin, rack.woven))
+    rack.weave_to(rack.woven + 2)
+  }
+
+  before = copy rack
+  rack.record(rack.change_at(last, rack.woven))
+  rack.undo()
+  expect rack.mounted == before.mounted and rack.changes == before.changes
+}
+
 type Small = Int where 0 <= it <= 5
 type Step = weave(Small) | change(Small)
 

@@ -2,7 +2,7 @@
 import io
 import extra/term_ui as ui
 import extra/tui { Run, Style }
-import ./app { App, Warning }
+import ./app { App, Question, Warning }
 import ./job { Bobbin }
 import ./plan_view
 import ./rack { Change }
@@ -24,15 +24,21 @@ pub fn show(edit state: App, save: fn([Change]) fails io.Error) {
   walk_keys(edit state)
   selection_keys(edit state)
   if ui.is_pressed(:enter, help: "changed ◆") { state.ask_about_selected() }
+  if ui.is_pressed(:char('u'), help: "undo") { state.ask_about_undo() }
   if ui.is_pressed(:char('q'), help: "quit") { ui.quit() }
   ui.key_help()
-  if state.question is some(changes) { confirmation(edit state, changes, save) }
+  if state.question is some(question) { confirmation(edit state, question, save) }
 }
 
 // A bobbin that's wrongly taken for full would run out unannounced, so one key isn't enough.
-fn confirmation(edit state: App, changes: [Change], save: fn([Change]) fails io.Error) {
-  ui.dialog("confirm", "Changed for a full bobbin?", () => {
-    if state.save_failure is some(reason) { ui.text("Not recorded: {reason}", style: alarm) }
+fn confirmation(edit state: App, question: Question, save: fn([Change]) fails io.Error) {
+  (title, changes): (Str, List<Change>) = match question {
+    :record(made) => ("Replaced with a full bobbin?", copy made)
+    :undo(latest) => ("Take back this change?", [latest])
+  }
+
+  ui.dialog("confirm", title, width: :fixed(60), () => {
+    if state.save_failure is some(reason) { ui.text("Not saved: {reason}", style: alarm) }
     for change in changes { ui.label(change_text(state, change)) }
     if ui.is_pressed(:char('y'), help: "yes") { state.confirm(save) }
     if ui.is_pressed(:char('n'), help: "no") or ui.is_pressed(:escape) { state.dismiss() }

@@ -1,4 +1,5 @@
 // A Session runs the view with no terminal.
+import ./forecast
 import ./job { Job }
 import ./rack { Rack }
 import ./samples { sample_job }
@@ -169,4 +170,30 @@ test "what's left of a round that's called off goes back in the plan" {
   expect display.press().contains("There's no round to walk.")
   screen = display.press("\x1b")
   expect not screen.contains("Under way") and screen.contains("7s  B1")
+}
+
+test "a change that was acknowledged by mistake can be taken back" {
+  var display = Display.new(sample_job(), "row 27\n")
+  expect not display.press("u").contains("Take back")
+  _ = display.press("\ry")
+  display.hear("row 28\n")
+  expect display.press("u").contains("Take back this change?")
+  expect display.press("y").contains("◆ R1 red · 11 left") and display.saved.is_empty()
+}
+
+test "whatever is pressed, the rack is what the saved changes make it" (choices: List<(u8, Bool)>) {
+  var display = Display.new(sample_job()), rows = 0
+  _ = display.press()
+  for (choice, weaves) in choices.first_items(60) {
+    if weaves { rows += 9 }
+    display.hear("row {rows}\n")
+    events = display.session.active_events()
+    display.session.send_event(events[choice % events.size])
+    _ = display.press()
+
+    var restarted = Rack.new(sample_job())
+    for change in display.saved { restarted.record(change) }
+    expect restarted.mounted == display.state.rack.mounted
+    expect display.state.forecast == forecast.Forecast.new(display.state.rack, display.state.walk)
+  }
 }
