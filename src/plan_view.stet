@@ -1,4 +1,5 @@
-// The lists under the map: the bobbins that are flagged, the walk that's under way, and the rounds.
+// The lists around the map: the bobbins that are flagged, the walk that's under way, and the
+// rounds.
 import extra/term_ui as ui
 import extra/tui { Run, Style }
 import ./app { App }

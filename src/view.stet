@@ -14,9 +14,11 @@ const alarm = Style { color: :red, bold: true, reverse: true }
 pub fn show(edit state: App, save: fn([Change]) fails io.Error) {
   loom_status(state)
   if state.warning(ui.elapsed()) is some(warning) { ui.text(warning_text(warning), style: alarm) }
+
+  // The flags go above the map, where a small screen can't cut them off.
+  plan_view.flags(state)
   ui.with_size((_, rows) => {
     rack_panel(state, rows)
-    plan_view.flags(state)
     plan_view.walk(state)
     plan_view.rounds(state)
   })

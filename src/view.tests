@@ -197,3 +197,8 @@ test "whatever is pressed, the rack is what the saved changes make it" (choices:
     expect display.state.forecast == forecast.Forecast.new(display.state.rack, display.state.walk)
   }
 }
+
+test "a flag is seen even on a tiny screen" {
+  var display = Display.new(Job.parse(demo_json), size: (40, 5))
+  expect display.press().contains("1 can't be reached in time  G58")
+}
