@@ -137,3 +137,20 @@ test "changes from a longer log than this one draw a warning" with scenarios {
     expect shows(start_display(), "gone back to row 3")
   })
 }
+
+test "wherever a save fails, the record is whole and has all that the screen counted"
+    with scenarios {
+  operations = each(0..12)
+  with_loom(() => {
+    write_file("loom/changes.csv", one_change)
+    display = start_display()
+    scenarios.set_disk_fault(:error_after(operations), optional: true)
+    display.type_text("\ry")
+    is_counted = shows(display, "2 changed")
+    expect is_counted or shows(display, "Not saved")
+
+    scenarios.power_loss()
+    saved = read_file("loom/changes.csv")
+    expect saved == "{one_change}3,R2,97\n" or (not is_counted and saved == one_change)
+  })
+}
