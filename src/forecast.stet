@@ -74,5 +74,8 @@ fn dues_to_plan(rack: Rack, walk: Walk?, outlooks: [Outlook]) -> List<Due> {
 }
 
 fn due_at(rack: Rack, bobbin: Bobbin, deadline: Int) -> Due {
+  claim result.bobbin == bobbin and result.deadline == deadline
+  claim result.place == bobbin % rack.job.pattern[0].size + 1
+
   Due { bobbin, place: rack.job.column_of(bobbin) + 1, deadline }
 }

@@ -64,6 +64,11 @@ pub fn Rack.outlook(self, bobbin: Bobbin) -> Outlook {
   claim summed(uses, @woven + result.rows_left) - summed(uses, @woven) <= result.left
   claim summed(uses, @woven + result.rows_left + 1) - summed(uses, @woven) > result.left
 
+  // The only bobbin that isn't due is one that lasts to the carpet's end.
+  claim (result.deadline is none)
+    == (@job.repeats is some(repeats)
+      and @woven <= repeats * @job.pattern.size <= @woven + result.rows_left)
+
   // However far along the current row is, the deadline comes before the row that it can't finish.
   claim if result.deadline is some(deadline) {
     deadline == 0 or deadline + @job.loom.row_ms <= result.rows_left * @job.loom.row_ms
