@@ -23,6 +23,11 @@ fn Walk.covers(self, rack: Rack, due: Due) -> Bool {
 // The plan begins at `free_at`, when the attendant is back from any walk.
 pub data Forecast { outlooks: List<Outlook>, free_at: Int, plan: Plan }
 
+// A job with no columns is refused as it's read.
+spec fn place_of(rack: Rack, bobbin: Int) -> Int {
+  if rack.job.pattern.first() is some(row) and row.size > 0 { bobbin % row.size + 1 } else { 0 }
+}
+
 // A walk only counts for a bobbin that has emptied if the attendant isn't overdue.
 spec fn is_on_walk(rack: Rack, walk: Walk?, due: Due) -> Bool {
   walk is some(current)
@@ -41,7 +46,7 @@ pub fn Forecast.new(rack: Rack, walk: Walk? = none) -> Forecast {
   // No bobbin runs out unannounced.
   claim every bobbin, outlook in result.outlooks {
     if outlook.deadline is some(deadline) {
-      is_announced(rack, result.plan, walk, due_at(rack, bobbin, deadline))
+      is_announced(rack, result.plan, walk, Due { bobbin, place: place_of(rack, bobbin), deadline })
     }
   }
 
@@ -59,23 +64,17 @@ pub fn Forecast.new(rack: Rack, walk: Walk? = none) -> Forecast {
 fn dues_to_plan(rack: Rack, walk: Walk?, outlooks: [Outlook]) -> List<Due> {
   claim every bobbin, outlook in outlooks {
     if outlook.deadline is some(deadline) {
-      result.has(due_at(rack, bobbin, deadline))
-        or is_on_walk(rack, walk, due_at(rack, bobbin, deadline))
+      result.has(Due { bobbin, place: place_of(rack, bobbin), deadline })
+        or is_on_walk(rack, walk, Due { bobbin, place: place_of(rack, bobbin), deadline })
     }
   }
 
   var dues = List<Due>()
   for bobbin, outlook in outlooks {
-    due = due_at(rack, bobbin, outlook.deadline else continue)
+    deadline = outlook.deadline else continue
+    due = Due { bobbin, place: rack.job.column_of(bobbin) + 1, deadline }
     if not (walk is some(current) and current.covers(rack, due)) { dues.push(due) }
   }
 
   dues
-}
-
-fn due_at(rack: Rack, bobbin: Bobbin, deadline: Int) -> Due {
-  claim result.bobbin == bobbin and result.deadline == deadline
-  claim result.place == bobbin % rack.job.pattern[0].size + 1
-
-  Due { bobbin, place: rack.job.column_of(bobbin) + 1, deadline }
 }
