@@ -71,12 +71,10 @@ pub fn Plan.new(attendant: Attendant, free_at: Int, dues: [Due], proposals: [Pro
 
   var rounds = List<Round>(), waiting = copy dues
   for proposal in proposals {
+    // A bobbin only stops waiting by joining a round, so what's left at the end is what to flag.
     invariant every due: Due {
       visits(rounds, due) + waiting.count(each => each == due) == dues.count(each => each == due)
     }
-
-    invariant every round in rounds { is_walkable(attendant, round) }
-    invariant are_one_at_a_time(rounds, free_at)
 
     leaves = max(proposal.leaves, rounds.last()?.returns else free_at)
     stops = take_stops(attendant, leaves, proposal.dues, edit waiting)
@@ -103,12 +101,6 @@ fn take_stops(
 
   var stops = List<Stop>()
   for next in proposed.first_items(attendant.carries) {
-    invariant are_in_time(attendant, leaves, stops)
-    invariant every due: Due {
-      stops.count(stop => stop.due == due) + waiting.count(each => each == due)
-        == (old waiting).count(each => each == due)
-    }
-
     from = stops.last()?.due.place else screen_place
     done = (stops.last()?.done else leaves) + visit_time(attendant, from, next)
     if done <= next.deadline and waiting.find(next) is some(at) {

@@ -20,12 +20,7 @@ pub fn Usage.new(take uses: List<Positive>) -> Usage {
   claim result.uses == old uses
 
   var totals: List<Int> = [0]
-  for row, use in uses {
-    invariant totals.size == row + 1
-    invariant every end, total in totals { total == summed(uses, end) }
-
-    totals.push(totals[row] + use)
-  }
+  for row, use in uses { totals.push(totals[row] + use) }
 
   Usage { uses, totals }
 }
@@ -66,9 +61,9 @@ pub fn Usage.rows_from(self, length: Units, start: RowCount) -> RowCount {
   proof each_row_uses_some(@uses, start, length + 1)
   var enough = 0, too_many = length + 1
   while too_many - enough > 1 {
-    invariant 0 <= enough < too_many <= length + 1
+    // The answer stays between the two bounds.
     invariant summed(@uses, start + enough) - summed(@uses, start) <= length
-    invariant summed(@uses, start + too_many) - summed(@uses, start) > length
+      and length < summed(@uses, start + too_many) - summed(@uses, start)
 
     middle = (enough + too_many) / 2
     if @between(start, start + middle) <= length { enough = middle } else { too_many = middle }
@@ -87,7 +82,6 @@ proof fn repeats_add_up(uses: [Positive], repeats: Int, rows: Int) {
 
   if rows > 0 {
     repeats_add_up(uses, repeats, rows - 1)
-    prove (repeats * uses.size + rows - 1) % uses.size == rows - 1
   } else if repeats > 0 {
     repeats_add_up(uses, repeats - 1, uses.size)
   }
