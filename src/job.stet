@@ -54,8 +54,18 @@ pub Job is Json
 
 pub data InvalidJob { reason: Text }
 
+// Every row of the pattern and every shelf of the rack has a place for each column.
+pub spec fn fits_rack(job: Job) -> Bool {
+  job.pattern.size > 0
+    and job.pattern[0].size > 0
+    and job.pattern.all(row => row.size == job.pattern[0].size)
+    and job.colors.all(color => color.lengths.size == job.pattern[0].size)
+}
+
 // Unknown fields are refused, so that a misspelled setting isn't silently left at its default.
 pub fn Job.parse(bytes: [u8]) -> Job {
+  claim if succeeds { fits_rack(result) }
+
   job = json.decode_strict<Job>(bytes) catch e { fail InvalidJob { reason: "{e}" } }
   if job.flaw() is some(reason) { fail InvalidJob { reason } }
   job

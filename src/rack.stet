@@ -1,6 +1,6 @@
 // The yarn on the rack now, which follows from the job, the rows woven and the bobbins changed.
 // There's no clock here, so time by itself can't use any yarn.
-import ./job { Bobbin, Job, Positive, RowCount, Units }
+import ./job { Bobbin, Job, Positive, RowCount, Units, fits_rack }
 import ./yarn { Usage, summed }
 
 // A bobbin was replaced when `row` rows had been woven, and had `leftover` units on it.
@@ -17,6 +17,38 @@ pub data Outlook {
   deadline: Int?,
 }
 
+// The plain meaning of a bobbin's use in one row, read straight from the pattern.
+spec fn use_in_row(job: Job, bobbin: Int, row: Int) -> Int {
+  require is_on_rack(job, bobbin), row >= 0
+
+  columns = job.pattern[0].size
+  shown = job.pattern[row % job.pattern.size][bobbin % columns]
+  if shown == job.colors[bobbin / columns].letter[0] {
+    job.loom.shown_use
+  } else {
+    job.loom.hidden_use
+  }
+}
+
+// Each row from `start` up to `end` is added, one at a time.
+pub spec fn use_between(job: Job, bobbin: Int, start: Int, end: Int) -> Int {
+  require is_on_rack(job, bobbin), start >= 0
+  decreases end - start
+
+  if end <= start { return 0 }
+  use_between(job, bobbin, start, end - 1) + use_in_row(job, bobbin, end - 1)
+}
+
+spec fn is_on_rack(job: Job, bobbin: Int) -> Bool {
+  fits_rack(job) and bobbin >= 0 and bobbin / job.pattern[0].size < job.colors.size
+}
+
+spec fn follows_pattern(job: Job, bobbin: Int, uses: [Positive]) -> Bool {
+  is_on_rack(job, bobbin)
+    and uses.size == job.pattern.size
+    and every row, use in uses { use == use_in_row(job, bobbin, row) }
+}
+
 pub type Rack {
   pub readonly job: Job,
   pub readonly woven: RowCount = 0,
@@ -24,17 +56,26 @@ pub type Rack {
   pub readonly mounted: List<Mounted>,
   pub readonly usages: List<Usage>,
 }
-  claim @mounted.size == @usages.size
+  claim fits_rack(@job) and @mounted.size == @usages.size == @job.colors.size * @job.pattern[0].size
+  claim every bobbin, usage in @usages { follows_pattern(@job, bobbin, usage.uses) }
   claim every each in @mounted { each.since <= @woven }
   claim every change in @changes { change.row <= @woven }
 
 pub fn Rack.new(take job: Job) -> Rack {
+  proved require fits_rack(job)
+
+  claim result.job == old job and result.woven == 0 and result.changes.is_empty()
+
   usages = List.filled_by(job.bobbin_count(), bobbin => Usage.new(uses_of(job, bobbin)))
   mounted = List.filled_by(job.bobbin_count(), bobbin => first_mounted(job, bobbin))
   Rack { job, mounted, usages }
 }
 
 fn uses_of(job: Job, bobbin: Bobbin) -> List<Positive> {
+  proved require is_on_rack(job, bobbin)
+
+  claim follows_pattern(job, bobbin, result)
+
   column = job.column_of(bobbin)
   letter = job.color_of(bobbin).letter[0]
   job.pattern.map(row => if row[column] == letter {
@@ -55,14 +96,20 @@ pub fn Rack.weave_to(edit self, rows: RowCount) {
   @woven = max(@woven, rows)
 }
 
+// The yarn on the bobbin that's mounted now, once `rows` rows of the carpet have been woven.
+pub spec fn left_after(rack: Rack, bobbin: Int, rows: Int) -> Int {
+  require 0 <= bobbin < rack.mounted.size
+
+  mounted = rack.mounted[bobbin]
+  max(mounted.length - use_between(rack.job, bobbin, mounted.since, rows), 0)
+}
+
 pub fn Rack.outlook(self, bobbin: Bobbin) -> Outlook {
   require bobbin < @mounted.size
 
-  spec uses = @usages[bobbin].uses
-  spec used = summed(uses, @woven) - summed(uses, @mounted[bobbin].since)
-  claim result.left == max(@mounted[bobbin].length - used, 0)
-  claim summed(uses, @woven + result.rows_left) - summed(uses, @woven) <= result.left
-  claim summed(uses, @woven + result.rows_left + 1) - summed(uses, @woven) > result.left
+  claim result.left == left_after(self, bobbin, @woven)
+  claim use_between(@job, bobbin, @woven, @woven + result.rows_left) <= result.left
+  claim use_between(@job, bobbin, @woven, @woven + result.rows_left + 1) > result.left
 
   // The only bobbin that isn't due is one that lasts to the carpet's end.
   claim (result.deadline is none)
@@ -74,8 +121,15 @@ pub fn Rack.outlook(self, bobbin: Bobbin) -> Outlook {
     deadline == 0 or deadline + @job.loom.row_ms <= result.rows_left * @job.loom.row_ms
   }
 
+  // Nor is it any sooner than that, or bobbins would be flagged for nothing.
+  claim if result.deadline is some(deadline) {
+    deadline >= 0 and deadline + @job.loom.row_ms >= result.rows_left * @job.loom.row_ms
+  }
+
   left = @left_at(bobbin, @woven)
   rows_left = @usages[bobbin].rows_from(left, @woven)
+  proof sums_agree(@job, bobbin, @usages[bobbin].uses, @woven, @woven + rows_left)
+  proof sums_agree(@job, bobbin, @usages[bobbin].uses, @woven, @woven + rows_left + 1)
   if @rows_to_go() is some(rows) and rows_left >= rows {
     return Outlook { left, rows_left, deadline: none }
   }
@@ -85,6 +139,11 @@ pub fn Rack.outlook(self, bobbin: Bobbin) -> Outlook {
 }
 
 fn Rack.left_at(self, bobbin: Bobbin, row: RowCount) -> Units {
+  require bobbin < @mounted.size and @mounted[bobbin].since <= row
+
+  claim result == left_after(self, bobbin, row)
+
+  proof sums_agree(@job, bobbin, @usages[bobbin].uses, @mounted[bobbin].since, row)
   @usages[bobbin].left_of(@mounted[bobbin].length, @mounted[bobbin].since, row)
 }
 
@@ -94,6 +153,9 @@ pub fn Rack.rows_to_go(self) -> Size? { Size.of((try @job.total_rows()) - @woven
 // Describes replacing a bobbin when `row` rows had been woven, without doing it.
 pub fn Rack.change_at(self, bobbin: Bobbin, row: RowCount) -> Change {
   require bobbin < @mounted.size and @mounted[bobbin].since <= row <= @woven
+
+  claim result.bobbin == bobbin and result.row == row
+  claim result.leftover == left_after(self, bobbin, row)
 
   Change { row, bobbin, leftover: @left_at(bobbin, row) }
 }
@@ -125,4 +187,14 @@ pub fn Rack.undo(edit self) {
   } else {
     first_mounted(@job, undone.bobbin)
   }
+}
+
+proof fn sums_agree(job: Job, bobbin: Int, uses: [Positive], start: Int, end: Int) {
+  require follows_pattern(job, bobbin, uses), 0 <= start <= end
+
+  claim summed(uses, end) - summed(uses, start) == use_between(job, bobbin, start, end)
+
+  decreases end - start
+
+  if start < end { sums_agree(job, bobbin, uses, start, end - 1) }
 }
