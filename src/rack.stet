@@ -49,6 +49,18 @@ spec fn follows_pattern(job: Job, bobbin: Int, uses: [Positive]) -> Bool {
     and every row, use in uses { use == use_in_row(job, bobbin, row) }
 }
 
+// A bobbin is the full one from its latest change, or else the one that the job began with.
+spec fn is_mounted(job: Job, changes: [Change], bobbin: Int, mounted: Mounted) -> Bool {
+  require is_on_rack(job, bobbin)
+
+  columns = job.pattern[0].size
+  color = job.colors[bobbin / columns]
+  match changes.last_where(change => change.bobbin == bobbin) {
+    some(latest) => mounted.length == color.full and mounted.since == latest.row
+    none => mounted.length == color.lengths[bobbin % columns] and mounted.since == 0
+  }
+}
+
 pub type Rack {
   pub readonly job: Job,
   pub readonly woven: RowCount = 0,
@@ -59,7 +71,9 @@ pub type Rack {
   claim fits_rack(@job) and @mounted.size == @usages.size == @job.colors.size * @job.pattern[0].size
   claim every bobbin, usage in @usages { follows_pattern(@job, bobbin, usage.uses) }
   claim every each in @mounted { each.since <= @woven }
-  claim every change in @changes { change.row <= @woven }
+  claim every change in @changes { change.row <= @woven and change.bobbin < @mounted.size }
+  // The job and the record of changes say what's mounted, so a restart finds the same rack.
+  claim every bobbin, each in @mounted { is_mounted(@job, @changes, bobbin, each) }
 
 pub fn Rack.new(take job: Job) -> Rack {
   proved require fits_rack(job)
@@ -91,7 +105,8 @@ fn first_mounted(job: Job, bobbin: Bobbin) -> Mounted {
 
 // Takes the total of rows woven. Yarn can't be unwoven, so a lower total changes nothing.
 pub fn Rack.weave_to(edit self, rows: RowCount) {
-  claim @woven == max(old @woven, rows) and @mounted == old @mounted
+  claim @woven == max(old @woven, rows)
+  claim @job == old @job and @changes == old @changes and @mounted == old @mounted
 
   @woven = max(@woven, rows)
 }
@@ -165,6 +180,7 @@ pub fn Rack.record(edit self, change: Change) {
   require change.bobbin < @mounted.size
 
   claim @changes == old @changes + [change]
+  claim @job == old @job and @woven == max(old @woven, change.row)
   claim @mounted[change.bobbin].length == @job.color_of(change.bobbin).full
   claim @mounted[change.bobbin].since == change.row
   claim every bobbin, each in old @mounted { bobbin == change.bobbin or @mounted[bobbin] == each }
@@ -180,6 +196,12 @@ fn mounted_by(job: Job, change: Change) -> Mounted {
 
 // Takes back the latest change, as if its bobbin had stayed on the rack all along.
 pub fn Rack.undo(edit self) {
+  claim @changes == (old @changes)[..max(old @changes.size - 1, 0)]
+  claim @job == old @job and @woven == old @woven
+  claim every bobbin, each in old @mounted {
+    (old @changes).last()?.bobbin == bobbin or @mounted[bobbin] == each
+  }
+
   undone = @changes.pop() else return
   earlier = @changes.last_where(change => change.bobbin == undone.bobbin)
   @mounted[undone.bobbin] = if earlier is some(change) {
