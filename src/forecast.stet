@@ -1,6 +1,6 @@
 // Every bobbin's outlook, and the plan for those that are due.
 import ./job { Bobbin, RowCount }
-import ./plan { Due, Plan, are_one_at_a_time, is_walkable, is_within_reach, visits }
+import ./plan { Due, Plan, are_one_at_a_time, can_reach, is_walkable, is_within_reach, visits }
 import ./rack { Outlook, Rack }
 import ./rounds
 
@@ -10,6 +10,8 @@ pub data Walk { bobbins: List<Bobbin>, row: RowCount, duration: Int }
 
 // This is negative once the attendant is overdue.
 pub fn Walk.time_left(self, rack: Rack) -> Int {
+  claim result == time_left_on(self, rack)
+
   @duration - (rack.woven - @row) * rack.job.loom.row_ms
 }
 
@@ -23,36 +25,39 @@ fn Walk.covers(self, rack: Rack, due: Due) -> Bool {
 // The plan begins at `free_at`, when the attendant is back from any walk.
 pub data Forecast { outlooks: List<Outlook>, free_at: Int, plan: Plan }
 
-// A job with no columns is refused as it's read.
-spec fn place_of(rack: Rack, bobbin: Int) -> Int {
-  if rack.job.pattern.first() is some(row) and row.size > 0 { bobbin % row.size + 1 } else { 0 }
+spec fn time_left_on(walk: Walk, rack: Rack) -> Int {
+  walk.row * rack.job.loom.row_ms + walk.duration - rack.woven * rack.job.loom.row_ms
 }
 
-// A walk only counts for a bobbin that has emptied if the attendant isn't overdue.
+// An overdue walk only counts for a bobbin that could still be reached from the screen.
 spec fn is_on_walk(rack: Rack, walk: Walk?, due: Due) -> Bool {
   walk is some(current)
     and current.bobbins.has(due.bobbin)
-    and (current.time_left(rack) >= 0 or due.deadline > 0)
+    and (time_left_on(current, rack) >= 0 or can_reach(rack.job.attendant, 0, due))
 }
 
-spec fn is_announced(rack: Rack, plan: Plan, walk: Walk?, due: Due) -> Bool {
-  visits(plan.rounds, due) > 0 or plan.flagged.has(due) or is_on_walk(rack, walk, due)
+// This is a bobbin that's due, with its own place and deadline, and that no walk is seeing to.
+spec fn needs_planning(rack: Rack, walk: Walk?, outlooks: [Outlook], due: Due) -> Bool {
+  due.bobbin < outlooks.size
+    and outlooks[due.bobbin].deadline == due.deadline
+    and due.place == due.bobbin % rack.job.pattern[0].size + 1
+    and not is_on_walk(rack, walk, due)
 }
 
 pub fn Forecast.new(rack: Rack, walk: Walk? = none) -> Forecast {
   claim result.outlooks.size == rack.mounted.size
   claim every bobbin, outlook in result.outlooks { outlook == rack.outlook(bobbin) }
 
-  // No bobbin runs out unannounced.
-  claim every bobbin, outlook in result.outlooks {
-    if outlook.deadline is some(deadline) {
-      is_announced(rack, result.plan, walk, Due { bobbin, place: place_of(rack, bobbin), deadline })
-    }
+  // No bobbin runs out unannounced. Each is in one round or has one flag, and nothing else does.
+  claim every due: Due {
+    visits(result.plan.rounds, due) + result.plan.flagged.count(each => each == due)
+      == if needs_planning(rack, walk, result.outlooks, due) { 1 } else { 0 }
   }
 
   claim every round in result.plan.rounds { is_walkable(rack.job.attendant, round) }
-  claim result.free_at >= 0 and are_one_at_a_time(result.plan.rounds, result.free_at)
-  claim if walk is some(current) { result.free_at >= current.time_left(rack) }
+  claim are_one_at_a_time(result.plan.rounds, result.free_at)
+  claim result.free_at
+    == if walk is some(current) { max(time_left_on(current, rack), 0) } else { 0 }
 
   outlooks = List.filled_by(rack.mounted.size, bobbin => rack.outlook(bobbin))
   dues = dues_to_plan(rack, walk, outlooks)
@@ -62,15 +67,18 @@ pub fn Forecast.new(rack: Rack, walk: Walk? = none) -> Forecast {
 }
 
 fn dues_to_plan(rack: Rack, walk: Walk?, outlooks: [Outlook]) -> List<Due> {
-  claim every bobbin, outlook in outlooks {
-    if outlook.deadline is some(deadline) {
-      result.has(Due { bobbin, place: place_of(rack, bobbin), deadline })
-        or is_on_walk(rack, walk, Due { bobbin, place: place_of(rack, bobbin), deadline })
-    }
+  claim every due: Due {
+    result.count(each => each == due)
+      == if needs_planning(rack, walk, outlooks, due) { 1 } else { 0 }
   }
 
   var dues = List<Due>()
   for bobbin, outlook in outlooks {
+    invariant every due: Due {
+      dues.count(each => each == due)
+        == if due.bobbin < bobbin and needs_planning(rack, walk, outlooks, due) { 1 } else { 0 }
+    }
+
     deadline = outlook.deadline else continue
     due = Due { bobbin, place: rack.job.column_of(bobbin) + 1, deadline }
     if not (walk is some(current) and current.covers(rack, due)) { dues.push(due) }

@@ -24,7 +24,13 @@ pub fn visit_time(attendant: Attendant, from: Size, due: Due) -> Int {
 
 // Returns whether there's time for this bobbin if the attendant goes to it before any other.
 pub fn is_within_reach(attendant: Attendant, free_at: Int, due: Due) -> Bool {
+  claim result == can_reach(attendant, free_at, due)
+
   free_at + visit_time(attendant, screen_place, due) <= due.deadline
+}
+
+pub spec fn can_reach(attendant: Attendant, leaves: Int, due: Due) -> Bool {
+  leaves + due.place * attendant.step_ms + attendant.change_ms <= due.deadline
 }
 
 spec fn steps_between(a: Int, b: Int) -> Int { max(a - b, b - a) }
@@ -109,4 +115,24 @@ fn take_stops(
   }
 
   stops
+}
+
+// A bobbin that's called out of reach really is, since no round at all could change it in time.
+pub proof fn no_round_saves(attendant: Attendant, free_at: Int, due: Due, round: Round) {
+  require not can_reach(attendant, free_at, due)
+  require is_walkable(attendant, round) and round.leaves >= free_at
+
+  claim every stop in round.stops { stop.due != due }
+
+  prove every at, stop in round.stops { stop.due != due } by {
+    no_way_is_quicker(attendant, round.leaves, round.stops, at)
+  }
+}
+
+proof fn no_way_is_quicker(attendant: Attendant, leaves: Int, stops: [Stop], at: Int) {
+  require are_in_time(attendant, leaves, stops), 0 <= at < stops.size
+
+  claim stops[at].done >= leaves + stops[at].due.place * attendant.step_ms + attendant.change_ms
+
+  if at > 0 { no_way_is_quicker(attendant, leaves, stops, at - 1) }
 }
