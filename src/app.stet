@@ -29,6 +29,9 @@ pub type App {
   log_failure: Text? = none,
   last_moved: Duration = 0s,
 }
+  // The forecast on the screen is always the one for the present rack and walk.
+  claim @forecast == Forecast.new(@rack, @walk)
+  claim @rack.woven >= @log.highest_row
 
 pub fn App.new(take rack: Rack) -> App {
   App { forecast: Forecast.new(rack), rack, log: LoomLog.new() }
@@ -42,13 +45,11 @@ pub fn App.follow(edit self, log: LoomLog, now: Duration) {
   (@log, @log_failure) = (log, none)
   if log.highest_row > @rack.woven {
     @rack.weave_to(log.highest_row)
-    @refresh()
+    @forecast = Forecast.new(@rack, @walk)
   }
 }
 
 pub fn App.lose_log(edit self, take reason: Text) { @log_failure = reason }
-
-fn App.refresh(edit self) { @forecast = Forecast.new(@rack, @walk) }
 
 // Returns the first reason not to trust the forecast.
 pub fn App.warning(self, now: Duration) -> Warning? {
@@ -116,12 +117,12 @@ pub fn App.set_off(edit self) {
     duration: round.returns - round.leaves,
   }
 
-  @refresh()
+  @forecast = Forecast.new(@rack, @walk)
 }
 
 pub fn App.call_off(edit self) {
   @walk = none
-  @refresh()
+  @forecast = Forecast.new(@rack, @walk)
 }
 
 pub fn App.ask_about_selected(edit self) { @question = :record([@change_of(@selected)]) }
@@ -176,13 +177,13 @@ fn App.record(edit self, changes: [Change], save: fn([Change]) fails io.Error) {
     if walk.bobbins.is_empty() { @walk = none }
   }
 
-  @refresh()
+  @forecast = Forecast.new(@rack, @walk)
   @select_most_urgent()
 }
 
 fn App.undo(edit self, latest: Change, save: fn([Change]) fails io.Error) {
   save(@rack.changes[..@rack.changes.size - 1])
   @rack.undo()
-  @refresh()
+  @forecast = Forecast.new(@rack, @walk)
   @selected = latest.bobbin
 }
