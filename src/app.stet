@@ -31,7 +31,24 @@ pub type App {
 }
   // The forecast on the screen is always the one for the present rack and walk.
   claim @forecast == Forecast.new(@rack, @walk)
+  claim every round in @forecast.plan.rounds {
+    every stop in round.stops { stop.due.bobbin < @rack.mounted.size }
+  }
   claim @rack.woven >= @log.highest_row
+  claim if @question is some(:undo(latest)) { @rack.changes.last() == latest }
+  claim if @walk is some(walk) {
+    walk.row <= @rack.woven and every bobbin in walk.bobbins {
+      bobbin < @rack.mounted.size and @rack.mounted[bobbin].since <= walk.row
+    }
+  }
+  // A walk was timed for the bobbins that were mounted at its start, so it never covers others.
+  claim every method {
+    if (old @walk) is some(before) and @walk is some(walk) {
+      walk.row == before.row and walk.duration == before.duration and every bobbin in walk.bobbins {
+        before.bobbins.has(bobbin) and @rack.mounted[bobbin] == (old @rack.mounted)[bobbin]
+      }
+    }
+  }
 
 pub fn App.new(take rack: Rack) -> App {
   App { forecast: Forecast.new(rack), rack, log: LoomLog.new() }
@@ -156,34 +173,44 @@ pub fn App.confirm(edit self, save: fn([Change]) fails io.Error) {
   }
 
   question = @question else return
-  {
-    match question {
-      :record(changes) => @record(changes, save)
-      :undo(change) => @undo(change, save)
-    }
-  } catch e {
+  record = match question {
+    :record(changes) => @rack.changes + changes
+    :undo(_) => copy @rack.changes[..@rack.changes.size - 1]
+  }
+
+  save(record) catch e {
     @save_failure = "{e}"
     return
   }
 
   @dismiss()
+  match question {
+    :record(changes) => @record(changes)
+    :undo(latest) => @undo(latest)
+  }
 }
 
-fn App.record(edit self, changes: [Change], save: fn([Change]) fails io.Error) {
-  save(@rack.changes + changes)
-  for change in changes { @rack.record(change) }
-  if edit @walk is some(walk) {
-    walk.bobbins.retain(bobbin => not changes.any(change => change.bobbin == bobbin))
-    if walk.bobbins.is_empty() { @walk = none }
-  }
+fn App.record(edit self, changes: [Change]) {
+  proved require @question is none
 
+  for change in changes { @rack.record(change) }
+  take_off_walk(edit @walk, changes)
   @forecast = Forecast.new(@rack, @walk)
   @select_most_urgent()
 }
 
-fn App.undo(edit self, latest: Change, save: fn([Change]) fails io.Error) {
-  save(@rack.changes[..@rack.changes.size - 1])
+fn App.undo(edit self, latest: Change) {
+  proved require @question is none and @rack.changes.last() == latest
+
   @rack.undo()
+  take_off_walk(edit @walk, [latest])
   @forecast = Forecast.new(@rack, @walk)
   @selected = latest.bobbin
+}
+
+// A walk ends when it has no bobbin left.
+fn take_off_walk(edit walk: Walk?, changes: [Change]) {
+  edit current = walk else return
+  current.bobbins.retain(bobbin => not changes.any(change => change.bobbin == bobbin))
+  if current.bobbins.is_empty() { walk = none }
 }

@@ -49,6 +49,22 @@ test "a finished carpet is no worry, unless the loom weaves on" {
   expect app.warning(1h) == :past_the_end
 }
 
+test "a walk can't hide a bobbin that an undo has brought back" {
+  // R1 is all but empty, and is taken for changed. Its replacement is short, so it's next again.
+  var job = sample_job()
+  job.colors[0].full = 210
+  var app = App.new(Rack.new(job))
+  app.hear("row 29\n")
+  app.ask_about_selected()
+  app.confirm(_ => {})
+  app.set_off()
+  expect app.walk?.bobbins.has(0) == true and app.forecast.plan.flagged.is_empty()
+
+  app.ask_about_undo()
+  app.confirm(_ => {})
+  expect app.forecast.plan.flagged == [Due { bobbin: 0, place: 1, deadline: 0 }]
+}
+
 // An attendant obeys the screen for a whole carpet, beside a real rack that the app can't see.
 test "an attendant who follows the rounds never lets a bobbin run out" {
   job = Job.parse(small_carpet)

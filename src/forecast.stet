@@ -54,7 +54,11 @@ pub fn Forecast.new(rack: Rack, walk: Walk? = none) -> Forecast {
       == if needs_planning(rack, walk, result.outlooks, due) { 1 } else { 0 }
   }
 
-  claim every round in result.plan.rounds { is_walkable(rack.job.attendant, round) }
+  claim every round in result.plan.rounds {
+    is_walkable(rack.job.attendant, round)
+      and every stop in round.stops { needs_planning(rack, walk, result.outlooks, stop.due) }
+  }
+
   claim are_one_at_a_time(result.plan.rounds, result.free_at)
   claim result.free_at
     == if walk is some(current) { max(time_left_on(current, rack), 0) } else { 0 }
