@@ -5,7 +5,7 @@ import ./forecast { Forecast, Walk }
 import ./job { Bobbin }
 import ./loom_log { LoomLog }
 import ./plan { Due }
-import ./rack { Change, Rack }
+import ./rack { Change, Rack, left_after }
 
 pub type Warning =
   | unreadable_log(Text)
@@ -17,6 +17,18 @@ pub type Warning =
 // What the attendant is asked to confirm. Its changes are fixed when it's put, so a row that's
 // woven meanwhile can't alter what's agreed to.
 pub type Question = record(List<Change>) | undo(Change)
+
+// However long a question stays open, it's about the bobbins that are mounted and their real yarn.
+spec fn is_true_of(rack: Rack, question: Question) -> Bool {
+  match question {
+    :record(changes) => every change in changes {
+      change.bobbin < rack.mounted.size
+        and rack.mounted[change.bobbin].since <= change.row <= rack.woven
+        and change.leftover == left_after(rack, change.bobbin, change.row)
+    }
+    :undo(latest) => rack.changes.last() == latest
+  }
+}
 
 pub type App {
   pub readonly rack: Rack,
@@ -35,7 +47,7 @@ pub type App {
     every stop in round.stops { stop.due.bobbin < @rack.mounted.size }
   }
   claim @rack.woven >= @log.highest_row
-  claim if @question is some(:undo(latest)) { @rack.changes.last() == latest }
+  claim if @question is some(question) { is_true_of(@rack, question) }
   claim if @walk is some(walk) {
     walk.row <= @rack.woven and every bobbin in walk.bobbins {
       bobbin < @rack.mounted.size and @rack.mounted[bobbin].since <= walk.row
@@ -142,9 +154,30 @@ pub fn App.call_off(edit self) {
   @forecast = Forecast.new(@rack, @walk)
 }
 
-pub fn App.ask_about_selected(edit self) { @question = :record([@change_of(@selected)]) }
+// Only a bobbin on the walk is dated back.
+spec fn is_change_of(app: App, bobbin: Bobbin, change: Change) -> Bool {
+  change.bobbin == bobbin and match app.walk {
+    some(walk) if walk.bobbins.has(bobbin) => change.row == walk.row
+    else => change.row == app.rack.woven
+  }
+}
+
+pub fn App.ask_about_selected(edit self) {
+  claim @question is some(:record([change])) and is_change_of(self, @selected, change)
+  claim self == App { ..old self, question: @question }
+
+  @question = :record([@change_of(@selected)])
+}
 
 pub fn App.ask_about_walk(edit self) {
+  claim if @walk is some(walk) {
+    @question is some(:record(changes))
+      and changes.size == walk.bobbins.size
+      and every at, change in changes { is_change_of(self, walk.bobbins[at], change) }
+  }
+
+  claim self == App { ..old self, question: @question }
+
   if @walk is some(walk) {
     @question = :record(walk.bobbins.map(bobbin => @change_of(bobbin)))
   }
@@ -166,11 +199,28 @@ pub fn App.dismiss(edit self) { (@question, @save_failure) = (none, none) }
 // `save` is given the whole record of changes. If it fails, the question stays open, and the
 // forecast stays as it was.
 pub fn App.confirm(edit self, save: fn([Change]) fails io.Error) {
+  claim if old @question is none { self == old self and save_record never called }
   claim if @question is not none {
-    @rack.changes == old @rack.changes
-      and @rack.mounted == old @rack.mounted
-      and @forecast == old @forecast
+    save_record failed _
+      and @save_failure is not none
+      and self == App { ..old self, save_failure: @save_failure }
   }
+
+  // A question is only closed by a save, and what was saved is the record that the rack then has.
+  claim if old @question is not none and @question is none {
+    save_record never failed and last save_record(saved, _) returned _ and saved == @rack.changes
+  }
+
+  // That record differs by just what was agreed to.
+  claim if old @question is some(:record(changes)) and @question is none {
+    @rack.changes == old @rack.changes + changes
+  }
+
+  claim if old @question is some(:undo(latest)) and @question is none {
+    @rack.changes + [latest] == old @rack.changes
+  }
+
+  claim @rack.job == old @rack.job and @rack.woven == old @rack.woven
 
   question = @question else return
   record = match question {
@@ -178,7 +228,7 @@ pub fn App.confirm(edit self, save: fn([Change]) fails io.Error) {
     :undo(_) => copy @rack.changes[..@rack.changes.size - 1]
   }
 
-  save(record) catch e {
+  save_record(record, save) catch e {
     @save_failure = "{e}"
     return
   }
@@ -190,8 +240,12 @@ pub fn App.confirm(edit self, save: fn([Change]) fails io.Error) {
   }
 }
 
+// A claim can't name a closure's calls, so it names this function's.
+fn save_record(record: [Change], save: fn([Change]) fails io.Error) { save(record) }
+
 fn App.record(edit self, changes: [Change]) {
   proved require @question is none
+  proved require every change in changes { change.row <= @rack.woven }
 
   for change in changes { @rack.record(change) }
   take_off_walk(edit @walk, changes)

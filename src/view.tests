@@ -164,6 +164,15 @@ test "a round that's under way stays put, and its changes date from setting off"
     == [Change { row: 27, bobbin: 1, leftover: 73 }, Change { row: 27, bobbin: 3, leftover: 492 }]
 }
 
+test "a bobbin that isn't on the walk dates from the row at which it's acknowledged" {
+  var display = Display.new(sample_job(), "row 3\n")
+  expect display.press(" ").contains("Under way, back in 7s  R1")
+  display.hear("row 6\n")
+  _ = display.press(right + "\ry")
+  expect display.saved == [Change { row: 6, bobbin: 1, leftover: 94 }]
+  expect display.state.walk?.bobbins == [0]
+}
+
 test "what's left of a round that's called off goes back in the plan" {
   var display = Display.new(Job { ..sample_job(), repeats: 100 })
   expect display.press("\ry \ry").contains("Under way, back in 14s  B1")
