@@ -53,6 +53,11 @@ pub type App {
       bobbin < @rack.mounted.size and @rack.mounted[bobbin].since <= walk.row
     }
   }
+  // Only the log takes yarn, and only a yes changes a bobbin.
+  claim every method except [follow] { @rack.woven == old @rack.woven }
+  claim every method except [confirm, record, undo] {
+    @rack.changes == old @rack.changes and @rack.mounted == old @rack.mounted
+  }
   // A walk was timed for the bobbins that were mounted at its start, so it never covers others.
   claim every method {
     if (old @walk) is some(before) and @walk is some(walk) {
@@ -138,6 +143,15 @@ pub fn App.step_selection(edit self, step: Int) {
 
 // Starts the next round, which may be before its time.
 pub fn App.set_off(edit self) {
+  claim if old @walk is none and (old @forecast).plan.rounds.first() is some(round) {
+    @walk is some(walk)
+      and walk.bobbins == round.stops.map(stop => stop.due.bobbin)
+      and walk.row == @rack.woven
+      and walk.duration == round.returns - round.leaves
+  } else {
+    self == old self
+  }
+
   if @walk is not none { return }
   round = @forecast.plan.rounds.first() else return
   @walk = Walk {
@@ -247,6 +261,9 @@ fn App.record(edit self, changes: [Change]) {
   proved require @question is none
   proved require every change in changes { change.row <= @rack.woven }
 
+  claim @rack.changes == old @rack.changes + changes
+  claim @rack.job == old @rack.job and @question is none
+
   for change in changes { @rack.record(change) }
   take_off_walk(edit @walk, changes)
   @forecast = Forecast.new(@rack, @walk)
@@ -255,6 +272,9 @@ fn App.record(edit self, changes: [Change]) {
 
 fn App.undo(edit self, latest: Change) {
   proved require @question is none and @rack.changes.last() == latest
+
+  claim @rack.changes + [latest] == old @rack.changes
+  claim @rack.job == old @rack.job and @question is none
 
   @rack.undo()
   take_off_walk(edit @walk, [latest])

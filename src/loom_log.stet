@@ -11,12 +11,14 @@ pub type LoomLog {
   line_count: Size = 0,
   unfinished_line: List<u8> = [],
 }
+  claim @latest_row <= @highest_row
+  claim every method { @highest_row >= old @highest_row }
 
 pub fn LoomLog.new() -> LoomLog { LoomLog {} }
 
 // A line counts once its newline has come, since `row 12` may be the start of `row 123`.
 pub fn LoomLog.push(edit self, bytes: [u8]) {
-  claim @highest_row >= old @highest_row
+  claim if not bytes.has('\n') { @highest_row == old @highest_row }
 
   for byte in bytes {
     if byte == '\n' {
@@ -28,6 +30,10 @@ pub fn LoomLog.push(edit self, bytes: [u8]) {
 }
 
 fn LoomLog.read_line(edit self, line: [u8]) {
+  // Stopping, starting and nonsense weave nothing, and a total that's repeated adds nothing.
+  claim @highest_row == max(old @highest_row, parse_row(line) else 0)
+  claim if parse_row(line) is some(row) { @latest_row == row and @bad_line is none }
+
   @line_count += 1
   if line == "stop" {
     @is_running = false
@@ -42,6 +48,8 @@ fn LoomLog.read_line(edit self, line: [u8]) {
 }
 
 fn parse_row(line: [u8]) -> RowCount? {
+  claim if result is not none { line.starts_with("row ") }
+
   digits = try line.strip_prefix("row ")
   RowCount.of(try digits.parse_digits(10))
 }
