@@ -58,6 +58,10 @@ pub type App {
   claim every method except [confirm, record, undo] {
     @rack.changes == old @rack.changes and @rack.mounted == old @rack.mounted
   }
+  // No key can silence a warning.
+  claim every method except [follow, lose_log] {
+    @log == old @log and @log_failure == old @log_failure and @last_moved == old @last_moved
+  }
   // A walk was timed for the bobbins that were mounted at its start, so it never covers others.
   claim every method {
     if (old @walk) is some(before) and @walk is some(walk) {
@@ -74,6 +78,14 @@ pub fn App.new(take rack: Rack) -> App {
 pub fn App.follow(edit self, log: LoomLog, now: Duration) {
   // Only a new row uses yarn, however much time goes by.
   claim @rack.woven == max(old @rack.woven, log.highest_row) and @rack.mounted == old @rack.mounted
+  claim @log == log and @log_failure is none
+
+  // While the loom runs, only a different row ends its silence.
+  claim if (old @log).is_running and log.latest_row == (old @log).latest_row {
+    @last_moved == old @last_moved
+  } else {
+    @last_moved == now
+  }
 
   if log.latest_row != @log.latest_row or not @log.is_running { @last_moved = now }
   (@log, @log_failure) = (log, none)
@@ -83,10 +95,30 @@ pub fn App.follow(edit self, log: LoomLog, now: Duration) {
   }
 }
 
-pub fn App.lose_log(edit self, take reason: Text) { @log_failure = reason }
+pub fn App.lose_log(edit self, take reason: Text) {
+  claim self == App { ..old self, log_failure: old reason }
+
+  @log_failure = reason
+}
+
+// Three rows' time has gone by with no new row, and at least 10 seconds.
+spec fn has_gone_quiet(app: App, now: Duration) -> Bool {
+  app.log.is_running
+    and app.rack.job.total_rows() != app.rack.woven
+    and now - app.last_moved > 10s
+    and now - app.last_moved > Duration.from_ms(app.rack.job.loom.row_ms) * 3
+}
 
 // Returns the first reason not to trust the forecast.
 pub fn App.warning(self, now: Duration) -> Warning? {
+  // The screen warns whenever one of these is so, and never otherwise.
+  claim (result is not none)
+    == (@log_failure is not none
+      or @log.bad_line is not none
+      or @log.latest_row != @rack.woven
+      or has_gone_quiet(self, now)
+      or (@rack.job.repeats is some(repeats) and @rack.woven > repeats * @rack.job.pattern.size))
+
   if @log_failure is some(reason) { return :unreadable_log(reason) }
   if @log.bad_line is some(line) { return :bad_line(line) }
   if @log.latest_row < @rack.woven { return :log_behind(@log.latest_row) }

@@ -29,6 +29,14 @@ test "a running loom that logs nothing for three rows is a worry" {
   expect app.warning(40s) is none
 }
 
+test "a fast loom is given 10 seconds before its silence is a worry" {
+  var job = sample_job()
+  job.loom.row_ms = each(1, 1000, 3333)
+  var app = App.new(Rack.new(job))
+  app.hear("row 3\n", 5s)
+  expect app.warning(15s) is none and app.warning(15_001ms) == :quiet_for(10_001ms)
+}
+
 test "a log that goes back, is garbled or can't be read is a worry until it recovers" {
   var app = sample_app()
   app.hear("row 5\nrow 2\n")

@@ -46,6 +46,12 @@ fn changes_path(folder: Path) -> Path { "{folder}/changes.csv" }
 
 // The loom won't wait for its log, so a failure is shown and the display carries on.
 fn follow_log(edit file: LogFile, edit state: App, now: Duration) {
+  claim if LogFile.catch_up returned _ {
+    state.log == file.log
+  } else {
+    state.warning(now) is some(:unreadable_log(_))
+  }
+
   file.catch_up() catch e { return state.lose_log("{e}") }
   state.follow(file.log, now)
 }

@@ -59,6 +59,18 @@ test "a log that's removed, replaced or silent is noticed" with scenarios {
   })
 }
 
+test "the log is still followed while a question is open" with scenarios {
+  with_loom(() => {
+    display = start_display()
+    display.type_text("\r")
+    expect shows(display, "Replaced with a full bobbin?")
+    loom_writes("row 29\n")
+    expect shows(display, "1 can't be reached in time  R1")
+    display.type_text("y")
+    expect shows(display, "1 changed") and read_file("loom/changes.csv") == one_change
+  })
+}
+
 test "Ctrl-C isn't a success" with scenarios {
   with_loom(() => {
     display = start_display()

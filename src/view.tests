@@ -45,6 +45,17 @@ test "the top line says what the loom is doing" {
   expect display.press().starts_with(" FINISHED  1,200 of 1,200 rows woven")
 }
 
+test "each worry about the log is put on the screen" {
+  (log, warning) = each(
+    ("row 2\nrow x\n", "may be stale. Line 2 of the log makes no sense."),
+    ("row 5\nrow 2\n", "may be wrong. The log has gone back to row 2."),
+    ("row 7\n", "The loom has woven past the end of the carpet."),
+  )
+
+  var display = Display.new(Job { ..sample_job(), repeats: 2 }, log)
+  expect display.press().contains(warning) and display.press("\r").contains(warning)
+}
+
 test "the map marks each bobbin by the time that it has left" {
   var display = Display.new(Job { ..sample_job(), repeats: 400 })
   screen = display.press(down + end)
