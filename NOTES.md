@@ -32,6 +32,8 @@
 - Saving a bobbin comes before the margin, short walks and a small leftover. When not all can be
   saved, the plan tries for the most bobbins, and not for the most urgent.
 - The count of woven rows never goes back. If the log's does, the screen warns until it catches up.
+- A log that's cut, replaced or rewritten is read again from its top. A rewrite in place goes unnoticed
+  only if it makes the log longer and leaves the last 256 bytes that were read where they were.
 - A stopped loom may start at any moment, so the plan and its flags assume that it does.
 - A running loom counts as quiet after three rows' time with no new row, and at least 10 seconds.
 - A change mounts a full bobbin of that color. Any bobbin may be changed, due or not.
