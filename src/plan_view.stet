@@ -11,17 +11,9 @@ import ./wording { time_text }
 const max_names_flagged = 12
 
 pub fn flags(state: App) {
-  flagged = state.forecast.plan.flagged.sorted_by(due => due.deadline)
-  flag_line(
-    state,
-    "can't be reached in time",
-    flagged.filter(due => not state.is_within_reach(due)),
-  )
-  flag_line(
-    state,
-    "can't be fitted in with the others",
-    flagged.filter(due => state.is_within_reach(due)),
-  )
+  flagged = state.flags()
+  flag_line(state, "can't be reached in time", flagged.out_of_reach)
+  flag_line(state, "can't be fitted in with the others", flagged.crowded_out)
 }
 
 // The count comes first, so that it's there even if the names don't all fit.

@@ -119,6 +119,39 @@ test "a flag says why the bobbin can't be saved" {
   expect screen.contains("! 1 can't be fitted in with the others  B3 (10s)")
 }
 
+test "a flag's reason allows for the walk that's under way" {
+  // R1 and R2 are both due in 10 seconds, and there's only time for one of them.
+  var job = sample_job()
+  job.colors[0].lengths = [20, 2, 8000]
+  var display = Display.new(job)
+  expect display.press().contains("! 1 can't be fitted in with the others  R2 (10s)")
+  screen = display.press(" ")
+  expect screen.contains("! 1 can't be reached in time  R2 (10s)") and not screen.contains("fitted")
+}
+
+test "a long list of flags has their full count, and names the most urgent" {
+  // The far end is due first, and nothing can be changed in time.
+  count = each(12, 13, 20)
+  var job = Job { ..sample_job(), pattern: ["R".repeat(count)], repeats: 100 }
+  job.attendant.change_ms = 600_000
+  job.colors[0].lengths = List.filled_by(count, column => 10 * (count - column))
+  job.colors[1].lengths = List.filled(count, 7000)
+  var display = Display.new(job, size: (200, 24))
+  names = List.filled_by(12, at => "R{count - at} ({time_text(at * 10_000)})").join(" ")
+  more = if count > 12 { " …" } else { "" }
+  expect display.press().lines()[1].trim() == "! {count} can't be reached in time  {names}{more}"
+}
+
+test "it says to leave now only in the last second" {
+  // R1's round would leave at 264 seconds with the usual margin of 20.
+  (margin_ms, text) = each((264_000, "20s"), (283_000, "1s"), (283_001, "now"), (290_000, "now"))
+  var job = Job { ..sample_job(), repeats: 11 }
+  job.attendant.margin_ms = margin_ms
+  var display = Display.new(job)
+  screen = display.press()
+  expect screen.contains("next: {text} ") and screen.contains("1 {text.pad_start(9)}      7s  R1")
+}
+
 test "n and p go through the bobbins that need changing, flagged ones first" {
   var display = Display.new(Job { ..sample_job(), repeats: 100 }, "row 29\n")
   expect display.press(right + right + "n").contains("◆ R1")
