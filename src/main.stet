@@ -27,7 +27,15 @@ const time_to_stop = 5s
 
 type Failure { message: LogLine }
 
+// Nothing else writes a file, so the job and the loom's log are never touched.
+claim never uses files except [files.read, io.lock, save_changes]
+
 fn load(folder: Path) -> Rack {
+  // The next save would erase any change that's left out.
+  claim if succeeds {
+    every changes_file.parse(_, _) returned changes { result.changes == changes }
+  }
+
   job = Job.parse(io.read("{folder}/job.json")) catch InvalidJob(invalid) {
     fail Failure { message: "job.json: {system.unquoted_line(invalid.reason)}" }
   }
@@ -40,6 +48,16 @@ fn load(folder: Path) -> Rack {
 
   for change in changes { rack.record(change) }
   rack
+}
+
+fn save_changes(folder: Path, job: Job, changes: [Change]) {
+  claim if succeeds {
+    last io.save(_, text, durable) returned _
+      and durable
+      and text == changes_file.format(job, changes).bytes
+  }
+
+  io.save(changes_path(folder), changes_file.format(job, changes))
 }
 
 fn changes_path(folder: Path) -> Path { "{folder}/changes.csv" }
@@ -72,10 +90,7 @@ fn run(folder: Path) -> ui.Ending {
       ui.Options { uses_mouse: false },
       (edit provider) => with ui.View = edit provider {
         if ui.every("poll", poll_interval) { follow_log(edit log, edit state, ui.elapsed()) }
-        view.show(
-          edit state,
-          changes => io.save(changes_path(folder), changes_file.format(job, changes)),
-        )
+        view.show(edit state, changes => save_changes(folder, job, changes))
       },
     )
   }) catch e {

@@ -143,6 +143,34 @@ test "a damaged record of changes is left alone" with scenarios {
   })
 }
 
+test "a record that can't be read isn't taken for an empty one" with scenarios {
+  with_loom(() => {
+    write_file("loom/changes.csv", concat([one_change, [0xff]]))
+    result = run_command("loom")
+    expect result.exit_code == 1 and result.stderr.contains("changes.csv")
+  })
+}
+
+test "a long record is kept whole and in order, through a change, a restart and an undo"
+    with scenarios {
+  // A change on a walk is dated back, so the rows needn't rise.
+  earlier = one_change + "2,B2,5\n1,B3,7\n".repeat(600)
+  with_loom(() => {
+    write_file("loom/changes.csv", earlier)
+    display = start_display()
+    display.type_text("\ry")
+    expect shows(display, "1,202 changed, with 7,486 left over")
+    scenarios.power_loss()
+    expect read_file("loom/changes.csv") == "{earlier}3,R2,97\n"
+
+    again = start_display()
+    again.type_text("uy")
+    expect shows(again, "1,201 changed") and shows(again, "◆ R2 red · 97 left")
+    scenarios.power_loss()
+    expect read_file("loom/changes.csv") == earlier
+  })
+}
+
 test "changes from a longer log than this one draw a warning" with scenarios {
   with_loom(() => {
     write_file("loom/changes.csv", "row,bobbin,leftover\n500,R1,0\n")
