@@ -1,6 +1,6 @@
 // A Session runs the view with no terminal.
 import ./forecast
-import ./job { Job }
+import ./job { Attendant, Color, Job }
 import ./rack { Rack }
 import ./samples { sample_job }
 
@@ -27,13 +27,20 @@ fn Display.hear(edit self, lines: Str) {
 }
 
 // Returns the screen after these keys are typed.
-fn Display.press(edit self, keys: Str = "") -> Text {
+fn Display.press(edit self, keys: Str = "") -> Text { @frame_after(keys).text() }
+
+fn Display.frame_after(edit self, keys: Str = "") -> tui.Frame {
   @session.send_keys(keys)
-  @session
-    .render((edit provider) => with ui.View = edit provider {
-      show(edit @state, changes => @saved = copy changes)
-    })
-    .text()
+  @session.render((edit provider) => with ui.View = edit provider {
+    show(edit @state, changes => @saved = copy changes)
+  })
+}
+
+// Returns the style of each of these glyphs on one line of the screen, from the left.
+fn styles_of(frame: tui.Frame, line: Size, glyphs: Str) -> List<Style> {
+  frame.runs()[line].flat_map(run => {
+    List.filled(run.text.char_list().count(glyph => glyphs.contains("{glyph}")), run.style)
+  })
 }
 
 test "the top line says what the loom is doing" {
@@ -66,6 +73,26 @@ test "the map marks each bobbin by the time that it has left" {
   expect display.press(up).contains("■ B ● ░ ·")
 }
 
+test "the map colors each bobbin by the time that it has left" {
+  // On the blue shelf, each unit is a row of 10 seconds.
+  var job = Job { ..sample_job(), pattern: ["RRRRRRR"], repeats: 1000 }
+  job.attendant = Attendant { ..job.attendant, carries: 1 }
+  job.colors[0].lengths = List.filled(7, 10_000)
+  job.colors[1].lengths = [0, 10, 30, 31, 91, 361, 1000]
+  var display = Display.new(job)
+  frame = display.frame_after()
+  expect frame.text().lines()[5].contains("■ B ! ● █ ▓ ▒ ░ ·")
+  expect styles_of(frame, 5, "!●█▓▒░·").map(style => style.color)
+    == [201, 196, 196, 208, 220, 34, 244].map(number => tui.Color.numbered(u8(number)))
+}
+
+test "a flag isn't hidden on the map by an overdue walk" {
+  var display = Display.new(sample_job())
+  _ = display.press(down + " ")
+  display.hear("row 29\n")
+  expect display.press().contains("■ R ! ")
+}
+
 test "a band ends exactly at its time" {
   deadlines = [0, 299_999, 300_000, 899_999, 900_000, 3_599_999, 3_600_000]
   expect deadlines.map(ms => rack_map.band_of(ms).glyph).join("") == "██▓▓▒▒░"
@@ -85,6 +112,27 @@ test "a rack that's wider than the screen follows the selection" {
   var display = Display.new(job)
   expect not display.press().contains("190")
   expect display.press(end).contains("190") and display.press().contains("·◆ │")
+}
+
+test "a rack that's taller than the screen follows the selection" {
+  var job = Job { ..sample_job(), repeats: 1 }
+  for letter in "CDEFGHIJKL".chars {
+    job.colors.push(Color { ..job.colors[1], letter: "{letter}" })
+  }
+
+  var display = Display.new(job)
+  expect not display.press().contains("■ L")
+  expect display.press(down.repeat(11)).contains("■ L ◆ · ·")
+}
+
+test "the coming rows begin with the next to be woven, and go on into the repeat" {
+  (red, blue) = (tui.Color.rgb(200, 0, 0), tui.Color.rgb(0, 0, 200))
+  var display = Display.new(sample_job(), "row 2\n")
+
+  // A line has one row above another, and each column is two cells wide.
+  cells = styles_of(display.frame_after(), 5, "▀")
+  expect cells.map(style => style.color) == [blue, blue, blue, blue, red, red]
+  expect cells.map(style => style.background) == [red, red, blue, blue, red, red]
 }
 
 test "the coming rows are drawn up to the end of the carpet" {
@@ -107,6 +155,38 @@ test "the rounds are listed with when to leave" {
     and screen.contains("2    16m03s     14s  R2 B1")
   display.hear("row 27\n")
   expect display.press().contains("1       now      7s  R1")
+}
+
+test "a round is listed, walked and confirmed whole, in the order that it was timed" {
+  // The far end is the most urgent, so the others are changed on the way back.
+  var job = Job { ..sample_job(), pattern: ["RRRRR"], repeats: 100 }
+  job.attendant.carries = 5
+  job.attendant.change_ms = 10_000
+  job.colors[0].lengths = [70, 60, 50, 40, 30]
+  job.colors[1].lengths = List.filled(5, 7000)
+  var display = Display.new(job)
+  expect display.press().contains("now   1m00s  R5 R4 R3 R2 R1")
+  expect display.press(" ").contains("Under way, back in 1m00s  R5 R4 R3 R2 R1")
+  display.hear("row 6\n")
+  expect display.press().contains("Under way, back in 0s")
+    and not display.press().contains("reached")
+  display.hear("row 7\n")
+  expect display.press().contains("overdue by 10s")
+    and display.press().contains("5 can't be reached")
+
+  question = display.press("a")
+  for column, length in job.colors[0].lengths {
+    expect question.contains("R{column + 1} red · {length} left over at row 0")
+  }
+
+  expect display.press("y").contains("5 changed, with 250 left over")
+}
+
+test "a bobbin can finish the row that takes its last unit" {
+  var display = Display.new(sample_job(), "row 29\n")
+  expect display.press().contains("R1 red · 1 left · 1 row · due in 0s")
+  display.hear("row 30\n")
+  expect display.press().contains("R1 red · 0 left · can't finish this row")
 }
 
 test "a flag says why the bobbin can't be saved" {
@@ -140,6 +220,7 @@ test "a long list of flags has their full count, and names the most urgent" {
   names = List.filled_by(12, at => "R{count - at} ({time_text(at * 10_000)})").join(" ")
   more = if count > 12 { " …" } else { "" }
   expect display.press().lines()[1].trim() == "! {count} can't be reached in time  {names}{more}"
+  expect display.press(down + "n").contains("◆ R{count} red")
 }
 
 test "it says to leave now only in the last second" {
@@ -184,7 +265,7 @@ test "a change is recorded with its leftover, and the forecast moves on" {
 
 test "nothing is recorded without a yes" {
   var display = Display.new(sample_job())
-  _ = display.press(each("\r\r\r", "\rny", "y"))
+  _ = display.press(each("\r\r\r", "\rny", "y", "\r\x1b"))
   expect display.saved.is_empty() and display.state.rack.changes.is_empty()
 }
 
