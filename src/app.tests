@@ -1,4 +1,5 @@
-import ./job { Job }
+import random
+import ./job { Attendant, Job, Loom }
 import ./samples { sample_job }
 
 fn App.hear(edit self, lines: Str, now: Duration = 0s) {
@@ -73,6 +74,38 @@ test "a walk can't hide a bobbin that an undo has brought back" {
   expect app.forecast.plan.flagged == [Due { bobbin: 0, place: 1, deadline: 0 }]
 }
 
+test "taking back another bobbin's change leaves the walk alone" {
+  var app = sample_app()
+  app.ask_about_selected()
+  app.confirm(_ => {})
+  app.set_off()
+  app.ask_about_undo()
+  app.confirm(_ => {})
+  expect app.rack.changes.is_empty() and app.walk?.bobbins == [1, 3]
+}
+
+test "the largest numbers that a job allows don't overflow" {
+  (most, day) = (1_000_000_000, 86_400_000)
+  var job = Job { ..sample_job(), repeats: each(none, some(most)) }
+  job.loom = Loom { row_ms: each(1, day), shown_use: each(1, most), hidden_use: 1 }
+  job.attendant = Attendant {
+    step_ms: each(0, day),
+    change_ms: day,
+    carries: most,
+    margin_ms: day,
+    gather_ms: 0,
+  }
+
+  job.colors[0].full = most
+  job.colors[0].lengths = [most, most, 2]
+  var app = App.new(Rack.new(job))
+  app.set_off()
+  app.hear("row {most}\n")
+  app.ask_about_selected()
+  app.confirm(_ => {})
+  expect app.rack.changes.size == 1 and app.warning(0s) is none
+}
+
 // An attendant obeys the screen for a whole carpet, beside a real rack that the app can't see.
 test "an attendant who follows the rounds never lets a bobbin run out" {
   job = Job.parse(small_carpet)
@@ -106,6 +139,81 @@ test "an attendant who follows the rounds never lets a bobbin run out" {
   }
 
   expect app.rack.changes.size > 24
+}
+
+// The rack is often more than one attendant can keep up with.
+fn random_job(edit rng: random.Rng) -> Job {
+  var job = Job.parse(small_carpet)
+  job.loom = Loom {
+    row_ms: 1 + rng.below(2000),
+    shown_use: 1 + rng.below(10),
+    hidden_use: 1 + rng.below(3),
+  }
+
+  job.attendant = Attendant {
+    step_ms: rng.below(400),
+    change_ms: 1 + rng.below(3000),
+    carries: 1 + rng.below(4),
+    margin_ms: rng.below(3) * 2000,
+    gather_ms: rng.below(20_000),
+  }
+
+  job.pattern = List.filled_by(1 + rng.below(5), _ => {
+    List.filled_by(6, _ => if rng.below(2) == 0 { "R" } else { "B" }).join("")
+  })
+
+  for edit color in job.colors {
+    for edit length in color.lengths { length = rng.below(250) }
+  }
+
+  job
+}
+
+// This attendant may leave early, at any moment of a row, or not at all, and may be late to say
+// that a round is done. The loom is stopped for a bobbin that's really empty.
+test "a bobbin that really runs out was flagged, and none has less yarn than is shown" (seed: u64) {
+  var rng = random.new(seed)
+  job = random_job(edit rng)
+  var app = App.new(Rack.new(job)), errands = List<(Int, Bobbin)>(), back_at = 0
+  var real_left = job.colors.flat_map(color => color.lengths.map(length => Int(length)))
+  for row in 0..60 {
+    now = row * job.loom.row_ms
+    for (done, bobbin) in errands {
+      if done <= now { real_left[bobbin] = job.color_of(bobbin).full }
+    }
+
+    errands.retain(((done, _)) => done > now)
+    if app.walk is not none and now >= back_at and rng.below(3) > 0 {
+      app.ask_about_walk()
+      app.confirm(_ => {})
+    }
+
+    for bobbin, left in copy real_left {
+      expect left >= app.forecast.outlooks[bobbin].left
+      shows = job.pattern[row % job.pattern.size][bobbin % 6] == "RB"[bobbin / 6]
+      use = if shows { job.loom.shown_use } else { job.loom.hidden_use }
+      if left < use {
+        expect app.flags().out_of_reach.any(due => due.bobbin == bobbin)
+        expect errands.all(((_, other)) => other != bobbin)
+        app.selected = bobbin
+        app.ask_about_selected()
+        app.confirm(_ => {})
+        expect app.rack.changes.last() == Change { row, bobbin, leftover: left }
+        real_left[bobbin] = job.color_of(bobbin).full
+      }
+
+      real_left[bobbin] -= use
+    }
+
+    if app.walk is none and app.forecast.plan.rounds.first() is some(round) and rng.below(4) == 0 {
+      shift = now + rng.below(job.loom.row_ms) + 1 - round.leaves
+      errands = round.stops.map(stop => (stop.done + shift, stop.due.bobbin))
+      back_at = round.returns + shift
+      app.set_off()
+    }
+
+    app.hear("row {row + 1}\n")
+  }
 }
 
 const small_carpet = """

@@ -43,3 +43,22 @@ test "a walk that's never acknowledged can't hide a bobbin" {
   rack.weave_to(30)
   expect Forecast.new(rack, on_time).plan.flagged.map(due => due.bobbin) == [0]
 }
+
+test "the search allows for the walk, so it doesn't lose a bobbin that could be saved after it" {
+  // R2 and R3 would each have a round. After the walk, there's only time if they share one.
+  var job = Job { ..sample_job(), pattern: ["RRR"], repeats: 100 }
+  (job.attendant.gather_ms, job.attendant.change_ms) = (0, 6000)
+  job.colors[0].lengths = [8000, 40, 50]
+  forecast = Forecast.new(Rack.new(job), Walk { bobbins: [0], row: 0, duration: 22_000 })
+  expect bobbins_by_round(forecast) == [[1, 2]] and forecast.plan.flagged.is_empty()
+}
+
+test "with time in hand, every bobbin of a wide rack is in a round" {
+  var job = Job { ..sample_job(), pattern: ["R".repeat(400)] }
+  for edit color in job.colors {
+    color.lengths = List.filled_by(400, column => 900_000 + column)
+  }
+
+  forecast = Forecast.new(Rack.new(job))
+  expect bobbins_by_round(forecast).sum(round => round.size) == 800
+}

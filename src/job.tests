@@ -13,6 +13,11 @@ test "a job has a bobbin of each color for each column" {
   expect job.total_rows() is none and Job { ..job, repeats: 4 }.total_rows() == 12
 }
 
+test "the margin is 2 minutes and the gathering 10, unless they're set" {
+  attendant = Job.parse(sample_json.replace(`, "margin_ms": 20000`, "")).attendant
+  expect attendant.margin_ms == 120_000 and attendant.gather_ms == 600_000
+}
+
 test "a bobbin is found by its name" {
   job = sample_job()
   bobbin = each(0..6)

@@ -35,6 +35,15 @@ test "a log that's rewritten in place isn't joined to the old one's unfinished l
   expect file.log.highest_row == 60
 }
 
+test "a log that's changed without growing is read from its top" {
+  idle = "stop\n".repeat(100)
+  var file = following("row 3\n{idle}")
+  Fs.time += 1_000_000_000
+  rewrite_log("row 8\n{idle}")
+  file.catch_up()
+  expect file.log.latest_row == 8
+}
+
 test "a log that only grows isn't read again" {
   idle = "stop\n".repeat(100)
   var file = following("row 3\n{idle}")

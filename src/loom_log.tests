@@ -11,6 +11,7 @@ test "the count survives lines that are lost, repeated or out of order" {
 
 test "a stop lasts until a start or a new row" {
   expect not log_of(each("", "row 1\nstop\n", "row 1\nstop\nrow 1\n")).is_running
+  expect not log_of("row 2\nstop\nrow 1\n").is_running
   expect log_of(each("row 1\n", "stop\nstart\n", "row 1\nstop\nrow 2\n")).is_running
   expect log_of("row 1\nstop\nstart\nstop\n").highest_row == 1
 }
@@ -30,6 +31,7 @@ test "it makes no difference where the log is cut into pieces" {
 test "a line that makes no sense is remembered until the next row" {
   line = each("row", "row -1", "row 2x", "row 1000000001", "row 99999999999999999999", "halt")
   expect log_of("row 1\n{line}\nstop\n").bad_line == 2
+  expect log_of("row 1\n{line}\nstart\n").bad_line == 2
   expect log_of("row 1\n{line}\n").highest_row == 1
   expect log_of("row 1\n{line}\nrow 3\n").bad_line is none
 }
