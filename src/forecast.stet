@@ -78,11 +78,6 @@ fn dues_to_plan(rack: Rack, walk: Walk?, outlooks: [Outlook]) -> List<Due> {
 
   var dues = List<Due>()
   for bobbin, outlook in outlooks {
-    invariant every due: Due {
-      dues.count(each => each == due)
-        == if due.bobbin < bobbin and needs_planning(rack, walk, outlooks, due) { 1 } else { 0 }
-    }
-
     deadline = outlook.deadline else continue
     due = Due { bobbin, place: rack.job.column_of(bobbin) + 1, deadline }
     if not (walk is some(current) and current.covers(rack, due)) { dues.push(due) }

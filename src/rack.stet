@@ -143,7 +143,11 @@ pub fn Rack.outlook(self, bobbin: Bobbin) -> Outlook {
 
   left = @left_at(bobbin, @woven)
   rows_left = @usages[bobbin].rows_from(left, @woven)
+
+  // The usage's sums are the pattern's, for the rows that it can supply.
   proof sums_agree(@job, bobbin, @usages[bobbin].uses, @woven, @woven + rows_left)
+
+  // They also agree through the row that it can't finish.
   proof sums_agree(@job, bobbin, @usages[bobbin].uses, @woven, @woven + rows_left + 1)
   if @rows_to_go() is some(rows) and rows_left >= rows {
     return Outlook { left, rows_left, deadline: none }
