@@ -53,6 +53,7 @@ pub type App {
       bobbin < @rack.mounted.size and @rack.mounted[bobbin].since <= walk.row
     }
   }
+  claim every method { @rack.job == old @rack.job }
   // Only the log takes yarn, and only a yes changes a bobbin.
   claim every method except [follow] { @rack.woven == old @rack.woven }
   claim every method except [confirm, record, undo] {
@@ -294,8 +295,6 @@ pub fn App.confirm(edit self, save: fn([Change]) fails io.Error) {
     @rack.changes + [latest] == old @rack.changes
   }
 
-  claim @rack.job == old @rack.job and @rack.woven == old @rack.woven
-
   question = @question else return
   record = match question {
     :record(changes) => @rack.changes + changes
@@ -322,7 +321,7 @@ fn App.record(edit self, changes: [Change]) {
   proved require every change in changes { change.row <= @rack.woven }
 
   claim @rack.changes == old @rack.changes + changes
-  claim @rack.job == old @rack.job and @question is none
+  claim @question is none
 
   for change in changes { @rack.record(change) }
   take_off_walk(edit @walk, changes)
@@ -334,7 +333,7 @@ fn App.undo(edit self, latest: Change) {
   proved require @question is none and @rack.changes.last() == latest
 
   claim @rack.changes + [latest] == old @rack.changes
-  claim @rack.job == old @rack.job and @question is none
+  claim @question is none
 
   @rack.undo()
   take_off_walk(edit @walk, [latest])
