@@ -6,6 +6,8 @@
 - **How far does "impossible to reach in time" go?** A bobbin may be too far away even by itself, or
   there may be too many at once for one attendant. Both are flagged, each with its reason.
 - **What does the loom's log look like?** The spec gives no format for any file, so they're our own.
+- **May the folder be on a disk that can hang,** such as a network mount? It's taken not to be. The
+  screen waits for each read, so it would freeze there without the warning of rule 6.
 
 ## Rules that must always hold
 1. **The count is exact.** A bobbin's yarn is summed from the actual rows, in whole units, through
@@ -32,6 +34,7 @@
 - Saving a bobbin comes before the margin, short walks and a small leftover. When not all can be
   saved, the plan tries for the most bobbins, and not for the most urgent.
 - The count of woven rows never goes back. If the log's does, the screen warns until it catches up.
+  The count isn't saved, so a restart takes it from the log, or from the changes if they're later.
 - A log that's cut, replaced or rewritten is read again from its top. A rewrite in place goes unnoticed
   only if it makes the log longer and leaves the last 256 bytes that were read where they were.
 - A stopped loom may start at any moment, so the plan and its flags assume that it does.
