@@ -73,6 +73,8 @@ pub type App {
   }
 
 pub fn App.new(take rack: Rack) -> App {
+  claim result.rack == old rack and result.walk is none and result.question is none
+
   App { forecast: Forecast.new(rack), rack, log: LoomLog.new() }
 }
 

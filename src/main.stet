@@ -51,6 +51,8 @@ fn load(folder: Path) -> Rack {
 }
 
 fn save_changes(folder: Path, job: Job, changes: [Change]) {
+  claim never uses files except [io.save]
+  claim before io.save(path, _, _) { path == changes_path(folder) }
   claim if succeeds {
     last io.save(_, text, durable) returned _
       and durable
