@@ -233,6 +233,14 @@ test "it says to leave now only in the last second" {
   expect screen.contains("next: {text} ") and screen.contains("1 {text.pad_start(9)}      7s  R1")
 }
 
+test "a round is called before it's too late, though the margin is less than a row" {
+  // R1's round takes 6 seconds to reach it, and row 28 is the last that leaves that long.
+  var job = sample_job()
+  job.attendant.margin_ms = 0
+  var display = Display.new(job, "row 28\n")
+  expect display.press().contains("1       now      7s  R1")
+}
+
 test "n and p go through the bobbins that need changing, flagged ones first" {
   var display = Display.new(Job { ..sample_job(), repeats: 100 }, "row 29\n")
   expect display.press(right + right + "n").contains("◆ R1")
