@@ -1,4 +1,5 @@
 // A Session runs the view with no terminal.
+import random
 import ./forecast
 import ./job { Attendant, Color, Job }
 import ./rack { Rack }
@@ -239,6 +240,29 @@ test "a round is called before it's too late, though the margin is less than a r
   job.attendant.margin_ms = 0
   var display = Display.new(job, "row 28\n")
   expect display.press().contains("1       now      7s  R1")
+}
+
+test "on any loom, waiting until the screen says to leave costs no bobbin" (seed: u64) {
+  var rng = random.new(seed), job = sample_job()
+  job.loom.row_ms = 1 + rng.below([100, 5000, 300_000][rng.below(3)])
+  row_ms: Int = job.loom.row_ms
+  job.attendant = Attendant {
+    step_ms: rng.below(row_ms),
+    change_ms: 1 + rng.below(2 * row_ms),
+    carries: 1 + rng.below(3),
+    margin_ms: rng.below(3) * rng.below(row_ms),
+  }
+
+  for edit color in job.colors {
+    for edit length in color.lengths { length = rng.below(80) }
+  }
+
+  var display = Display.new(job)
+  flags_at_first = display.state.forecast.plan.flagged.size
+  while not display.press().contains("next: now") and not display.press().contains("no round") {
+    display.hear("row {display.state.rack.woven + 1}\n")
+    expect display.state.forecast.plan.flagged.size == flags_at_first
+  }
 }
 
 test "n and p go through the bobbins that need changing, flagged ones first" {
