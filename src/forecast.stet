@@ -1,5 +1,5 @@
 // Every bobbin's outlook, and the plan for those that are due.
-import ./job { Bobbin, RowCount }
+import ./job { Attendant, Bobbin, Job, RowCount }
 import ./plan { Due, Plan, are_one_at_a_time, can_reach, is_walkable, is_within_reach, visits }
 import ./rack { Outlook, Rack }
 import ./rounds
@@ -66,8 +66,14 @@ pub fn Forecast.new(rack: Rack, walk: Walk? = none) -> Forecast {
   outlooks = List.filled_by(rack.mounted.size, bobbin => rack.outlook(bobbin))
   dues = dues_to_plan(rack, walk, outlooks)
   free_at = if walk is some(current) { max(current.time_left(rack), 0) } else { 0 }
-  proposals = rounds.propose(rack.job.attendant, free_at, dues)
+  proposals = rounds.propose(with_a_row_in_hand(rack.job), free_at, dues)
   Forecast { outlooks, free_at, plan: Plan.new(rack.job.attendant, free_at, dues, proposals) }
+}
+
+// Time passes a whole row at once, so with a smaller margin a round could go from not yet due to
+// too late.
+fn with_a_row_in_hand(job: Job) -> Attendant {
+  Attendant { ..job.attendant, margin_ms: max(job.attendant.margin_ms, job.loom.row_ms) }
 }
 
 fn dues_to_plan(rack: Rack, walk: Walk?, outlooks: [Outlook]) -> List<Due> {
