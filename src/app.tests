@@ -1,5 +1,5 @@
 import random
-import ./job { Attendant, Job, Loom }
+import ./job { Attendant, Job, Loom, Positive, Units }
 import ./samples { sample_job }
 
 fn App.hear(edit self, lines: Str, now: Duration = 0s) {
@@ -139,6 +139,26 @@ test "an attendant who follows the rounds never lets a bobbin run out" {
   }
 
   expect app.rack.changes.size > 24
+}
+
+// There's one shelf, each unit is a row of a second, and a replacement lasts to the end.
+fn busy_job(take lengths: List<Units>, carries: Positive) -> Job {
+  var job = Job { ..sample_job(), pattern: ["R".repeat(lengths.size)], repeats: 2000 }
+  job.loom = Loom { row_ms: 1000, shown_use: 1, hidden_use: 1 }
+  job.attendant = Attendant { step_ms: 1000, change_ms: 5000, carries }
+  job.colors.truncate(1)
+  job.colors[0].lengths = lengths
+  job
+}
+
+test "setting off doesn't flag a bobbin that a later round had room for" {
+  lengths: List<Units> = [
+    89, 30, 114, 267, 99, 270, 171, 248, 98, 280, 276, 227, 164, 266, 206, 236, 162, 113, 155, 234,
+  ]
+  var app = App.new(Rack.new(busy_job(lengths, carries: 3)))
+  expect app.forecast.plan.flagged.is_empty()
+  app.set_off()
+  expect app.forecast.plan.flagged == []
 }
 
 // The rack is often more than one attendant can keep up with.
