@@ -161,6 +161,30 @@ test "setting off doesn't flag a bobbin that a later round had room for" {
   expect app.forecast.plan.flagged == []
 }
 
+test "an attendant who keeps to the rounds never sees more flags than before" (seed: u64) {
+  var rng = random.new(seed)
+  lengths: List<Units> = List.filled_by(24, _ => 10 + rng.below(340))
+  var app = App.new(Rack.new(busy_job(lengths, carries: 2 + rng.below(3))))
+  var flags = app.forecast.plan.flagged.size
+  while app.walk is not none or not app.forecast.plan.rounds.is_empty() {
+    wait = app.walk?.time_left(app.rack) else app.forecast.plan.rounds[0].leaves
+    if wait > 0 {
+      app.hear("row {app.rack.woven + min(wait / 1000, 1 + rng.below(60))}\n")
+    } else if app.walk is none {
+      app.set_off()
+    } else {
+      app.ask_about_walk()
+      app.confirm(_ => {})
+    }
+
+    expect app.forecast.plan.flagged.size <= flags
+    flags = app.forecast.plan.flagged.size
+  }
+
+  // Each of the others was changed, and just once.
+  expect app.rack.changes.size == lengths.size - flags
+}
+
 // The rack is often more than one attendant can keep up with.
 fn random_job(edit rng: random.Rng) -> Job {
   var job = Job.parse(small_carpet)
