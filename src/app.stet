@@ -1,7 +1,7 @@
 // The state of the display, and what the loom and the attendant can do to it. There are no ports
 // here, so the caller says how long the program has been running.
 import io
-import ./forecast { Forecast, Walk }
+import ./forecast { Forecast, Walk, is_forecast_for }
 import ./job { Bobbin }
 import ./loom_log { LoomLog }
 import ./plan { Due, can_reach }
@@ -42,7 +42,7 @@ pub type App {
   last_moved: Duration = 0s,
 }
   // The forecast on the screen is always the one for the present rack and walk.
-  claim @forecast == Forecast.new(@rack, @walk)
+  claim is_forecast_for(@rack, @walk, @forecast)
   claim every round in @forecast.plan.rounds {
     every stop in round.stops { stop.due.bobbin < @rack.mounted.size }
   }
@@ -94,7 +94,7 @@ pub fn App.follow(edit self, log: LoomLog, now: Duration) {
   (@log, @log_failure) = (log, none)
   if log.highest_row > @rack.woven {
     @rack.weave_to(log.highest_row)
-    @forecast = Forecast.new(@rack, @walk)
+    @forecast = Forecast.new(@rack, @walk, itinerary(@walk, @forecast))
   }
 }
 
@@ -217,18 +217,29 @@ pub fn App.set_off(edit self) {
 
   if @walk is not none { return }
   round = @forecast.plan.rounds.first() else return
+  earlier = itinerary(@walk, @forecast)
   @walk = Walk {
     bobbins: @next_bobbins(),
     row: @rack.woven,
     duration: round.returns - round.leaves,
   }
 
-  @forecast = Forecast.new(@rack, @walk)
+  @forecast = Forecast.new(@rack, @walk, earlier)
 }
 
 pub fn App.call_off(edit self) {
+  earlier = itinerary(@walk, @forecast)
   @walk = none
-  @forecast = Forecast.new(@rack, @walk)
+  @forecast = Forecast.new(@rack, @walk, earlier)
+}
+
+// Returns the bobbins of the walk and of each round, for the next forecast to fall back on. One
+// that has been `changed` is due at another time now, so it loses its place.
+fn itinerary(walk: Walk?, forecast: Forecast, changed: [Change] = []) -> List<List<Bobbin>> {
+  var rounds = forecast.plan.rounds.map(round => round.stops.map(stop => stop.due.bobbin))
+  if walk is some(current) { rounds.insert(0, current.bobbins) }
+  for edit round in rounds { remove_changed(edit round, changed) }
+  rounds
 }
 
 // Only a bobbin on the walk is dated back.
@@ -327,7 +338,7 @@ fn App.record(edit self, changes: [Change]) {
 
   for change in changes { @rack.record(change) }
   take_off_walk(edit @walk, changes)
-  @forecast = Forecast.new(@rack, @walk)
+  @forecast = Forecast.new(@rack, @walk, itinerary(@walk, @forecast, changes))
   @select_most_urgent()
 }
 
@@ -339,13 +350,17 @@ fn App.undo(edit self, latest: Change) {
 
   @rack.undo()
   take_off_walk(edit @walk, [latest])
-  @forecast = Forecast.new(@rack, @walk)
+  @forecast = Forecast.new(@rack, @walk, itinerary(@walk, @forecast, [latest]))
   @selected = latest.bobbin
 }
 
 // A walk ends when it has no bobbin left.
 fn take_off_walk(edit walk: Walk?, changes: [Change]) {
   edit current = walk else return
-  current.bobbins.retain(bobbin => not changes.any(change => change.bobbin == bobbin))
+  remove_changed(edit current.bobbins, changes)
   if current.bobbins.is_empty() { walk = none }
+}
+
+fn remove_changed(edit bobbins: List<Bobbin>, changes: [Change]) {
+  bobbins.retain(bobbin => not changes.any(change => change.bobbin == bobbin))
 }

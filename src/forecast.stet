@@ -44,29 +44,31 @@ spec fn needs_planning(rack: Rack, walk: Walk?, outlooks: [Outlook], due: Due) -
     and not is_on_walk(rack, walk, due)
 }
 
-pub fn Forecast.new(rack: Rack, walk: Walk? = none) -> Forecast {
-  claim result.outlooks.size == rack.mounted.size
-  claim every bobbin, outlook in result.outlooks { outlook == rack.outlook(bobbin) }
+// No bobbin runs out unannounced. Each is in one round or has one flag, and nothing else does.
+pub spec fn is_forecast_for(rack: Rack, walk: Walk?, forecast: Forecast) -> Bool {
+  forecast.outlooks.size == rack.mounted.size
+    and (every bobbin, outlook in forecast.outlooks { outlook == rack.outlook(bobbin) })
+    and (every due: Due {
+      visits(forecast.plan.rounds, due) + forecast.plan.flagged.count(each => each == due)
+        == if needs_planning(rack, walk, forecast.outlooks, due) { 1 } else { 0 }
+    })
+    and (every round in forecast.plan.rounds {
+      is_walkable(rack.job.attendant, round)
+        and every stop in round.stops { needs_planning(rack, walk, forecast.outlooks, stop.due) }
+    })
+    and are_one_at_a_time(forecast.plan.rounds, forecast.free_at)
+    and forecast.free_at
+      == if walk is some(current) { max(time_left_on(current, rack), 0) } else { 0 }
+}
 
-  // No bobbin runs out unannounced. Each is in one round or has one flag, and nothing else does.
-  claim every due: Due {
-    visits(result.plan.rounds, due) + result.plan.flagged.count(each => each == due)
-      == if needs_planning(rack, walk, result.outlooks, due) { 1 } else { 0 }
-  }
-
-  claim every round in result.plan.rounds {
-    is_walkable(rack.job.attendant, round)
-      and every stop in round.stops { needs_planning(rack, walk, result.outlooks, stop.due) }
-  }
-
-  claim are_one_at_a_time(result.plan.rounds, result.free_at)
-  claim result.free_at
-    == if walk is some(current) { max(time_left_on(current, rack), 0) } else { 0 }
+// `earlier` has the bobbins of the rounds that the attendant was last shown.
+pub fn Forecast.new(rack: Rack, walk: Walk? = none, earlier: [List<Bobbin>] = []) -> Forecast {
+  claim is_forecast_for(rack, walk, result)
 
   outlooks = List.filled_by(rack.mounted.size, bobbin => rack.outlook(bobbin))
   dues = dues_to_plan(rack, walk, outlooks)
   free_at = if walk is some(current) { max(current.time_left(rack), 0) } else { 0 }
-  proposals = rounds.propose(with_a_row_in_hand(rack.job), free_at, dues)
+  proposals = rounds.propose(with_a_row_in_hand(rack.job), free_at, dues, earlier)
   Forecast { outlooks, free_at, plan: Plan.new(rack.job.attendant, free_at, dues, proposals) }
 }
 

@@ -4,12 +4,17 @@ import ./plan { Plan }
 const attendant = Attendant { step_ms: 1, change_ms: 10, carries: 3, margin_ms: 50, gather_ms: 500 }
 
 // Each bobbin is given as its place and its deadline.
-fn plan_for(walker: Attendant, bobbins: [(Size, Int)], free_at: Int = 0) -> Plan {
+fn plan_for(
+  walker: Attendant,
+  bobbins: [(Size, Int)],
+  free_at: Int = 0,
+  earlier: [List<Bobbin>] = [],
+) -> Plan {
   dues = List.filled_by(bobbins.size, bobbin => {
     Due { bobbin, place: bobbins[bobbin].0, deadline: bobbins[bobbin].1 }
   })
 
-  Plan.new(walker, free_at, dues, propose(walker, free_at, dues))
+  Plan.new(walker, free_at, dues, propose(walker, free_at, dues, earlier))
 }
 
 fn places(made: Plan) -> List<List<Size>> {
@@ -139,11 +144,18 @@ fn is_on_time(walker: Attendant, rounds: [List<Due>]) -> Bool {
 test "among many bobbins, none that's flagged would fit anywhere in the rounds" (
   seed: u64,
   carries: Few,
+  is_replanned: Bool,
 ) {
   var rng = random.new(seed)
   walker = Attendant { ..attendant, carries, gather_ms: rng.below(200) }
   bobbins = List.filled_by(30, _ => (Size(1 + rng.below(30)), Int(rng.below(700))))
-  made = plan_for(walker, bobbins)
+  var made = plan_for(walker, bobbins)
+  if is_replanned {
+    earlier = made.rounds.map(round => round.stops.map(stop => stop.due.bobbin))
+    later = bobbins.map(((place, deadline)) => (place, deadline - rng.below(3)))
+    made = plan_for(walker, later, earlier: earlier)
+  }
+
   rounds = made.rounds.map(round => round.stops.map(stop => stop.due))
   for due in made.flagged {
     for index in 0..=rounds.size {
