@@ -38,6 +38,15 @@ test "a fast loom is given 10 seconds before its silence is a worry" {
   expect app.warning(15s) is none and app.warning(15_001ms) == :quiet_for(10_001ms)
 }
 
+test "a log whose lines never end isn't taken for a stopped loom's" {
+  var app = sample_app()
+  app.hear(each("row 1\rrow 2\rrow 29\r", "row 29", "row 3\nstop\nsta"), 5s)
+  app.hear("", 35s)
+  expect app.warning(35s) is none
+  app.hear("", 36s)
+  expect app.warning(36s) == :quiet_for(31s)
+}
+
 test "a log that goes back, is garbled or can't be read is a worry until it recovers" {
   var app = sample_app()
   app.hear("row 5\nrow 2\n")
