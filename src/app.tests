@@ -47,6 +47,34 @@ test "a log whose lines never end isn't taken for a stopped loom's" {
   expect app.warning(36s) == :quiet_for(31s)
 }
 
+table Scrap | text: Str {
+  row       | "row 7"
+  stop      | "stop"
+  start     | "start"
+  half_word | "st"
+  newline   | "\n"
+  cr        | "\r"
+  space     | " "
+  zero      | "\x00"
+}
+
+type Scraps = List<Scrap> where it.size <= 8
+
+test "whatever the log holds, a long silence is only trusted if it last said that the loom stopped" (
+  scraps: Scraps,
+) {
+  text = scraps.map(scrap => scrap.text).join("")
+  var app = sample_app()
+  app.hear(text)
+  app.hear("", 1h)
+
+  ending = text.cut_last('\n').1 else text
+  whole_lines = text[..text.size - ending.size].lines().map(line => line.trim())
+  last_order = whole_lines.last_where(line => line == "stop" or line == "start")
+  has_stopped = ending.is_blank() and last_order == "stop"
+  if app.warning(1h) is none { expect text.is_blank() or has_stopped }
+}
+
 test "a log that goes back, is garbled or can't be read is a worry until it recovers" {
   var app = sample_app()
   app.hear("row 5\nrow 2\n")
