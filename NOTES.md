@@ -39,6 +39,7 @@
   only if it makes the log longer and leaves the last 256 bytes that were read where they were.
 - A stopped loom may start at any moment, so the plan and its flags assume that it does.
 - A running loom counts as quiet after three rows' time with no new row, and at least 10 seconds.
+  So does a stopped one whose log ends in the middle of a line.
 - A change mounts a full bobbin of that color. Any bobbin may be changed, due or not.
 - Only one display may use a folder. It reads job.json and changes.csv once, so edit them only while
   it's closed. It won't start on a damaged one.

@@ -83,14 +83,14 @@ pub fn App.follow(edit self, log: LoomLog, now: Duration) {
   claim @rack.woven == max(old @rack.woven, log.highest_row) and @rack.mounted == old @rack.mounted
   claim @log == log and @log_failure is none
 
-  // While the loom runs, only a different row ends its silence.
-  claim if (old @log).is_running and log.latest_row == (old @log).latest_row {
+  // While more is expected of the log, only a different row ends its silence.
+  claim if (old @log).expects_more() and log.latest_row == (old @log).latest_row {
     @last_moved == old @last_moved
   } else {
     @last_moved == now
   }
 
-  if log.latest_row != @log.latest_row or not @log.is_running { @last_moved = now }
+  if log.latest_row != @log.latest_row or not @log.expects_more() { @last_moved = now }
   (@log, @log_failure) = (log, none)
   if log.highest_row > @rack.woven {
     @rack.weave_to(log.highest_row)
@@ -106,7 +106,7 @@ pub fn App.lose_log(edit self, take reason: Text) {
 
 // Three rows' time has gone by with no new row, and at least 10 seconds.
 spec fn has_gone_quiet(app: App, now: Duration) -> Bool {
-  app.log.is_running
+  app.log.expects_more()
     and app.rack.job.total_rows() != app.rack.woven
     and now - app.last_moved > 10s
     and now - app.last_moved > Duration.from_ms(app.rack.job.loom.row_ms) * 3
@@ -128,7 +128,7 @@ pub fn App.warning(self, now: Duration) -> Warning? {
 
   quiet = now - @last_moved
   patience = max(Duration.from_ms(3 * @rack.job.loom.row_ms), 10s)
-  if @log.is_running and quiet > patience and not @is_finished() { return :quiet_for(quiet) }
+  if @log.expects_more() and quiet > patience and not @is_finished() { return :quiet_for(quiet) }
   if @rack.job.total_rows() is some(total) and @rack.woven > total { return :past_the_end }
   none
 }

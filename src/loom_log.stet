@@ -54,5 +54,8 @@ fn parse_row(line: [u8]) -> RowCount? {
   RowCount.of(try digits.parse_digits(10))
 }
 
+// A line that has been begun may be news that a stopped loom has started.
+pub fn LoomLog.expects_more(self) -> Bool { @is_running or not @unfinished_line.trim().is_empty() }
+
 // Prepares to read a new file from its top. The rows that the old one told of are still woven.
 pub fn LoomLog.start_over(edit self) { self = LoomLog { highest_row: @highest_row } }
