@@ -59,6 +59,28 @@ test "a log that's removed, replaced or silent is noticed" with scenarios {
   })
 }
 
+test "a disk that hangs is warned of, and doesn't freeze the screen" with scenarios {
+  (last_line, recovers) = each(("", true), ("stop\n", true), ("", false))
+  with_loom(() => {
+    loom_writes(last_line)
+    display = start_display()
+    scenarios.set_disk_fault(:stalled("loom"))
+    wait(3s)
+    expect shows(display, "Can't read the log")
+    display.type_text("\x1b[F")
+    expect shows(display, "◆ R3")
+
+    if recovers {
+      scenarios.set_disk_fault(:ok)
+      loom_writes("row 9\n")
+      expect shows(display, " 9 rows woven") and not screen(display).contains("The forecast may")
+    }
+
+    display.type_text("q")
+    expect display.wait_for_exit(1s) == 0
+  })
+}
+
 test "the log is still followed while a question is open" with scenarios {
   with_loom(() => {
     display = start_display()
