@@ -76,6 +76,22 @@ fn follow_log(edit file: LogFile, edit state: App, now: Duration) {
   state.follow(file.log, now)
 }
 
+fn run_screen(folder: Path, edit log: LogFile, edit state: App) -> ui.Ending {
+  // A disk may hang, and a screen that waits for it can't warn. Only a yes has to wait.
+  claim never uses files except [save_changes]
+
+  job = copy state.rack.job
+
+  // After a panic it's better to end than to keep showing a forecast that has stopped moving.
+  ui.run_without_undo(
+    ui.Options { uses_mouse: false },
+    (edit provider) => with ui.View = edit provider {
+      if ui.every("poll", poll_interval) { follow_log(edit log, edit state, ui.elapsed()) }
+      view.show(edit state, changes => save_changes(folder, job, changes))
+    },
+  )
+}
+
 fn run(folder: Path) -> ui.Ending {
   // Two displays would each save over the other's changes.
   _lock = io.lock("{folder}/", 0s) catch io.Error { reason: :busy, .. } {
@@ -85,16 +101,8 @@ fn run(folder: Path) -> ui.Ending {
   var state = App.new(load(folder)), log = LogFile.new("{folder}/woven.log")
   follow_log(edit log, edit state, 0s)
   state.select_most_urgent()
-  job = copy state.rack.job
   (ending, received) = terminal.full_screen(time_to_stop, screen => with ScreenIo = screen.io() {
-    // After a panic it's better to end than to keep showing a forecast that has stopped moving.
-    ui.run_without_undo(
-      ui.Options { uses_mouse: false },
-      (edit provider) => with ui.View = edit provider {
-        if ui.every("poll", poll_interval) { follow_log(edit log, edit state, ui.elapsed()) }
-        view.show(edit state, changes => save_changes(folder, job, changes))
-      },
-    )
+    run_screen(folder, edit log, edit state)
   }) catch e {
     fail Failure { message: "can't use the terminal: {e}" }
   }
