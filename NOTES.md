@@ -6,8 +6,9 @@
 - **How far does "impossible to reach in time" go?** A bobbin may be too far away even by itself, or
   there may be too many at once for one attendant. Both are flagged, each with its reason.
 - **What does the loom's log look like?** The spec gives no format for any file, so they're our own.
-- **May the folder be on a disk that can hang,** such as a network mount? It's taken not to be. The
-  screen waits for each read, so it would freeze there without the warning of rule 6.
+- **May a save wait for a disk that hangs,** such as a network mount? It does, and the screen waits
+  with it, as it does for the files at the start. Giving up could say "Not saved" of a change that's
+  saved later.
 
 ## Rules that must always hold
 1. **The count is exact.** A bobbin's yarn is summed from the actual rows, in whole units, through
@@ -40,6 +41,7 @@
 - A stopped loom may start at any moment, so the plan and its flags assume that it does.
 - A running loom counts as quiet after three rows' time with no new row, and at least 10 seconds.
   So does a stopped one whose log ends in the middle of a line.
+- A log whose disk hasn't answered for 3 seconds counts as one that can't be read.
 - A change mounts a full bobbin of that color. Any bobbin may be changed, due or not.
 - Only one display may use a folder. It reads job.json and changes.csv once, so edit them only while
   it's closed. It won't start on a damaged one.

@@ -5,12 +5,14 @@ import cli
 import io
 import screen_io { ScreenIo }
 import system
+import tasks
 import terminal
 import extra/term_ui as ui
 import ./app { App }
 import ./changes_file
 import ./job { InvalidJob, Job }
 import ./log_file { LogFile }
+import ./log_watch { LatestReading, LogWatch, Reading, poll_interval }
 import ./rack { Change, Rack }
 import ./view
 
@@ -19,8 +21,6 @@ import ./view
 data Options { folder: cli.File }
 
 Options is cli.Cli { folder as "FOLDER" }
-
-const poll_interval = 250ms
 
 // How long the program has to finish after a signal such as SIGTERM.
 const time_to_stop = 5s
@@ -65,18 +65,19 @@ fn save_changes(folder: Path, job: Job, changes: [Change]) {
 fn changes_path(folder: Path) -> Path { "{folder}/changes.csv" }
 
 // The loom won't wait for its log, so a failure is shown and the display carries on.
-fn follow_log(edit file: LogFile, edit state: App, now: Duration) {
-  claim if LogFile.catch_up returned _ {
-    state.log == file.log
-  } else {
-    state.warning(now) is some(:unreadable_log(_))
+fn follow_log(edit state: App, reading: Reading, now: Duration) {
+  claim match reading {
+    :read(log) => state.log == log
+    :failed(_) => state.warning(now) is some(:unreadable_log(_))
   }
 
-  file.catch_up() catch e { return state.lose_log("{e}") }
-  state.follow(file.log, now)
+  match reading {
+    :read(log) => state.follow(log, now)
+    :failed(reason) => state.lose_log(reason)
+  }
 }
 
-fn run_screen(folder: Path, edit log: LogFile, edit state: App) -> ui.Ending {
+fn run_screen(folder: Path, edit state: App) -> ui.Ending {
   // A disk may hang, and a screen that waits for it can't warn. Only a yes has to wait.
   claim never uses files except [save_changes]
 
@@ -86,7 +87,10 @@ fn run_screen(folder: Path, edit log: LogFile, edit state: App) -> ui.Ending {
   ui.run_without_undo(
     ui.Options { uses_mouse: false },
     (edit provider) => with ui.View = edit provider {
-      if ui.every("poll", poll_interval) { follow_log(edit log, edit state, ui.elapsed()) }
+      if ui.every("poll", poll_interval) {
+        follow_log(edit state, LogWatch.reading_at(Clock.monotonic()), ui.elapsed())
+      }
+
       view.show(edit state, changes => save_changes(folder, job, changes))
     },
   )
@@ -99,10 +103,13 @@ fn run(folder: Path) -> ui.Ending {
   }
 
   var state = App.new(load(folder)), log = LogFile.new("{folder}/woven.log")
-  follow_log(edit log, edit state, 0s)
+  reading = log_watch.take_reading(edit log)
+  follow_log(edit state, reading, 0s)
   state.select_most_urgent()
   (ending, received) = terminal.full_screen(time_to_stop, screen => with ScreenIo = screen.io() {
-    run_screen(folder, edit log, edit state)
+    with LogWatch = LatestReading { reading, taken_at: Clock.monotonic() } {
+      tasks.cancel_when(() => run_screen(folder, edit state), () => log_watch.keep_reading(log))
+    }
   }) catch e {
     fail Failure { message: "can't use the terminal: {e}" }
   }
