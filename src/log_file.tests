@@ -1,3 +1,4 @@
+import file_details
 import system { FakeDisk }
 
 with Fs, Disk, FileInfo, FileControl = FakeDisk.new()
@@ -55,6 +56,12 @@ test "a log that only grows isn't read again" {
     file.catch_up()
     expect file.log.latest_row == 3 and file.log.is_running
   }
+}
+
+test "a named pipe is refused, since reading it could wait for ever" {
+  file_details.make_pipe("woven.log", 0o600)
+  var file = LogFile.new("woven.log")
+  expect file.catch_up() fails io.Error { reason: :not_file, .. }
 }
 
 table Piece | text: Str {
