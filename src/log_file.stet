@@ -1,4 +1,5 @@
 // Follows the loom's log on the disk.
+import file_details
 import io
 import ./loom_log { LoomLog }
 
@@ -17,7 +18,7 @@ pub fn LogFile.new(take path: Path) -> LogFile { LogFile { path, log: LoomLog.ne
 
 // Reads what has been added since the last call, or all of a file that has been cut or replaced.
 pub fn LogFile.catch_up(edit self) {
-  file = io.open(@path)
+  file = file_details.open_regular_file(@path)
   stat = file.stat()
   if @last_seen == some(stat) { return }
   if not @has_only_grown(file, stat) {
