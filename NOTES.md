@@ -6,6 +6,19 @@
 - **How far does "impossible to reach in time" go?** A bobbin may be too far away even by itself, or
   there may be too many at once for one attendant. Both are flagged, each with its reason.
 - **What does the loom's log look like?** The spec gives no format for any file, so they're our own.
+- **Should the attendant be able to say when a change was made?** Off a walk, it dates from Enter. So
+  one that's entered late (after a restart or Esc during its walk, or again after an undo) shows more
+  yarn than there is, and can run out unannounced. On a walk it dates from setting off, even if the
+  walk was forgotten, and then its leftover is far too high. The alternative is to ask for the row,
+  save the walk, and let any one change be taken back.
+- **Should changes.csv be tied to its job?** One that's left from the last carpet is believed, with no
+  warning once the log has passed its rows. Refusing leftovers that don't match the job would catch
+  that, but would also refuse corrections made by hand.
+- **Can the loom's total be reset, or jump?** It's taken to be right. After a reset, the warning ends
+  when the total passes the old one, and the count is then short. One that's too high is kept, and is
+  saved with any change. Nor is a loom that's faster than `row_ms` noticed.
+- **Does the margin come before short walks?** It doesn't now. On a busy rack, rounds that just fit are
+  accepted with no time between them, where a delay of under a row can flag a bobbin.
 - **May a save wait for a disk that hangs,** such as a network mount? It does, and the screen waits
   with it, as it does for the files at the start. Giving up could say "Not saved" of a change that's
   saved later.
@@ -34,6 +47,7 @@
   the change is acknowledged.
 - Saving a bobbin comes before the margin, short walks and a small leftover. When not all can be
   saved, the plan tries for the most bobbins, and not for the most urgent.
+- The rounds are searched for afresh after each row, but those just shown are kept if they save more.
 - The count of woven rows never goes back. If the log's does, the screen warns until it catches up.
   The count isn't saved, so a restart takes it from the log, or from the changes if they're later.
 - A log that's cut, replaced or rewritten is read again from its top. A rewrite in place goes unnoticed
@@ -42,12 +56,13 @@
 - A running loom counts as quiet after three rows' time with no new row, and at least 10 seconds.
   So does a stopped one whose log ends in the middle of a line.
 - A log whose disk hasn't answered for 3 seconds counts as one that can't be read.
+- A save that fails at its last step may still be on the disk, and then counts after a restart.
 - A change mounts a full bobbin of that color. Any bobbin may be changed, due or not.
 - Only one display may use a folder. It reads job.json and changes.csv once, so edit them only while
   it's closed. It won't start on a damaged one.
-- A change on a walk dates from the row at which the attendant set off. So its leftover may be a
-  little high, and the new bobbin never has less yarn than is shown. Any other change dates from the
-  row at which Enter was pressed.
+- A change on a walk dates from the row at which the attendant set off. So its leftover is high by
+  what was woven between then and the change, and the new bobbin never has less yarn than is shown.
+  Any other change dates from the row at which Enter was pressed.
 - A walk is trusted until it's overdue. From then on, its bobbins are flagged as they go out of reach.
   A walk isn't saved, so after a restart its bobbins are back in the plan.
 - Taking back a change also takes its bobbin off the walk under way, which wasn't timed for it.
