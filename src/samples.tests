@@ -1,4 +1,4 @@
-// A small job that the tests share.
+// Small jobs that the tests share.
 import ./job { Job }
 
 // R1 uses 10, 10 and 1 units in the pattern's three rows, and B1 uses 1, 1 and 10.
@@ -15,3 +15,17 @@ pub const sample_json = """
   """
 
 pub fn sample_job() -> Job { Job.parse(sample_json) }
+
+// A row takes a second, and 10 units from each bobbin. R1 lasts 100 rows, and R2 lasts 120.
+pub const plain_json = """
+  \{
+    "loom": \{"row_ms": 1000, "shown_use": 10, "hidden_use": 2},
+    "attendant": \{"step_ms": 1000, "change_ms": 10000, "carries": 3, "margin_ms": 20000},
+    "colors": [
+      \{"letter": "R", "name": "red", "rgb": [200, 0, 0], "full": 9000, "lengths": [1000, 1200, 50000]}
+    ],
+    "pattern": ["RRR"]
+  }
+  """
+
+pub fn plain_job() -> Job { Job.parse(plain_json) }

@@ -3,13 +3,15 @@ import random
 import ./forecast
 import ./job { Attendant, Color, Job }
 import ./rack { Rack }
-import ./samples { sample_job }
+import ./samples { plain_job, sample_job }
 
 const demo_json: [u8] = embed "../demo/job.json"
 
 const up = "\x1b[A"
 const down = "\x1b[B"
 const right = "\x1b[C"
+const left = "\x1b[D"
+const page_up = "\x1b[5~"
 const page_down = "\x1b[6~"
 const end = "\x1b[F"
 
@@ -328,6 +330,44 @@ test "a bobbin that isn't on the walk dates from the row at which it's acknowled
   _ = display.press(right + "\ry")
   expect display.saved == [Change { row: 6, bobbin: 1, leftover: 94 }]
   expect display.state.walk?.bobbins == [0]
+}
+
+test "a change that's entered late can be dated back, as far as the one before it" {
+  var display = Display.new(plain_job(), "row 95\n")
+  expect display.press("\r").contains("R1 red · 50 left over at row 95")
+  expect display.press(right).contains("R1 red · 50 left over at row 95")
+  question = display.press(down.repeat(2) + left.repeat(5))
+  expect question.contains("R1 red · 300 left over at row 70") and question.contains("25s ago")
+  _ = display.press("y")
+  expect display.saved == [Change { row: 70, bobbin: 0, leftover: 300 }]
+  expect display.press(left).contains("◆ R1 red · 8,750 left")
+
+  expect display.press("\r" + page_down).contains("R1 red · 9,000 left over at row 70")
+  _ = display.press("n")
+  expect display.saved == [Change { row: 70, bobbin: 0, leftover: 300 }]
+}
+
+test "a change on a forgotten walk can be dated forward, as far as when the question opened" {
+  var display = Display.new(plain_job(), "row 60\n")
+  expect display.press(" ").contains("Under way, back in 24s  R1 R2")
+  display.hear("row 100\n")
+  expect display.press("\r").contains("R1 red · 400 left over at row 60")
+  display.hear("row 105\n")
+  question = display.press(page_up)
+  expect question.contains("R1 red · 0 left over at row 100") and question.contains(" 5s ago")
+  _ = display.press("y")
+  expect display.saved == [Change { row: 100, bobbin: 0, leftover: 0 }]
+  expect display.state.forecast.outlooks[0].left == 8950 and display.state.walk?.bobbins == [1]
+}
+
+test "the row that's given applies to every bobbin of the walk" {
+  var display = Display.new(plain_job(), "row 60\n")
+  _ = display.press(" ")
+  display.hear("row 85\n")
+  expect not display.press("a" + up + "y").contains("Under way")
+  expect display.saved
+    == [Change { row: 70, bobbin: 0, leftover: 300 }, Change { row: 70, bobbin: 1, leftover: 500 }]
+  expect display.state.forecast.outlooks[..2].map(outlook => outlook.left) == [8850, 8850]
 }
 
 test "what's left of a round that's called off goes back in the plan" {
