@@ -370,6 +370,82 @@ test "the row that's given applies to every bobbin of the walk" {
   expect display.state.forecast.outlooks[..2].map(outlook => outlook.left) == [8850, 8850]
 }
 
+const row_keys: List<(Text, Int)> = [
+  (page_up, 100),
+  (page_down, -100),
+  (up, 10),
+  (down, -10),
+  (right, 1),
+  (left, -1),
+]
+
+// Returns the keys that move a question's row up by so many.
+fn keys_to_move(rows: Int) -> Text {
+  (hundred, ten, one) = if rows < 0 { (page_down, down, left) } else { (page_up, up, right) }
+  hundred.repeat(rows.abs() / 100) + ten.repeat(rows.abs() / 10 % 10) + one.repeat(rows.abs() % 10)
+}
+
+// The sample job's yarn, taken one row at a time. Each change is given as its bobbin and its row.
+fn real_yarn(job: Job, changed: [(Bobbin, Int)], bobbin: Bobbin, rows: Int) -> Int {
+  color = job.colors[bobbin / 3]
+  var yarn: Int = color.lengths[bobbin % 3]
+  for row in 0..=rows {
+    if changed.has((bobbin, row)) { yarn = color.full }
+    shows = job.pattern[row % 3][bobbin % 3] == color.letter[0]
+    if row < rows {
+      yarn = max(yarn - if shows { 10 } else { 1 }, 0)
+    }
+  }
+
+  yarn
+}
+
+// The attendant fumbles with the keys first, and the loom may weave on while the question is open.
+test "however late a change is entered, the record and the rack can be made the real ones" (
+  seed: u64,
+) {
+  job = sample_job()
+  var rng = random.new(seed), display = Display.new(job), woven = 0
+  var changed = List<(Bobbin, Int)>(), record = List<Change>()
+  for _ in 0..5 {
+    set_off_at = display.state.walk?.row else woven
+    _ = display.press(if rng.below(2) == 0 { " " } else { "n" })
+    woven += rng.below(150)
+    display.hear("row {woven}\n")
+
+    walk: List<Bobbin> = copy (display.state.walk?.bobbins else [])
+    is_whole_walk = not walk.is_empty() and rng.below(2) == 0
+    bobbins: List<Bobbin> = if is_whole_walk { walk } else { [display.state.selected] }
+    _ = display.press(if is_whole_walk { "a" } else { "\r" })
+    first = changed.filter(((bobbin, _)) => bobbins.has(bobbin)).map(((_, at)) => at).max() else 0
+    last = woven
+    var row = if walk.has(bobbins[0]) { set_off_at } else { woven }
+    for _ in 0..rng.below(5) {
+      woven += rng.below(3)
+      display.hear("row {woven}\n")
+      (key, rows) = row_keys[rng.below(6)]
+      _ = display.press(key)
+      row = (row + rows).clamp(first, last)
+    }
+
+    made_at = first + rng.below(last - first + 1)
+    question = display.press(keys_to_move(made_at - row))
+    for bobbin in bobbins {
+      leftover = real_yarn(job, changed, bobbin, made_at)
+      expect question.contains("{leftover.with_commas()} left over at row {made_at}")
+      record.push(Change { row: made_at, bobbin, leftover })
+      changed.push((bobbin, made_at))
+    }
+
+    expect question.contains("{time_text((woven - made_at) * 10_000)} ago")
+    _ = display.press("y")
+    expect display.saved == record
+    for bobbin, outlook in display.state.forecast.outlooks {
+      expect outlook.left == real_yarn(job, changed, bobbin, woven)
+    }
+  }
+}
+
 test "what's left of a round that's called off goes back in the plan" {
   var display = Display.new(Job { ..sample_job(), repeats: 100 })
   expect display.press("\ry \ry").contains("Under way, back in 14s  B1")
