@@ -6,11 +6,6 @@
 - **How far does "impossible to reach in time" go?** A bobbin may be too far away even by itself, or
   there may be too many at once for one attendant. Both are flagged, each with its reason.
 - **What does the loom's log look like?** The spec gives no format for any file, so they're our own.
-- **Should the attendant be able to say when a change was made?** Off a walk, it dates from Enter. So
-  one that's entered late (after a restart or Esc during its walk, or again after an undo) shows more
-  yarn than there is, and can run out unannounced. On a walk it dates from setting off, even if the
-  walk was forgotten, and then its leftover is far too high. The alternative is to ask for the row,
-  save the walk, and let any one change be taken back.
 - **Should changes.csv be tied to its job?** One that's left from the last carpet is believed, with no
   warning once the log has passed its rows. Refusing leftovers that don't match the job would catch
   that, but would also refuse corrections made by hand.
@@ -34,6 +29,7 @@
 5. **A change that I acknowledge is kept,** with its leftover, through a restart or a power cut, and
    it touches no other bobbin. If it can't be saved, I'm told, and the forecast stays as it was.
 6. **A stale forecast says so.** If the log can't be read or goes quiet, the screen warns me.
+7. **A bobbin's yarn and leftover follow from the row that I confirmed,** and no other bobbin is touched.
 
 ## Other rules
 - Each column of the pattern has one bobbin of every color. In each row, one shows and the rest lie
@@ -60,9 +56,9 @@
 - A change mounts a full bobbin of that color. Any bobbin may be changed, due or not.
 - Only one display may use a folder. It reads job.json and changes.csv once, so edit them only while
   it's closed. It won't start on a damaged one.
-- A change on a walk dates from the row at which the attendant set off. So its leftover is high by
-  what was woven between then and the change, and the new bobbin never has less yarn than is shown.
-  Any other change dates from the row at which Enter was pressed.
+- A question's row stops at the rows woven when it opened, and at the latest earlier change of any of
+  its bobbins, or else row 0. It may go back before the walk's start. "Ago" is the rows woven since, at
+  `row_ms` each, and keeps counting while the question is open.
 - A walk is trusted until it's overdue. From then on, its bobbins are flagged as they go out of reach.
   A walk isn't saved, so after a restart its bobbins are back in the plan.
 - Taking back a change also takes its bobbin off the walk under way, which wasn't timed for it.

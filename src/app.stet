@@ -2,7 +2,7 @@
 // here, so the caller says how long the program has been running.
 import io
 import ./forecast { Forecast, Walk, is_forecast_for }
-import ./job { Bobbin }
+import ./job { Bobbin, RowCount }
 import ./loom_log { LoomLog }
 import ./plan { Due, can_reach }
 import ./rack { Change, Rack, left_after }
@@ -14,16 +14,19 @@ pub type Warning =
   | quiet_for(Duration)
   | past_the_end
 
-// What the attendant is asked to confirm. Its changes are fixed when it's put, so a row that's
-// woven meanwhile can't alter what's agreed to.
-pub type Question = record(List<Change>) | undo(Change)
+// What the attendant is asked to confirm. Only a key can alter it, so a row that's woven meanwhile
+// can't change what's agreed to.
+pub type Question = record(Entry) | undo(Change)
+
+// Changes that were made at `row`, and asked about when `asked_at` rows had been woven.
+pub data Entry { row: RowCount, asked_at: RowCount, changes: List<Change> }
 
 // However long a question stays open, it's about the bobbins that are mounted and their real yarn.
 spec fn is_true_of(rack: Rack, question: Question) -> Bool {
   match question {
-    :record(changes) => every change in changes {
+    :record(entry) => entry.row <= entry.asked_at <= rack.woven and every change in entry.changes {
       change.bobbin < rack.mounted.size
-        and rack.mounted[change.bobbin].since <= change.row <= rack.woven
+        and rack.mounted[change.bobbin].since <= change.row == entry.row
         and change.leftover == left_after(rack, change.bobbin, change.row)
     }
     :undo(latest) => rack.changes.last() == latest
@@ -242,32 +245,40 @@ fn itinerary(walk: Walk?, forecast: Forecast, changed: [Change] = []) -> List<Li
   rounds
 }
 
-// Only a bobbin on the walk is dated back.
-spec fn is_change_of(app: App, bobbin: Bobbin, change: Change) -> Bool {
-  change.bobbin == bobbin and match app.walk {
-    some(walk) if walk.bobbins.has(bobbin) => change.row == walk.row
-    else => change.row == app.rack.woven
-  }
+spec fn is_about(entry: Entry, bobbins: [Bobbin]) -> Bool {
+  entry.changes.size == bobbins.size
+    and every at, change in entry.changes { change.bobbin == bobbins[at] }
 }
 
+// The row of a bobbin on the walk starts at setting off. If it's left there, the new bobbin never
+// has less yarn than the forecast says, however late it's acknowledged.
 pub fn App.ask_about_selected(edit self) {
-  claim @question is some(:record([change])) and is_change_of(self, @selected, change)
+  claim @question is some(:record(entry))
+    and is_about(entry, [@selected])
+    and entry.asked_at == @rack.woven
+    and entry.row == match @walk {
+      some(walk) if walk.bobbins.has(@selected) => walk.row
+      else => @rack.woven
+    }
+
   claim self == App { ..old self, question: @question }
 
-  @question = :record([@change_of(@selected)])
+  row = if @walk is some(walk) and walk.bobbins.has(@selected) { walk.row } else { @rack.woven }
+  @question = :record(Entry.new(@rack, [@selected], row, @rack.woven))
 }
 
 pub fn App.ask_about_walk(edit self) {
   claim if @walk is some(walk) {
-    @question is some(:record(changes))
-      and changes.size == walk.bobbins.size
-      and every at, change in changes { is_change_of(self, walk.bobbins[at], change) }
+    @question is some(:record(entry))
+      and is_about(entry, walk.bobbins)
+      and entry.asked_at == @rack.woven
+      and entry.row == walk.row
   }
 
   claim self == App { ..old self, question: @question }
 
   if @walk is some(walk) {
-    @question = :record(walk.bobbins.map(bobbin => @change_of(bobbin)))
+    @question = :record(Entry.new(@rack, walk.bobbins, walk.row, @rack.woven))
   }
 }
 
@@ -275,11 +286,34 @@ pub fn App.ask_about_undo(edit self) {
   if @rack.changes.last() is some(change) { @question = :undo(change) }
 }
 
-// Nobody knows just when on a walk a bobbin was changed. Dating it from the start means that the
-// new one never has less yarn than the forecast says, however late it's acknowledged.
-fn App.change_of(self, bobbin: Bobbin) -> Change {
-  row = if @walk is some(walk) and walk.bobbins.has(bobbin) { walk.row } else { @rack.woven }
-  @rack.change_at(bobbin, row)
+// Moves the row of the changes that are asked about.
+pub fn App.move_row(edit self, rows: Int) {
+  // It goes all the way, unless it meets the question's opening, an earlier change or row 0.
+  claim if (old @question) is some(:record(before)) {
+    @question is some(:record(entry))
+      and is_about(entry, before.changes.map(change => change.bobbin))
+      and entry.asked_at == before.asked_at
+      and if entry.row > before.row + rows {
+        entry.row == 0
+          or entry.changes.any(change => @rack.mounted[change.bobbin].since == entry.row)
+      } else {
+        entry.row == min(before.row + rows, before.asked_at)
+      }
+  } else {
+    @question == old @question
+  }
+
+  claim self == App { ..old self, question: @question }
+
+  some(:record(entry)) = @question else return
+  bobbins = entry.changes.map(change => change.bobbin)
+  earliest = bobbins.map(bobbin => @rack.mounted[bobbin].since).max() else 0
+  row = (entry.row + rows).clamp(earliest, entry.asked_at)
+  @question = :record(Entry.new(@rack, bobbins, row, entry.asked_at))
+}
+
+fn Entry.new(rack: Rack, bobbins: [Bobbin], row: RowCount, asked_at: RowCount) -> Entry {
+  Entry { row, asked_at, changes: bobbins.map(bobbin => rack.change_at(bobbin, row)) }
 }
 
 pub fn App.dismiss(edit self) { (@question, @save_failure) = (none, none) }
@@ -300,8 +334,8 @@ pub fn App.confirm(edit self, save: fn([Change]) fails io.Error) {
   }
 
   // That record differs by just what was agreed to.
-  claim if old @question is some(:record(changes)) and @question is none {
-    @rack.changes == old @rack.changes + changes
+  claim if old @question is some(:record(entry)) and @question is none {
+    @rack.changes == old @rack.changes + entry.changes
   }
 
   claim if old @question is some(:undo(latest)) and @question is none {
@@ -310,7 +344,7 @@ pub fn App.confirm(edit self, save: fn([Change]) fails io.Error) {
 
   question = @question else return
   record = match question {
-    :record(changes) => @rack.changes + changes
+    :record(entry) => @rack.changes + entry.changes
     :undo(_) => copy @rack.changes[..@rack.changes.size - 1]
   }
 
@@ -321,7 +355,7 @@ pub fn App.confirm(edit self, save: fn([Change]) fails io.Error) {
 
   @dismiss()
   match question {
-    :record(changes) => @record(changes)
+    :record(entry) => @record(entry.changes)
     :undo(latest) => @undo(latest)
   }
 }

@@ -3,7 +3,7 @@ import io
 import extra/term_ui as ui
 import extra/tui { Run, Style }
 import ./app { App, Question, Warning }
-import ./job { Bobbin }
+import ./job { Bobbin, RowCount }
 import ./plan_view
 import ./rack { Change }
 import ./rack_map
@@ -11,13 +11,18 @@ import ./wording { time_text }
 
 const alarm = Style { color: :red, bold: true, reverse: true }
 
+// The lines that a question needs beside its changes: the border, the row and the keys.
+const question_lines = 5
+
 pub fn show(edit state: App, save: fn([Change]) fails io.Error) {
   loom_status(state)
   if state.warning(ui.elapsed()) is some(warning) { ui.text(warning_text(warning), style: alarm) }
 
   // The flags go above the map, where a small screen can't cut them off.
   plan_view.flags(state)
+  var room: Size = 0
   ui.with_size((_, rows) => {
+    room = rows
     rack_panel(state, rows)
     plan_view.walk(state)
     plan_view.rounds(state)
@@ -29,23 +34,57 @@ pub fn show(edit state: App, save: fn([Change]) fails io.Error) {
   if ui.is_pressed(:char('u'), help: "undo") { state.ask_about_undo() }
   if ui.is_pressed(:char('q'), help: "quit") { ui.quit() }
   ui.key_help()
-  if state.question is some(question) { confirmation(edit state, question, save) }
+  if state.question is some(question) { confirmation(edit state, question, room, save) }
 }
 
 // A bobbin that's wrongly taken for full would run out unannounced, so one key isn't enough.
-fn confirmation(edit state: App, question: Question, save: fn([Change]) fails io.Error) {
+fn confirmation(
+  edit state: App,
+  question: Question,
+  room: Size,
+  save: fn([Change]) fails io.Error,
+) {
   (title, changes): (Str, List<Change>) = match question {
-    :record(made) => ("Replaced with a full bobbin?", copy made)
+    :record(entry) => ("Replaced with a full bobbin?", copy entry.changes)
     :undo(latest) => ("Take back this change?", [latest])
   }
 
   ui.dialog("confirm", title, width: :fixed(60), () => {
     if state.save_failure is some(reason) { ui.text("Not saved: {reason}", style: alarm) }
-    for change in changes { ui.label(change_text(state, change)) }
+    if question is :record(entry) { row_choice(edit state, entry.row) }
+    change_list(state, changes, room)
     if ui.is_pressed(:char('y'), help: "yes") { state.confirm(save) }
     if ui.is_pressed(:char('n'), help: "no") or ui.is_pressed(:escape) { state.dismiss() }
     ui.key_help()
   })
+}
+
+fn row_choice(edit state: App, row: RowCount) {
+  ago = (state.rack.woven - row) * state.rack.job.loom.row_ms
+  ui.label("At row {row.with_commas()}, {time_text(ago)} ago", style: Style { bold: true })
+  ui.text("Left/Right 1 row · Down/Up 10 · Page Down/Page Up 100", style: Style { dim: true })
+  if ui.is_pressed(:left) { state.move_row(-1) }
+  if ui.is_pressed(:right) { state.move_row(1) }
+  if ui.is_pressed(:down) { state.move_row(-10) }
+  if ui.is_pressed(:up) { state.move_row(10) }
+  if ui.is_pressed(:page_down) { state.move_row(-100) }
+  if ui.is_pressed(:page_up) { state.move_row(100) }
+}
+
+// The usual keys for scrolling move the row, so a list that's too long has its own.
+fn change_list(state: App, changes: [Change], room: Size) {
+  height = min(changes.size, max(room - question_lines, 1))
+  ui.scroll_list(
+    "changes",
+    changes.size,
+    takes_focus: false,
+    height: :fixed(height),
+    at => ui.label(change_text(state, changes[at])),
+  )
+
+  if height == changes.size { return }
+  if ui.is_pressed(:char('['), help: "back") { ui.scroll_by("changes", -height) }
+  if ui.is_pressed(:char(']'), help: "more") { ui.scroll_by("changes", height) }
 }
 
 fn change_text(state: App, change: Change) -> Text {

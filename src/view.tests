@@ -370,6 +370,29 @@ test "the row that's given applies to every bobbin of the walk" {
   expect display.state.forecast.outlooks[..2].map(outlook => outlook.left) == [8850, 8850]
 }
 
+test "a long question keeps its row and keys in sight, and every leftover can be brought into it" {
+  var job = Job { ..plain_job(), pattern: ["R".repeat(40)] }
+  job.attendant.carries = 40
+  job.colors[0].lengths = List.filled(40, 9000)
+  var display = Display.new(job, "row 200\n", each((80, 24), (44, 12)))
+  top = display.press(" a" + page_down)
+  var seen = copy top
+  for _ in 0..8 {
+    screen = display.press("]")
+    for part in ["At row 100, 1m40s ago", "Left/Right 1", "Down/Up 10", "Page Up 100", "y yes"] {
+      expect screen.contains(part)
+    }
+
+    seen.add(screen)
+  }
+
+  for column in 1..=40 {
+    expect seen.contains("R{column} red · 8,000 left over at row 100")
+  }
+
+  expect display.press("[".repeat(8)) == top
+}
+
 const row_keys: List<(Text, Int)> = [
   (page_up, 100),
   (page_down, -100),
