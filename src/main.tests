@@ -4,7 +4,7 @@ import server/scenarios {
   CommandResult, HostProcess, becomes_true, read_file, remove_file, run_command, start_command,
   wait, write_file,
 }
-import ./samples { sample_json }
+import ./samples { plain_json, sample_json }
 
 fn with_loom(scene: fn()) {
   files = [("loom/job.json", sample_json.bytes), ("loom/woven.log", "row 1\nrow 2\nrow 3\n".bytes)]
@@ -214,5 +214,48 @@ test "wherever a save fails, the record is whole and has all that the screen cou
     scenarios.power_loss()
     saved = read_file("loom/changes.csv")
     expect saved == "{one_change}3,R2,97\n" or (not is_counted and saved == one_change)
+  })
+}
+
+const header = "row,bobbin,leftover\n"
+
+fn with_plain_loom(log: Str, scene: fn()) {
+  files = [("loom/job.json", plain_json.bytes), ("loom/woven.log", log.bytes)]
+  scenarios.run(main, autostart: false, files: files, scene)
+}
+
+fn press(display: HostProcess, keys: Str, expected: Str) {
+  display.type_text(keys)
+  expect shows(display, expected)
+}
+
+fn weave_to(display: HostProcess, row: Int) {
+  loom_writes("row {row}\n")
+  expect shows(display, " {row} rows woven")
+}
+
+fn restart() -> HostProcess {
+  scenarios.power_loss()
+  start_display()
+}
+
+test "one bobbin's change is taken back, and a later one keeps its row" with scenarios {
+  with_plain_loom("row 60\n", () => {
+    var display = start_display()
+    press(display, " ", "Under way")
+    weave_to(display, 85)
+    press(display, "ay", "2 changed")
+    weave_to(display, 95)
+    press(display, "\x1b[Fx", "◆ R3")
+    expect not screen(display).contains("Take back")
+    press(display, "\x1b[Hx", "R1 red · 400 left over at row 60")
+    press(display, "y", "1 changed")
+    for _ in 0..2 {
+      expect read_file("loom/changes.csv") == "{header}60,R2,600\n"
+      expect shows(display, "◆ R1 red · 50 left")
+      expect shows(display, "1 can't be reached in time  R1")
+      press(display, "\x1b[C", "◆ R2 red · 8,650 left")
+      display = restart()
+    }
   })
 }
