@@ -486,6 +486,41 @@ test "a change that was acknowledged by mistake can be taken back" {
   expect display.press("y").contains("◆ R1 red · 11 left") and display.saved.is_empty()
 }
 
+type Correction = enter | take_back | undo
+
+test "taking back any bobbin's change leaves all else as if it had never been entered" (seed: u64) {
+  job = sample_job()
+  var rng = random.new(seed)
+  var display = Display.new(job), record = List<Change>(), changed = List<(Bobbin, Int)>()
+  for row in 0..25 {
+    bobbin = rng.below(6)
+    display.hear("row {row}\n")
+    _ = display.press(up + left.repeat(2) + down.repeat(bobbin / 3) + right.repeat(bobbin % 3))
+    match [Correction.enter, :enter, :take_back, :undo][rng.below(4)] {
+      :enter => {
+        _ = display.press("\ry")
+        record.push(Change { row, bobbin, leftover: real_yarn(job, changed, bobbin, row) })
+      }
+      :take_back => {
+        _ = display.press("xy")
+        if record.find_last_where(change => change.bobbin == bobbin) is some(at) {
+          record.remove(at)
+        }
+      }
+      :undo => {
+        _ = display.press("uy")
+        _ = record.pop()
+      }
+    }
+
+    expect display.saved == record
+    changed = record.map(change => (change.bobbin, Int(change.row)))
+    for other, outlook in display.state.forecast.outlooks {
+      expect outlook.left == real_yarn(job, changed, other, row)
+    }
+  }
+}
+
 test "whatever is pressed, the rack is what the saved changes make it" (choices: List<(u8, Bool)>) {
   var display = Display.new(sample_job()), rows = 0
   _ = display.press()
