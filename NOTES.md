@@ -61,4 +61,5 @@
   `row_ms` each, and keeps counting while the question is open.
 - A walk is trusted until it's overdue. From then on, its bobbins are flagged as they go out of reach.
   A walk isn't saved, so after a restart its bobbins are back in the plan.
-- Taking back a change also takes its bobbin off the walk under way, which wasn't timed for it.
+- Taking back a change, by `u` or `x`, also takes its bobbin off the walk under way, which wasn't timed
+  for it.

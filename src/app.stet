@@ -5,7 +5,7 @@ import ./forecast { Forecast, Walk, is_forecast_for }
 import ./job { Bobbin, RowCount }
 import ./loom_log { LoomLog }
 import ./plan { Due, can_reach }
-import ./rack { Change, Rack, left_after }
+import ./rack { Change, Rack, is_taken_back, left_after }
 
 pub type Warning =
   | unreadable_log(Text)
@@ -29,7 +29,7 @@ spec fn is_true_of(rack: Rack, question: Question) -> Bool {
         and rack.mounted[change.bobbin].since <= change.row == entry.row
         and change.leftover == left_after(rack, change.bobbin, change.row)
     }
-    :undo(latest) => rack.changes.last() == latest
+    :undo(latest) => rack.changes.last_where(change => change.bobbin == latest.bobbin) == latest
   }
 }
 
@@ -283,7 +283,19 @@ pub fn App.ask_about_walk(edit self) {
 }
 
 pub fn App.ask_about_undo(edit self) {
+  claim if @rack.changes.last() is some(change) { @question == :undo(change) }
+
   if @rack.changes.last() is some(change) { @question = :undo(change) }
+}
+
+pub fn App.ask_about_undoing_selected(edit self) {
+  claim if @rack.changes.any(change => change.bobbin == @selected) {
+    @question is some(:undo(latest)) and latest.bobbin == @selected
+  } else {
+    self == old self
+  }
+
+  if @rack.latest_change(@selected) is some(change) { @question = :undo(change) }
 }
 
 // Moves the row of the changes that are asked about.
@@ -339,13 +351,13 @@ pub fn App.confirm(edit self, save: fn([Change]) fails io.Error) {
   }
 
   claim if old @question is some(:undo(latest)) and @question is none {
-    @rack.changes + [latest] == old @rack.changes
+    is_taken_back(old @rack.changes, latest.bobbin, @rack.changes)
   }
 
   question = @question else return
   record = match question {
     :record(entry) => @rack.changes + entry.changes
-    :undo(_) => copy @rack.changes[..@rack.changes.size - 1]
+    :undo(latest) => @rack.without_latest(latest.bobbin)
   }
 
   save_record(record, save) catch e {
@@ -377,12 +389,12 @@ fn App.record(edit self, changes: [Change]) {
 }
 
 fn App.undo(edit self, latest: Change) {
-  proved require @question is none and @rack.changes.last() == latest
+  proved require @question is none
 
-  claim @rack.changes + [latest] == old @rack.changes
+  claim is_taken_back(old @rack.changes, latest.bobbin, @rack.changes)
   claim @question is none
 
-  @rack.undo()
+  @rack.undo(latest.bobbin)
   take_off_walk(edit @walk, [latest])
   @forecast = Forecast.new(@rack, @walk, itinerary(@walk, @forecast, [latest]))
   @selected = latest.bobbin

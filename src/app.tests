@@ -106,7 +106,8 @@ test "a walk can't hide a bobbin that an undo has brought back" {
   app.set_off()
   expect app.walk?.bobbins.has(0) == true and app.forecast.plan.flagged.is_empty()
 
-  app.ask_about_undo()
+  app.selected = 0
+  if each(true, false) { app.ask_about_undo() } else { app.ask_about_undoing_selected() }
   app.confirm(_ => {})
   expect app.forecast.plan.flagged == [Due { bobbin: 0, place: 1, deadline: 0 }]
 }

@@ -198,21 +198,43 @@ fn mounted_by(job: Job, change: Change) -> Mounted {
   Mounted { length: job.color_of(change.bobbin).full, since: change.row }
 }
 
-// Takes back the latest change, as if its bobbin had stayed on the rack all along.
-pub fn Rack.undo(edit self) {
-  claim @changes == (old @changes)[..max(old @changes.size - 1, 0)]
+pub fn Rack.latest_change(self, bobbin: Bobbin) -> Change? {
+  @changes.last_where(change => change.bobbin == bobbin)
+}
+
+// Only the bobbin's latest change is gone. The others are as they were, and in the same order.
+pub spec fn is_taken_back(before: [Change], bobbin: Int, after: [Change]) -> Bool {
+  match before.find_last_where(change => change.bobbin == bobbin) {
+    some(at) => after == before[..at] + before[at + 1..]
+    none => after == before
+  }
+}
+
+// Returns the record as `undo` would leave it.
+pub fn Rack.without_latest(self, bobbin: Bobbin) -> List<Change> {
+  claim is_taken_back(@changes, bobbin, result)
+
+  var changes = @changes
+  if changes.find_last_where(change => change.bobbin == bobbin) is some(at) { changes.remove(at) }
+  changes
+}
+
+// Takes back a bobbin's latest change, as if the one before had stayed on the rack all along.
+pub fn Rack.undo(edit self, bobbin: Bobbin) {
+  require bobbin < @mounted.size
+
+  claim is_taken_back(old @changes, bobbin, @changes)
   claim @job == old @job and @woven == old @woven
-  claim every bobbin, each in old @mounted {
-    (old @changes).last()?.bobbin == bobbin or @mounted[bobbin] == each
+  claim every other, each in old @mounted { other == bobbin or @mounted[other] == each }
+
+  changes = @without_latest(bobbin)
+  @mounted[bobbin] = if changes.last_where(change => change.bobbin == bobbin) is some(earlier) {
+    mounted_by(@job, earlier)
+  } else {
+    first_mounted(@job, bobbin)
   }
 
-  undone = @changes.pop() else return
-  earlier = @changes.last_where(change => change.bobbin == undone.bobbin)
-  @mounted[undone.bobbin] = if earlier is some(change) {
-    mounted_by(@job, change)
-  } else {
-    first_mounted(@job, undone.bobbin)
-  }
+  @changes = changes
 }
 
 proof fn sums_agree(job: Job, bobbin: Int, uses: [Positive], start: Int, end: Int) {

@@ -46,7 +46,7 @@ test "undoing a change leaves the rack as if it had never been made" (
 
   before = copy rack
   rack.record(rack.change_at(last, rack.woven))
-  rack.undo()
+  rack.undo(last)
   expect rack.mounted == before.mounted and rack.changes == before.changes
 }
 

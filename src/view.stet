@@ -32,6 +32,7 @@ pub fn show(edit state: App, save: fn([Change]) fails io.Error) {
   selection_keys(edit state)
   if ui.is_pressed(:enter, help: "changed ◆") { state.ask_about_selected() }
   if ui.is_pressed(:char('u'), help: "undo") { state.ask_about_undo() }
+  if ui.is_pressed(:char('x'), help: "undo ◆") { state.ask_about_undoing_selected() }
   if ui.is_pressed(:char('q'), help: "quit") { ui.quit() }
   ui.key_help()
   if state.question is some(question) { confirmation(edit state, question, room, save) }
@@ -163,13 +164,13 @@ fn walk_keys(edit state: App) {
   if state.walk is none {
     if ui.is_pressed(:char(' '), help: "set off") { state.set_off() }
   } else {
-    if ui.is_pressed(:char('a'), help: "all changed") { state.ask_about_walk() }
+    if ui.is_pressed(:char('a'), help: "all done") { state.ask_about_walk() }
     if ui.is_pressed(:escape, help: "call off") { state.call_off() }
   }
 }
 
 fn selection_keys(edit state: App) {
-  if ui.is_pressed(:char('n'), help: "next due") { state.step_selection(1) }
+  if ui.is_pressed(:char('n'), help: "next") { state.step_selection(1) }
   if ui.is_pressed(:char('p')) { state.step_selection(-1) }
   if ui.is_pressed(:left) { state.move_selection(0, -1) }
   if ui.is_pressed(:right) { state.move_selection(0, 1) }

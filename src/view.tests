@@ -538,6 +538,12 @@ test "whatever is pressed, the rack is what the saved changes make it" (choices:
   }
 }
 
+test "all the keys that are offered fit on the usual screen" {
+  var display = Display.new(sample_job())
+  help = display.press(each("", " ")).lines()[23]
+  expect help.contains("x undo ◆") and help.contains("q quit")
+}
+
 test "a flag is seen even on a tiny screen" {
   var display = Display.new(Job.parse(demo_json), size: (40, 5))
   expect display.press().contains("1 can't be reached in time  G58")
