@@ -259,3 +259,57 @@ test "one bobbin's change is taken back, and a later one keeps its row" with sce
     }
   })
 }
+
+test "a walk goes on through restarts, until it's called off" with scenarios {
+  with_plain_loom("row 60\n", () => {
+    press(start_display(), " ", "Under way")
+    loom_writes("row 70\n")
+    var display = restart()
+    expect shows(display, "Under way, back in 14s  R1 R2")
+    press(display, "\ry", "1 changed")
+    expect read_file("loom/changes.csv") == "{header}60,R1,400\n"
+
+    display = restart()
+    expect shows(display, "Under way, back in 14s  R2  ")
+    press(display, "\x1b", "set off")
+
+    display = restart()
+    expect shows(display, "1       17s     14s  R2") and not screen(display).contains("Under way")
+  })
+}
+
+test "a walk that began after the rows woven is dropped for good" with scenarios {
+  with_plain_loom("row 60\n", () => {
+    var display = start_display()
+    press(display, " ", "Under way")
+    display.type_text("q")
+    expect display.wait_for_exit(1s) == 0
+
+    write_file("loom/woven.log", "row 5\n")
+    display = start_display()
+    expect shows(display, " 5 rows woven") and shows(display, "A saved walk was dropped")
+    expect shows(display, "24s  R1 R2") and not screen(display).contains("Under way")
+
+    weave_to(display, 61)
+    display = restart()
+    expect not screen(display).contains("Under way") and not screen(display).contains("dropped")
+  })
+}
+
+test "a walk starts and is called off on a full disk, and the screen says that it wasn't saved"
+    with scenarios {
+  with_plain_loom("row 60\n", () => {
+    display = start_display()
+    scenarios.set_disk_fault(:full)
+    press(display, " ", "Under way")
+    expect shows(display, "wasn't saved")
+
+    scenarios.set_disk_fault(:ok)
+    press(display, "\ry", "1 changed")
+    expect not screen(display).contains("wasn't saved")
+
+    scenarios.set_disk_fault(:error)
+    press(display, "\x1b", "wasn't saved")
+    expect not screen(display).contains("Under way")
+  })
+}
