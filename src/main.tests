@@ -1,4 +1,5 @@
 // These tests run the real main on a simulated machine, where waiting takes no time.
+import random
 import extra/tui
 import server/scenarios {
   CommandResult, HostProcess, becomes_true, read_file, remove_file, run_command, start_command,
@@ -311,5 +312,76 @@ test "a walk starts and is called off on a full disk, and the screen says that i
     scenarios.set_disk_fault(:error)
     press(display, "\x1b", "wasn't saved")
     expect not screen(display).contains("Under way")
+  })
+}
+
+// What the screen says of the walk, and of the record.
+data Seen { walk: Text, bobbins: List<Text>, change_count: Int }
+
+fn look_at(display: HostProcess) -> Seen {
+  text = screen(display)
+  walk = text.lines().first_where(line => line.contains("Under way")) else ""
+  count = text.cut_text("Rack · ").1?.cut(' ').0 else "0"
+  Seen {
+    walk: walk.trim(),
+    bobbins: walk.words().filter(word => word.starts_with("R")).map(word => copy word),
+    change_count: count.to_int() else panic("the title begins with a count"),
+  }
+}
+
+// Takes each bobbin whose changes differ between the two records off each walk.
+fn without_changed(walks: [List<Text>], before: Str, after: Str) -> List<List<Text>> {
+  walks.map(walk => walk.filter(name => before.count(name) == after.count(name)))
+}
+
+fn saved_record() -> Text { read_file("loom/changes.csv") else header }
+
+const errands: List<Text> = [" ", " ", "\x1b", "\ry", "\ry", "ay", "uy", "xy", "\x1b[Hxy", "\x1b[C"]
+
+// `walks` has each that a restart may find. There's only more than one if the screen has said that
+// a start or a calling off wasn't saved.
+test "wherever the power is cut or a write fails, a restart finds the walk and the record in step" (
+  seed: u64,
+) with scenarios {
+  var rng = random.new(seed)
+  with_plain_loom("row 60\n", () => {
+    // A replacement is soon due, so that it goes on a walk too.
+    write_file("loom/job.json", plain_json.replace("9000", "900"))
+    var display = start_display(), walks: List<List<Text>> = [[]], record = copy header
+    for row in 61..75 {
+      weave_to(display, row)
+      before = look_at(display)
+      (keys, fault, writes) = (errands[rng.below(errands.size)], rng.below(5), rng.below(12))
+      scenarios.main_host().edit_disk(disk => match fault {
+        0 => disk.power_loss_after = writes
+        1 => disk.failing_changes = [writes]
+        else => {}
+      })
+
+      display.type_text(keys)
+      wait(200ms)
+      if screen(display).contains("Not saved") { press(display, "n", "quit") }
+      after = look_at(display)
+      is_counted = after.change_count != before.change_count
+      if is_counted {
+        walks = without_changed(walks, record, saved_record())
+        record = saved_record()
+      }
+
+      is_sure = not screen(display).contains("wasn't saved")
+      if is_sure { walks.clear() }
+      if is_sure or (not is_counted and after.walk != before.walk) { walks.push(after.bobbins) }
+      scenarios.main_host().edit_disk(disk => disk.failing_changes = [])
+      if fault != 0 and rng.below(3) > 0 { continue }
+
+      // A change that's said not to be saved may be on the disk after all.
+      display = restart()
+      found = look_at(display)
+      expect not screen(display).contains("dropped")
+      expect without_changed(walks, record, saved_record()).has(found.bobbins)
+      if is_counted { expect saved_record() == record }
+      if is_sure and saved_record() == record { expect found == after }
+      (walks, record) = ([found.bobbins], saved_record())
+    }
   })
 }
