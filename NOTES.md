@@ -1,6 +1,9 @@
 # Notes
 
 ## Open questions
+- **Should a saved walk wait for a log that can't be read at the start,** such as one on a mount that's
+  slow to come back? It doesn't. The rows woven are then those of the changes, so the walk usually seems
+  to begin after them, and is dropped with the notice. The alternative is to hold it until the log is read.
 - **Is the leftover measured or worked out?** The spec says that acknowledging a change records it,
   with single keys. It's worked out from the rows woven, and the attendant types no number.
 - **How far does "impossible to reach in time" go?** A bobbin may be too far away even by itself, or
@@ -30,6 +33,8 @@
    it touches no other bobbin. If it can't be saved, I'm told, and the forecast stays as it was.
 6. **A stale forecast says so.** If the log can't be read or goes quiet, the screen warns me.
 7. **A bobbin's yarn and leftover follow from the row that I confirmed,** and no other bobbin is touched.
+8. **Wherever the power is cut,** no acknowledged change is lost, and no walk still covers a bobbin that
+   was acknowledged on it.
 
 ## Other rules
 - Each column of the pattern has one bobbin of every color. In each row, one shows and the rest lie
@@ -60,6 +65,14 @@
   its bobbins, or else row 0. It may go back before the walk's start. "Ago" is the rows woven since, at
   `row_ms` each, and keeps counting while the question is open.
 - A walk is trusted until it's overdue. From then on, its bobbins are flagged as they go out of reach.
-  A walk isn't saved, so after a restart its bobbins are back in the plan.
+- A saved walk doesn't fit the job if it names a bobbin that isn't there or names one twice, has more
+  than the attendant carries, began before one of its bobbins was mounted, or has a duration that no
+  round with those bobbins could have. One that can't be read counts as damaged.
+- A walk that's dropped is removed, so it doesn't come back when the log catches up. The notice stays
+  until the next walk starts.
+- A walk's start or end that wasn't saved is tried again at each `y`, and the notice stays until a save
+  works. Until then, a restart may find the walk from before it.
+- While walk.json can't be written, changes are still saved. One is refused as "Not saved" only if it
+  would put a bobbin back on a walk that the file may still have, as taking back a change can.
 - Taking back a change, by `u` or `x`, also takes its bobbin off the walk under way, which wasn't timed
   for it.

@@ -1,7 +1,7 @@
 // The state of the display, and what the loom and the attendant can do to it. There are no ports
 // here, so the caller says how long the program has been running.
 import io
-import ./forecast { Forecast, Walk, is_forecast_for }
+import ./forecast { Forecast, Walk, is_forecast_for, is_under_way_on }
 import ./job { Bobbin, RowCount }
 import ./loom_log { LoomLog }
 import ./plan { Due, can_reach }
@@ -51,11 +51,7 @@ pub type App {
   }
   claim @rack.woven >= @log.highest_row
   claim if @question is some(question) { is_true_of(@rack, question) }
-  claim if @walk is some(walk) {
-    walk.row <= @rack.woven and every bobbin in walk.bobbins {
-      bobbin < @rack.mounted.size and @rack.mounted[bobbin].since <= walk.row
-    }
-  }
+  claim if @walk is some(walk) { is_under_way_on(@rack, walk) }
   claim every method { @rack.job == old @rack.job }
   // Only the log takes yarn, and only a yes changes a bobbin.
   claim every method except [follow] { @rack.woven == old @rack.woven }
@@ -84,7 +80,7 @@ pub fn App.new(take rack: Rack) -> App {
 pub fn App.follow(edit self, log: LoomLog, now: Duration) {
   // Only a new row uses yarn, however much time goes by.
   claim @rack.woven == max(old @rack.woven, log.highest_row) and @rack.mounted == old @rack.mounted
-  claim @log == log and @log_failure is none
+  claim @log == log and @log_failure is none and @walk == old @walk
 
   // While more is expected of the log, only a different row ends its silence.
   claim if (old @log).expects_more() and log.latest_row == (old @log).latest_row {
@@ -228,6 +224,16 @@ pub fn App.set_off(edit self) {
   }
 
   @forecast = Forecast.new(@rack, @walk, earlier)
+}
+
+// Takes up a walk that was under way before a restart.
+pub fn App.resume(edit self, take walk: Walk) {
+  proved require @walk is none and is_under_way_on(@rack, walk)
+
+  claim @walk == old walk
+
+  @walk = walk
+  @forecast = Forecast.new(@rack, @walk)
 }
 
 pub fn App.call_off(edit self) {

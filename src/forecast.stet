@@ -8,6 +8,13 @@ import ./rounds
 // It's kept out of the plan, so that it can't be reshuffled while nobody is at the screen.
 pub data Walk { bobbins: List<Bobbin>, row: RowCount, duration: Int }
 
+// It has begun, and its bobbins were all mounted by then.
+pub spec fn is_under_way_on(rack: Rack, walk: Walk) -> Bool {
+  walk.row <= rack.woven and every bobbin in walk.bobbins {
+    bobbin < rack.mounted.size and rack.mounted[bobbin].since <= walk.row
+  }
+}
+
 // This is negative once the attendant is overdue.
 pub fn Walk.time_left(self, rack: Rack) -> Int {
   claim result == time_left_on(self, rack)

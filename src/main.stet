@@ -15,9 +15,11 @@ import ./log_file { LogFile }
 import ./log_watch { LatestReading, LogWatch, Reading, poll_interval }
 import ./rack { Change, Rack }
 import ./view
+import ./walk_file { WalkFile, write_walk }
 
 // Forecasts when each bobbin of a carpet loom will empty. FOLDER holds job.json and the loom's
-// woven.log. The changes that you acknowledge are kept there in changes.csv.
+// woven.log. The changes that you acknowledge are kept there in changes.csv, and a round that's
+// under way in walk.json.
 data Options { folder: cli.File }
 
 Options is cli.Cli { folder as "FOLDER" }
@@ -28,7 +30,12 @@ const time_to_stop = 5s
 type Failure { message: LogLine }
 
 // Nothing else writes a file, so the job and the loom's log are never touched.
-claim never uses files except [files.read, io.lock, save_changes]
+claim never uses files except [files.read, io.lock, save_changes, write_walk]
+
+// No record is saved that would bring back a walk on the disk.
+claim before save_changes(_, _, changes) {
+  last WalkFile.prepare_for(_, _, record) returned _ and record == changes
+}
 
 fn load(folder: Path) -> Rack {
   // The next save would erase any change that's left out.
@@ -77,11 +84,12 @@ fn follow_log(edit state: App, reading: Reading, now: Duration) {
   }
 }
 
-fn run_screen(folder: Path, edit state: App) -> ui.Ending {
-  // A disk may hang, and a screen that waits for it can't warn. Only a yes has to wait.
-  claim never uses files except [save_changes]
+fn run_screen(folder: Path, edit state: App, edit walks: WalkFile) -> ui.Ending {
+  // A disk may hang, and a screen that waits for it can't warn. Only a save has to wait.
+  claim never uses files except [save_changes, write_walk]
 
   job = copy state.rack.job
+  walks.catch_up() catch _ {}  // The screen shows the failure.
 
   // After a panic it's better to end than to keep showing a forecast that has stopped moving.
   ui.run_without_undo(
@@ -91,7 +99,12 @@ fn run_screen(folder: Path, edit state: App) -> ui.Ending {
         follow_log(edit state, LogWatch.reading_at(Clock.monotonic()), ui.elapsed())
       }
 
-      view.show(edit state, changes => save_changes(folder, job, changes))
+      view.show(edit state, walks.notices(), changes => {
+        walks.prepare_for(job, changes)
+        save_changes(folder, job, changes)
+      })
+
+      walks.follow(state.rack, state.walk)
     },
   )
 }
@@ -105,10 +118,15 @@ fn run(folder: Path) -> ui.Ending {
   var state = App.new(load(folder)), log = LogFile.new("{folder}/woven.log")
   reading = log_watch.take_reading(edit log)
   follow_log(edit state, reading, 0s)
+  var walks = WalkFile.open(folder, state.rack)
+  if walks.walk is some(walk) { state.resume(walk) }
   state.select_most_urgent()
   (ending, received) = terminal.full_screen(time_to_stop, screen => with ScreenIo = screen.io() {
     with LogWatch = LatestReading { reading, taken_at: Clock.monotonic() } {
-      tasks.cancel_when(() => run_screen(folder, edit state), () => log_watch.keep_reading(log))
+      tasks.cancel_when(
+        () => run_screen(folder, edit state, edit walks),
+        () => log_watch.keep_reading(log),
+      )
     }
   }) catch e {
     fail Failure { message: "can't use the terminal: {e}" }

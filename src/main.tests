@@ -271,7 +271,7 @@ test "a walk goes on through restarts, until it's called off" with scenarios {
     expect read_file("loom/changes.csv") == "{header}60,R1,400\n"
 
     display = restart()
-    expect shows(display, "Under way, back in 14s  R2  ")
+    expect look_at(display).walk == "Under way, back in 14s  R2"
     press(display, "\x1b", "set off")
 
     display = restart()
@@ -310,8 +310,63 @@ test "a walk starts and is called off on a full disk, and the screen says that i
     expect not screen(display).contains("wasn't saved")
 
     scenarios.set_disk_fault(:error)
-    press(display, "\x1b", "wasn't saved")
+    press(display, "\x1b", "The end of the walk wasn't saved")
     expect not screen(display).contains("Under way")
+  })
+}
+
+test "a saved walk that's damaged or doesn't fit is dropped, with a notice until the next one"
+    with scenarios {
+  (text, reason) = each(
+    ("", "damaged"),
+    (`{"row":60,"duration_ms":24000,"bobbins":[{"name":"R1","cha`, "damaged"),
+    (`{"row":60,"duration_ms":24000,"bobbins":[]}`, "damaged"),
+    (`{"row":60,"duration_ms":24000,"bobbins":[{"name":"R4","changes":0}]}`, "doesn't fit"),
+  )
+
+  with_plain_loom("row 70\n", () => {
+    write_file("loom/walk.json", text)
+
+    // A run that can't show the notice leaves the file.
+    expect run_command("loom").exit_code == 1
+    display = start_display()
+    expect shows(display, "A saved walk was dropped") and shows(display, reason)
+    expect shows(display, "24s  R1 R2") and look_at(display).walk.is_empty()
+    expect read_file("loom/walk.json") is none
+    press(display, " ", "Under way")
+    expect not screen(display).contains("dropped")
+  })
+}
+
+fn deny(paths: [Text]) {
+  scenarios.main_host().edit_disk(disk => disk.denied = copy paths)
+}
+
+test "while the walk's file is stuck, changes are saved unless they'd bring the walk back"
+    with scenarios {
+  has_restarted = each(false, true)
+  with_plain_loom("row 60\n", () => {
+    var display = start_display()
+    press(display, " ", "Under way")
+    saved_walk = read_file("loom/walk.json") else panic("the walk is saved")
+    deny(["loom/walk.json"])
+    press(display, "ay", "2 changed")
+    if has_restarted {
+      deny([])
+      display = restart()
+      expect look_at(display).walk.is_empty() and not screen(display).contains("dropped")
+    } else {
+      expect read_file("loom/walk.json") == saved_walk
+      press(display, "\x1b[F\ry", "3 changed")
+      press(display, "uy", "2 changed")
+      press(display, "uy", "Not saved")
+      expect saved_record() == "{header}60,R1,400\n60,R2,600\n"
+      deny([])
+      press(display, "n", "quit")
+    }
+
+    press(display, "uy", "1 changed")
+    expect look_at(restart()) == Seen { walk: "", bobbins: [], change_count: 1 }
   })
 }
 
@@ -355,6 +410,7 @@ test "wherever the power is cut or a write fails, a restart finds the walk and t
       scenarios.main_host().edit_disk(disk => match fault {
         0 => disk.power_loss_after = writes
         1 => disk.failing_changes = [writes]
+        2 => disk.denied = ["loom/walk.json"]
         else => {}
       })
 
@@ -371,7 +427,7 @@ test "wherever the power is cut or a write fails, a restart finds the walk and t
       is_sure = not screen(display).contains("wasn't saved")
       if is_sure { walks.clear() }
       if is_sure or (not is_counted and after.walk != before.walk) { walks.push(after.bobbins) }
-      scenarios.main_host().edit_disk(disk => disk.failing_changes = [])
+      scenarios.main_host().edit_disk(disk => (disk.failing_changes, disk.denied) = ([], []))
       if fault != 0 and rng.below(3) > 0 { continue }
 
       // A change that's said not to be saved may be on the disk after all.

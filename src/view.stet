@@ -7,6 +7,7 @@ import ./job { Bobbin, RowCount }
 import ./plan_view
 import ./rack { Change }
 import ./rack_map
+import ./walk_file { Notice }
 import ./wording { time_text }
 
 const alarm = Style { color: :red, bold: true, reverse: true }
@@ -14,12 +15,13 @@ const alarm = Style { color: :red, bold: true, reverse: true }
 // The lines that a question needs beside its changes: the border, the row and the keys.
 const question_lines = 5
 
-pub fn show(edit state: App, save: fn([Change]) fails io.Error) {
+pub fn show(edit state: App, notices: [Notice], save: fn([Change]) fails io.Error) {
   loom_status(state)
   if state.warning(ui.elapsed()) is some(warning) { ui.text(warning_text(warning), style: alarm) }
 
   // The flags go above the map, where a small screen can't cut them off.
   plan_view.flags(state)
+  for notice in notices { ui.text(notice_text(notice), style: alarm) }
   var room: Size = 0
   ui.with_size((_, rows) => {
     room = rows
@@ -124,6 +126,14 @@ table warning_text(warning: Warning) -> Text {
   :log_behind(row)        => "The forecast may be wrong. The log has gone back to row {row}."
   :quiet_for(time)        => "The forecast may be stale. No row has been logged for {time_text(time.ms())}."
   :past_the_end           => "The loom has woven past the end of the carpet."
+}
+
+table notice_text(notice: Notice) -> Text {
+  :dropped(:damaged)     => "A saved walk was dropped. It's damaged, or can't be read."
+  :dropped(:unfit)       => "A saved walk was dropped. It doesn't fit this job."
+  :dropped(:too_late)    => "A saved walk was dropped. It began after the rows woven."
+  :not_saved(reason)     => "The walk wasn't saved: {reason}"
+  :end_not_saved(reason) => "The end of the walk wasn't saved: {reason}"
 }
 
 // The shelves get up to a third of the screen, and the pattern a part of what's still to spare.
