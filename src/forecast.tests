@@ -1,5 +1,5 @@
-import ./job { Job }
-import ./samples { sample_job }
+import ./job { Job, Units }
+import ./samples { plain_job, sample_job }
 
 fn bobbins_by_round(forecast: Forecast) -> List<List<Bobbin>> {
   forecast.plan.rounds.map(round => round.stops.map(stop => stop.due.bobbin))
@@ -61,4 +61,20 @@ test "with time in hand, every bobbin of a wide rack is in a round" {
 
   forecast = Forecast.new(Rack.new(job))
   expect bobbins_by_round(forecast).sum(round => round.size) == 800
+}
+
+// R20 is due in 1m08s, and R2 and R3 in five minutes.
+fn wide_job(first_length: Units) -> Job {
+  var job = Job { ..plain_job(), pattern: ["R".repeat(20)] }
+  job.colors[0].lengths = [first_length, 3000, 3000] + List.filled(16, Units(50_000)) + [690]
+  job
+}
+
+test "bobbins that could wait don't use up an urgent one's margin" {
+  forecast = Forecast.new(Rack.new(wide_job(360)))
+  expect forecast.outlooks[0].deadline == 35_000 and forecast.outlooks[19].deadline == 68_000
+  expect forecast.plan.flagged.is_empty()
+  for round in forecast.plan.rounds {
+    for stop in round.stops { expect stop.due.deadline - stop.done >= 20_000 }
+  }
 }
