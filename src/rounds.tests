@@ -173,3 +173,56 @@ test "among many bobbins, none that's flagged would fit anywhere in the rounds" 
     }
   }
 }
+
+// Counts up to the margin, with every round leaving as soon as it can.
+fn least_in_hand(walker: Attendant, free_at: Int, rounds: [List<Due>]) -> Int {
+  var time = free_at, least: Int = walker.margin_ms
+  for round in rounds {
+    var place = 0
+    for due in round {
+      time += (due.place - place).abs() * walker.step_ms + walker.change_ms
+      least = min(least, due.deadline - time)
+      place = due.place
+    }
+
+    time += place * walker.step_ms
+  }
+
+  least
+}
+
+fn dues_by_round(made: Plan) -> List<List<Due>> {
+  made.rounds.map(round => round.stops.map(stop => stop.due))
+}
+
+test "no plan keeps less in hand than full loads by deadline, or flags a bobbin to keep more" (
+  seed: u64,
+) {
+  var rng = random.new(seed)
+  for count in [3, 6, 12, 30] {
+    walker = Attendant {
+      step_ms: rng.below(3),
+      change_ms: 1 + rng.below(20),
+      carries: 1 + rng.below(5),
+      margin_ms: rng.below(120),
+      gather_ms: rng.below(3) * rng.below(400),
+    }
+
+    (free_at, span) = (rng.below(2) * rng.below(40), count * (10 + rng.below(80)))
+    bobbins = List.filled_by(count, _ => (Size(1 + rng.below(30)), 10 * rng.below(span / 10)))
+    made = plan_for(walker, bobbins, free_at)
+    in_hand = least_in_hand(walker, free_at, dues_by_round(made))
+    in_order =
+      dues_by_round(made).flat_map(round => copy round).sorted_by(due => (due.deadline, due.place))
+    loads = in_order.chunks(walker.carries).map(load => copy load)
+    expect in_hand >= least_in_hand(walker, free_at, loads)
+
+    // Putting the rounds off gives none of that away.
+    expect made.rounds.all(
+      round => round.stops.all(stop => stop.due.deadline - stop.done >= in_hand)
+    )
+
+    without_margin = plan_for(Attendant { ..walker, margin_ms: 0 }, bobbins, free_at)
+    expect made.flagged.all(due => without_margin.flagged.has(due))
+  }
+}
