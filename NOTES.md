@@ -15,8 +15,6 @@
 - **Can the loom's total be reset, or jump?** It's taken to be right. After a reset, the warning ends
   when the total passes the old one, and the count is then short. One that's too high is kept, and is
   saved with any change. Nor is a loom that's faster than `row_ms` noticed.
-- **Does the margin come before short walks?** It doesn't now. On a busy rack, rounds that just fit are
-  accepted with no time between them, where a delay of under a row can flag a bobbin.
 - **May a save wait for a disk that hangs,** such as a network mount? It does, and the screen waits
   with it, as it does for the files at the start. Giving up could say "Not saved" of a change that's
   saved later.
@@ -35,6 +33,7 @@
 7. **A bobbin's yarn and leftover follow from the row that I confirmed,** and no other bobbin is touched.
 8. **Wherever the power is cut,** no acknowledged change is lost, and no walk still covers a bobbin that
    was acknowledged on it.
+9. **No bobbin is flagged to gain margin for another.**
 
 ## Other rules
 - Each column of the pattern has one bobbin of every color. In each row, one shows and the rest lie
@@ -48,7 +47,11 @@
   the change is acknowledged.
 - Saving a bobbin comes before the margin, short walks and a small leftover. When not all can be
   saved, the plan tries for the most bobbins, and not for the most urgent.
-- The rounds are searched for afresh after each row, but those just shown are kept if they save more.
+- When not all can have the margin, the plan raises the least time in hand. The first bobbin to be changed
+  doesn't count, since no plan could give it more. The others may be given no more than that least.
+- To keep the margin, a bobbin may join a round though it's due more than `gather_ms` later.
+- The rounds are searched for afresh after each row, but those just shown are kept if they save more, or
+  keep more of the margin.
 - The count of woven rows never goes back. If the log's does, the screen warns until it catches up.
   The count isn't saved, so a restart takes it from the log, or from the changes if they're later.
 - A log that's cut, replaced or rewritten is read again from its top. A rewrite in place goes unnoticed

@@ -78,3 +78,9 @@ test "bobbins that could wait don't use up an urgent one's margin" {
     for stop in round.stops { expect stop.due.deadline - stop.done >= 20_000 }
   }
 }
+
+test "a bobbin that can't have its margin doesn't cost the next one its own" {
+  stops = Forecast.new(Rack.new(wide_job(140))).plan.rounds.flat_map(round => copy round.stops)
+  expect stops[0].due.bobbin == 0 and stops[0].due.deadline - stops[0].done == 2000
+  expect stops.size == 20 and stops[1..].all(stop => stop.due.deadline - stop.done >= 20_000)
+}

@@ -1,30 +1,109 @@
-// Chooses which bobbins share a round. Short walks and little waste come first, and are given up
-// only as far as that saves more bobbins.
+// Chooses which bobbins share a round. Short walks and little waste are given up only as far as
+// that saves more bobbins, or keeps more of the margin for those that are saved.
 import ./job { Attendant, Bobbin }
-import ./plan { Due, Proposal, is_within_reach }
+import ./plan { Due, Proposal, is_within_reach, screen_place, visit_time }
 import ./rescue
 import ./route { Route }
 
 // Which bobbins are first to join a round.
 type Priority = nearest | soonest
 
+// The ways to draft rounds, with the shortest walks first. One that `rescues` opens with the best
+// rounds for the most urgent few.
+table Tactic          | rescues: Bool | priority: Priority {
+  nearest_only        | false         | :nearest
+  rescue_then_nearest | true          | :nearest
+  rescue_then_soonest | true          | :soonest
+}
+
+// A search that needs all of its bobbins can give up at the first that doesn't fit, so it has time
+// for every tactic.
+type Goal = most | all
+
 // The search may miss rounds that it found a moment ago, so the `earlier` ones are kept if they
-// save more.
+// save more, or keep more of the margin.
 pub fn propose(
   attendant: Attendant,
   free_at: Int,
   all_dues: [Due],
   earlier: [List<Bobbin>] = [],
 ) -> List<Proposal> {
-  var dues = all_dues.filter(due => is_within_reach(attendant, free_at, due))
-  dues.sort_by(due => (due.deadline, due.place))
+  dues = by_deadline(all_dues.filter(due => is_within_reach(attendant, free_at, due)))
   if dues.is_empty() { return [] }
 
-  fresh = search(attendant, free_at, dues)
-  if fresh.bobbin_count() == dues.size { return fresh.proposals() }
+  var route = search(attendant, free_at, dues, :most)
+  if route.bobbin_count() < dues.size {
+    kept = build_on(attendant, free_at, earlier, dues, :most)
+    if kept.bobbin_count() > route.bobbin_count() { route = kept }
+  }
 
-  kept = draft(attendant, free_at, still_due(earlier, dues), dues, attendant.gather_ms, :nearest)
-  if kept.bobbin_count() > fresh.bobbin_count() { kept.proposals() } else { fresh.proposals() }
+  // Rounds with more in hand may have room for another bobbin, and saving it comes first.
+  while with_more_margin(attendant, free_at, route, earlier) is some(roomier) {
+    route = build_on(attendant, free_at, roomier.bobbins(), dues, :most)
+    if route.bobbin_count() == roomier.bobbin_count() { break }
+  }
+
+  route.proposals()
+}
+
+fn by_deadline(dues: [Due]) -> List<Due> { dues.sorted_by(due => (due.deadline, due.place)) }
+
+// Keeps those of the rounds that are in time, and fits the other bobbins around them.
+fn build_on(
+  attendant: Attendant,
+  free_at: Int,
+  rounds: [List<Bobbin>],
+  dues: [Due],
+  goal: Goal,
+) -> Route {
+  draft(attendant, free_at, still_due(rounds, dues), dues, attendant.gather_ms, :nearest, goal)
+}
+
+// Returns other rounds for the very same bobbins, if it finds any that keep more of the margin.
+fn with_more_margin(
+  attendant: Attendant,
+  free_at: Int,
+  route: Route,
+  earlier: [List<Bobbin>],
+) -> Route? {
+  if route.margin_kept() == attendant.margin_ms { return none }
+
+  // This tries for the whole margin, and then halves the range that's in doubt.
+  dues = by_deadline(route.dues())
+  var best = copy route, wanted: Int = attendant.margin_ms, too_much = wanted + 1
+  while best.margin_kept() < wanted < too_much {
+    if search_with_margin(attendant, free_at, dues, wanted) is some(found) {
+      best = found
+    } else {
+      too_much = wanted
+    }
+
+    wanted = (best.margin_kept() + too_much) / 2
+  }
+
+  full_loads = dues.chunks(attendant.carries).map(load => load.map(due => due.bobbin))
+  for rounds in [copy earlier, full_loads] {
+    rival = build_on(attendant, free_at, rounds, dues, :all)
+    if rival.bobbin_count() == dues.size and rival.margin_kept() > best.margin_kept() {
+      best = rival
+    }
+  }
+
+  if best.margin_kept() > route.margin_kept() { best } else { none }
+}
+
+// Searches as if each bobbin were due sooner by `margin`, or as soon as it can be reached.
+fn search_with_margin(attendant: Attendant, free_at: Int, dues: [Due], margin: Int) -> Route? {
+  sooner = by_deadline(dues.map(due => {
+    Due {
+      ..due,
+      deadline: max(due.deadline - margin, free_at + visit_time(attendant, screen_place, due)),
+    }
+  }))
+
+  found = search(attendant, free_at, sooner, :all)
+  if found.bobbin_count() < dues.size { return none }
+  build_on(attendant, free_at, found.bobbins(), dues, :all)
 }
 
 fn still_due(rounds: [List<Bobbin>], dues: [Due]) -> List<List<Due>> {
@@ -35,17 +114,23 @@ fn still_due(rounds: [List<Bobbin>], dues: [Due]) -> List<List<Due>> {
 }
 
 // Widens the window until every bobbin is saved, or it can't get any wider.
-fn search(attendant: Attendant, free_at: Int, dues: [Due]) -> Route {
+fn search(attendant: Attendant, free_at: Int, dues: [Due], goal: Goal) -> Route {
   var best = Route.new(attendant, free_at), window: Int = attendant.gather_ms
+  var rescued = List<List<Due>>(), rescue_size = 0
   loop {
     urgent = dues[..count_within(dues, dues[0], window)]
-    for priority in Priority.all {
-      opening = match priority {
-        :nearest => List<List<Due>>()
-        :soonest => rescue.best_rounds(attendant, free_at, urgent.first_items(rescue.max_bobbins))
+    few = urgent.first_items(rescue.max_bobbins)
+    for tactic in Tactic.all {
+      if tactic is :rescue_then_nearest and goal is :most { continue }
+      if tactic.rescues and few.size > rescue_size {
+        (rescued, rescue_size) = (rescue.best_rounds(attendant, free_at, few), few.size)
+
+        // That search is exact, so there's no use in going on.
+        if goal is :all and rescued.sum(round => round.size) < few.size { return best }
       }
 
-      route = draft(attendant, free_at, opening, dues, window, priority)
+      opening: [List<Due>] = if tactic.rescues { rescued } else { [] }
+      route = draft(attendant, free_at, opening, dues, window, tactic.priority, goal)
       if route.bobbin_count() == dues.size { return route }
       if route.bobbin_count() > best.bobbin_count() { best = route }
     }
@@ -65,6 +150,7 @@ fn draft(
   dues: [Due],
   window: Int,
   priority: Priority,
+  goal: Goal,
 ) -> Route {
   var route = Route.new(attendant, free_at), placed = Set<Due>()
   for round in opening {
@@ -76,8 +162,8 @@ fn draft(
     first = waiting.remove(0)
     if route.add_round([first]) {
       gather(edit route, first, window, priority, edit waiting)
-    } else {
-      route.squeeze_in(first)
+    } else if not route.squeeze_in(first) and goal is :all {
+      break
     }
   }
 

@@ -226,3 +226,44 @@ test "no plan keeps less in hand than full loads by deadline, or flags a bobbin 
     expect made.flagged.all(due => without_margin.flagged.has(due))
   }
 }
+
+test "a bobbin is saved even if that takes all of another's margin" {
+  made = plan_for(attendant, [(30, 40), (1, 79)])
+  expect places(made) == [[30, 1]] and made.rounds[0].stops[1].done == 79
+}
+
+test "walks stay short when they're changed for the margin" {
+  // By deadline, each of the later loads would go to both ends.
+  later: List<(Size, Int)> = [(90, 5000), (2, 5010), (92, 5020), (4, 5030), (91, 5040), (3, 5050)]
+  made = plan_for(attendant, later + [(1, 61), (2, 400), (3, 400), (60, 130)])
+  expect least_in_hand(attendant, 0, dues_by_round(made)) == 50
+  expect places(made).last_items(2).map(round => round.sorted()) == [[90, 91, 92], [2, 3, 4]]
+}
+
+test "among a few bobbins, no plan that saves the same ones keeps more in hand" (seed: u64) {
+  var rng = random.new(seed)
+  walker = Attendant { ..attendant, carries: 1 + rng.below(4), gather_ms: rng.below(300) }
+  made = plan_for(
+    walker,
+    List.filled_by(1 + rng.below(8), _ => (Size(1 + rng.below(30)), rng.below(220))),
+  )
+  in_hand = least_in_hand(walker, 0, dues_by_round(made))
+  saved = dues_by_round(made).flat_map(round => round.map(due => (due.place, due.deadline)))
+
+  // With more in hand, they could all be saved by leaving that much later.
+  expect in_hand == walker.margin_ms or most_saved(walker, saved, in_hand + 1, 0, 0) < saved.size
+}
+
+test "a later search loses no more of the margin than the time that has passed" (seed: u64) {
+  var rng = random.new(seed)
+  bobbins = List.filled_by(30, _ => (Size(1 + rng.below(30)), 40 + rng.below(900)))
+  made = plan_for(attendant, bobbins)
+  in_hand = least_in_hand(attendant, 0, dues_by_round(made))
+  passed = rng.below(in_hand + 1)
+  earlier = dues_by_round(made).map(round => round.map(due => due.bobbin))
+  again = plan_for(attendant, bobbins, passed, earlier)
+  if made.flagged.is_empty() {
+    expect again.flagged.is_empty()
+    expect least_in_hand(attendant, passed, dues_by_round(again)) >= in_hand - passed
+  }
+}

@@ -1,6 +1,6 @@
 // Rounds in the making. They're timed as if each left as early as it could, which shows whether one
 // more bobbin will fit, and at the end they're put off for as long as is safe.
-import ./job { Attendant }
+import ./job { Attendant, Bobbin }
 import ./plan { Due, Proposal, screen_place, visit_time, walk_time }
 
 // One round. It takes `duration`, and is in time if it leaves by `latest`.
@@ -81,8 +81,8 @@ pub fn Route.join_last_round(edit self, due: Due) -> Bool {
 }
 
 // Fits a bobbin in wherever it adds the least time: in any round, or on a trip of its own before
-// one.
-pub fn Route.squeeze_in(edit self, due: Due) {
+// one. Returns false if it fits nowhere.
+pub fn Route.squeeze_in(edit self, due: Due) -> Bool {
   var best: Slot? = none, best_tour = 0, is_own_trip = false
   var allowance = Int.max_value(), leaves = @ends
   for index, tour in reverse @tours {
@@ -98,13 +98,39 @@ pub fn Route.squeeze_in(edit self, due: Due) {
     }
   }
 
-  slot = best else return
+  slot = best else return false
   if is_own_trip { @tours.insert(best_tour, Tour {}) }
   @tours[best_tour].insert(@attendant, slot, due)
   @ends += slot.delay
+  true
 }
 
 pub fn Route.bobbin_count(self) -> Int { @tours.sum(tour => tour.dues.size) }
+
+pub fn Route.dues(self) -> List<Due> { @tours.flat_map(tour => copy tour.dues) }
+
+pub fn Route.bobbins(self) -> List<List<Bobbin>> {
+  @tours.map(tour => tour.dues.map(due => due.bobbin))
+}
+
+// Returns the least time in hand, up to the margin. The very first bobbin is left out, since no
+// route could give it more, and it mustn't set how little is enough for the others.
+pub fn Route.margin_kept(self) -> Int {
+  var least: Int = @attendant.margin_ms, time = @starts
+  for tour in @tours {
+    var place: Size = screen_place
+    for due in tour.dues {
+      is_first = time == @starts
+      time += visit_time(@attendant, place, due)
+      if not is_first { least = min(least, due.deadline - time) }
+      place = due.place
+    }
+
+    time += walk_time(@attendant, place, screen_place)
+  }
+
+  least
+}
 
 // Yarn that's taken off early is wasted, so each round leaves as late as it can with the margin in
 // hand. Plan.new holds back any that would leave before the attendant is free.
