@@ -48,7 +48,8 @@
 - Saving a bobbin comes before the margin, short walks and a small leftover. When not all can be
   saved, the plan tries for the most bobbins, and not for the most urgent.
 - When not all can have the margin, the plan raises the least time in hand. The first bobbin to be changed
-  doesn't count, since no plan could give it more. The others may be given no more than that least.
+  doesn't count, since no plan could give it more. The others may be given no more than that least, and
+  on a rack of thousands the search for it is cut short.
 - To keep the margin, a bobbin may join a round though it's due more than `gather_ms` later.
 - The rounds are searched for afresh after each row, but those just shown are kept if they save more, or
   keep more of the margin.

@@ -20,6 +20,10 @@ table Tactic          | rescues: Bool | priority: Priority {
 // for every tactic.
 type Goal = most | all
 
+// The search for more margin stops once its tries have placed this many bobbins, since it's done
+// again after every woven row. A rack of a few hundred never gets that far.
+const max_effort = 6000
+
 // The search may miss rounds that it found a moment ago, so the `earlier` ones are kept if they
 // save more, or keep more of the margin.
 pub fn propose(
@@ -70,40 +74,40 @@ fn with_more_margin(
 
   // This tries for the whole margin, and then halves the range that's in doubt.
   dues = by_deadline(route.dues())
-  var best = copy route, wanted: Int = attendant.margin_ms, too_much = wanted + 1
-  while best.margin_kept() < wanted < too_much {
-    if search_with_margin(attendant, free_at, dues, wanted) is some(found) {
-      best = found
-    } else {
-      too_much = wanted
-    }
-
+  var best = copy route, wanted: Int = attendant.margin_ms, too_much = wanted + 1, effort = 0
+  while best.margin_kept() < wanted < too_much and effort < max_effort {
+    found = search_with_margin(attendant, free_at, dues, wanted)
+    effort += found.bobbin_count()
+    if found.improves_on(best) { best = found } else { too_much = wanted }
     wanted = (best.margin_kept() + too_much) / 2
   }
 
-  full_loads = dues.chunks(attendant.carries).map(load => load.map(due => due.bobbin))
-  for rounds in [copy earlier, full_loads] {
-    rival = build_on(attendant, free_at, rounds, dues, :all)
-    if rival.bobbin_count() == dues.size and rival.margin_kept() > best.margin_kept() {
-      best = rival
-    }
+  kept = build_on(attendant, free_at, earlier, dues, :all)
+  if kept.improves_on(best) { best = kept }
+
+  // Full loads by deadline set the least that will do, but their walks are long.
+  loads = dues.chunks(attendant.carries).map(load => load.map(due => due.bobbin))
+  full_loads = build_on(attendant, free_at, loads, dues, :all)
+  if full_loads.improves_on(best) {
+    found = search_with_margin(attendant, free_at, dues, full_loads.margin_kept())
+    best = if found.bobbin_count() == dues.size { found } else { full_loads }
   }
 
-  if best.margin_kept() > route.margin_kept() { best } else { none }
+  if best.improves_on(route) { best } else { none }
 }
 
-// Searches as if each bobbin were due sooner by `margin`, or as soon as it can be reached.
-fn search_with_margin(attendant: Attendant, free_at: Int, dues: [Due], margin: Int) -> Route? {
-  sooner = by_deadline(dues.map(due => {
-    Due {
-      ..due,
-      deadline: max(due.deadline - margin, free_at + visit_time(attendant, screen_place, due)),
-    }
-  }))
+// Searches as if each bobbin were due sooner by `margin`, or as soon as it can be reached. If they
+// can't all be, it returns as many as it got to.
+fn search_with_margin(attendant: Attendant, free_at: Int, dues: [Due], margin: Int) -> Route {
+  sooner = dues.map(due => {
+    soonest = free_at + visit_time(attendant, screen_place, due)
+    Due { ..due, deadline: max(due.deadline - margin, soonest) }
+  })
 
-  found = search(attendant, free_at, sooner, :all)
-  if found.bobbin_count() < dues.size { return none }
-  build_on(attendant, free_at, found.bobbins(), dues, :all)
+  found = search(attendant, free_at, by_deadline(sooner), :all)
+  var route = Route.new(attendant, free_at)
+  for round in still_due(found.bobbins(), dues) { _ = route.add_round(round) }
+  route
 }
 
 fn still_due(rounds: [List<Bobbin>], dues: [Due]) -> List<List<Due>> {
@@ -118,7 +122,7 @@ fn search(attendant: Attendant, free_at: Int, dues: [Due], goal: Goal) -> Route 
   var best = Route.new(attendant, free_at), window: Int = attendant.gather_ms
   var rescued = List<List<Due>>(), rescue_size = 0
   loop {
-    urgent = dues[..count_within(dues, dues[0], window)]
+    urgent = dues[..dues.partition_point(due => is_within(window, dues[0], due))]
     few = urgent.first_items(rescue.max_bobbins)
     for tactic in Tactic.all {
       if tactic is :rescue_then_nearest and goal is :most { continue }
@@ -157,9 +161,9 @@ fn draft(
     if route.add_round(round) { placed.extend(round) }
   }
 
-  var waiting = dues.filter(due => not placed.has(due))
-  while not waiting.is_empty() {
-    first = waiting.remove(0)
+  // The most urgent are at the end, where they're quick to take out.
+  var waiting = dues.filter(due => not placed.has(due)).reversed()
+  while waiting.pop() is some(first) {
     if route.add_round([first]) {
       gather(edit route, first, window, priority, edit waiting)
     } else if not route.squeeze_in(first) and goal is :all {
@@ -172,7 +176,8 @@ fn draft(
 
 // Fills the round that `first` began.
 fn gather(edit route: Route, first: Due, window: Int, priority: Priority, edit waiting: List<Due>) {
-  var candidates = List.filled_by(count_within(waiting, first, window), at => at)
+  too_far_off = waiting.partition_point(due => not is_within(window, first, due))
+  var candidates = List.filled_by(waiting.size - too_far_off, rank => waiting.size - 1 - rank)
   if priority is :nearest {
     candidates.sort_by_int(at => (waiting[at].place - first.place).abs())
   }
@@ -185,6 +190,4 @@ fn gather(edit route: Route, first: Due, window: Int, priority: Priority, edit w
   for _, at in reverse joined.sorted() { _ = waiting.remove(at) }
 }
 
-fn count_within(dues: [Due], first: Due, window: Int) -> Size {
-  dues.partition_point(due => due.deadline - first.deadline <= window)
-}
+fn is_within(window: Int, first: Due, due: Due) -> Bool { due.deadline - first.deadline <= window }

@@ -132,6 +132,11 @@ pub fn Route.margin_kept(self) -> Int {
   least
 }
 
+// No margin makes up for a bobbin that's lost.
+pub fn Route.improves_on(self, other: Route) -> Bool {
+  @bobbin_count() >= other.bobbin_count() and @margin_kept() > other.margin_kept()
+}
+
 // Yarn that's taken off early is wasted, so each round leaves as late as it can with the margin in
 // hand. Plan.new holds back any that would leave before the attendant is free.
 pub fn Route.proposals(self) -> List<Proposal> {
