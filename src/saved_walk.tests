@@ -8,8 +8,8 @@ fn saved(names: Str, duration_ms: Size, row: RowCount = 60) -> SavedWalk {
   SavedWalk { row, duration_ms, bobbins }
 }
 
-fn rack_at(row: RowCount, take job: Job = plain_job()) -> Rack {
-  var rack = Rack.new(job)
+fn rack_at(row: RowCount) -> Rack {
+  var rack = Rack.new(plain_job())
   rack.weave_to(row)
   rack
 }
@@ -34,7 +34,7 @@ test "a walk that none of the job's rounds could have been doesn't fit" {
 }
 
 test "a walk doesn't fit if it has more than the attendant carries" {
-  expect saved("R1 B1 R2", 19_000).resume(rack_at(60, sample_job())) fails :unfit
+  expect saved("R1 B1 R2", 19_000, row: 0).resume(Rack.new(sample_job())) fails :unfit
 }
 
 test "a walk doesn't fit if its bobbin was mounted after it began" {
@@ -58,7 +58,8 @@ test "what's left of any round reads back the same, whichever of its saves was t
     for edit length in color.lengths { length = 20 + rng.below(80) }
   }
 
-  var rack = rack_at(rng.below(2), job)
+  var rack = Rack.new(job)
+  rack.weave_to(rng.below(2))
   for round in Forecast.new(rack).plan.rounds {
     var bobbins = round.stops.map(stop => stop.due.bobbin), texts = List<Text>()
     duration = round.returns - round.leaves
