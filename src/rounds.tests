@@ -195,6 +195,11 @@ fn dues_by_round(made: Plan) -> List<List<Due>> {
   made.rounds.map(round => round.stops.map(stop => stop.due))
 }
 
+fn in_full_loads(walker: Attendant, made: Plan) -> List<List<Due>> {
+  dues = dues_by_round(made).flat_map(round => copy round)
+  dues.sorted_by(due => (due.deadline, due.place)).chunks(walker.carries).map(load => copy load)
+}
+
 test "no plan keeps less in hand than full loads by deadline, or flags a bobbin to keep more" (
   seed: u64,
 ) {
@@ -212,10 +217,7 @@ test "no plan keeps less in hand than full loads by deadline, or flags a bobbin 
     bobbins = List.filled_by(count, _ => (Size(1 + rng.below(30)), 10 * rng.below(span / 10)))
     made = plan_for(walker, bobbins, free_at)
     in_hand = least_in_hand(walker, free_at, dues_by_round(made))
-    in_order =
-      dues_by_round(made).flat_map(round => copy round).sorted_by(due => (due.deadline, due.place))
-    loads = in_order.chunks(walker.carries).map(load => copy load)
-    expect in_hand >= least_in_hand(walker, free_at, loads)
+    expect in_hand >= least_in_hand(walker, free_at, in_full_loads(walker, made))
 
     // Putting the rounds off gives none of that away.
     expect made.rounds.all(
@@ -266,4 +268,13 @@ test "a later search loses no more of the margin than the time that has passed" 
     expect again.flagged.is_empty()
     expect least_in_hand(attendant, passed, dues_by_round(again)) >= in_hand - passed
   }
+}
+
+test "a rack that's too large to search in full still keeps as much in hand as full loads" {
+  var rng = random.new(u64(each(0..10)))
+  urgent = List.filled_by(6, _ => (Size(1 + rng.below(30)), 40 + rng.below(200)))
+  made =
+    plan_for(attendant, urgent + List.filled_by(max_effort, at => (1 + at % 30, 9000 + 100 * at)))
+  expect least_in_hand(attendant, 0, dues_by_round(made))
+    >= least_in_hand(attendant, 0, in_full_loads(attendant, made))
 }

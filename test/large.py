@@ -4,6 +4,7 @@
 It's tried with an attendant who keeps up and with one who can't, since the search for rounds works
 hardest then. The leftover that it records is compared with a plain sum.
 """
+import contextlib
 import fcntl
 import json
 import os
@@ -39,6 +40,25 @@ def wait_for(keyboard, text, what):
     print(f"  {what}: {time.monotonic() - started:.2f} s")
 
 
+@contextlib.contextmanager
+def display(folder):
+    keyboard, terminal = pty.openpty()
+    fcntl.ioctl(terminal, termios.TIOCSWINSZ, struct.pack("4H", 50, 200, 0, 0))
+    program = subprocess.Popen([os.environ["PROGRAM"], folder], stdin=terminal, stdout=terminal)
+    os.close(terminal)
+    try:
+        yield keyboard
+        os.write(keyboard, b"q")
+        try:
+            while os.read(keyboard, 65536):
+                pass
+        except OSError:
+            pass  # On Linux, this is how a read says that the program has closed the terminal.
+        assert program.wait() == 0
+    finally:
+        program.kill()
+
+
 def run(folder, most_left):
     print(folder)
     colors = [
@@ -59,26 +79,24 @@ def run(folder, most_left):
     with open(f"{folder}/woven.log", "w") as file:
         file.writelines(f"row {row}\n" for row in range(1, WOVEN + 1))
 
-    keyboard, terminal = pty.openpty()
-    fcntl.ioctl(terminal, termios.TIOCSWINSZ, struct.pack("4H", 50, 200, 0, 0))
-    program = subprocess.Popen([os.environ["PROGRAM"], folder], stdin=terminal, stdout=terminal)
-    os.close(terminal)
-    try:
+    with display(folder) as keyboard:
         wait_for(keyboard, "1,000,000 rows", "starting")
         with open(f"{folder}/woven.log", "a") as file:
             file.write(f"row {WOVEN + 7}\n")
         wait_for(keyboard, "1,000,007 rows", "a new row")
         os.write(keyboard, b"\ry")
         wait_for(keyboard, "1 changed", "a change")
-        os.write(keyboard, b"q")
-        try:
-            while os.read(keyboard, 65536):
-                pass
-        except OSError:
-            pass  # On Linux, this is how a read says that the program has closed the terminal.
-        assert program.wait() == 0
-    finally:
-        program.kill()
+        os.write(keyboard, b" ")
+        wait_for(keyboard, "Under way", "setting off")
+
+    with display(folder) as keyboard:
+        wait_for(keyboard, "Under way", "starting on a walk")
+        os.write(keyboard, b"\r\x1b[6~")
+        wait_for(keyboard, "At row 999,907", "moving a row")
+        os.write(keyboard, b"y")
+        wait_for(keyboard, "2 changed", "a change that's dated back")
+        os.write(keyboard, b"uy")
+        wait_for(keyboard, "1 changed", "taking it back")
 
     with open(f"{folder}/changes.csv") as file:
         row, name, leftover = file.read().splitlines()[1].split(",")
