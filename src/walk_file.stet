@@ -104,6 +104,9 @@ pub fn write_walk(folder: Path, contents: SavedWalk?) {
   claim never uses files except [io.save, io.remove]
   claim before io.save(path, _, durable) { path == walk_path(folder) and durable }
   claim before io.remove(path, durable) { path == walk_path(folder) and durable }
+  claim if succeeds {
+    if contents is none { io.remove returned _ } else { io.save returned _ }
+  }
 
   match contents {
     some(saved) => io.save(walk_path(folder), json.encode(saved))
