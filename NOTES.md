@@ -4,20 +4,6 @@
 - **Should a saved walk wait for a log that can't be read at the start,** such as one on a mount that's
   slow to come back? It doesn't. The rows woven are then those of the changes, so the walk usually seems
   to begin after them, and is dropped with the notice. The alternative is to hold it until the log is read.
-- **Is the leftover measured or worked out?** The spec says that acknowledging a change records it,
-  with single keys. It's worked out from the rows woven, and the attendant types no number.
-- **How far does "impossible to reach in time" go?** A bobbin may be too far away even by itself, or
-  there may be too many at once for one attendant. Both are flagged, each with its reason.
-- **What does the loom's log look like?** The spec gives no format for any file, so they're our own.
-- **Should changes.csv be tied to its job?** One that's left from the last carpet is believed, with no
-  warning once the log has passed its rows. Refusing leftovers that don't match the job would catch
-  that, but would also refuse corrections made by hand.
-- **Can the loom's total be reset, or jump?** It's taken to be right. After a reset, the warning ends
-  when the total passes the old one, and the count is then short. One that's too high is kept, and is
-  saved with any change. Nor is a loom that's faster than `row_ms` noticed.
-- **May a save wait for a disk that hangs,** such as a network mount? It does, and the screen waits
-  with it, as it does for the files at the start. Giving up could say "Not saved" of a change that's
-  saved later.
 
 ## Rules that must always hold
 1. **The count is exact.** A bobbin's yarn is summed from the actual rows, in whole units, through
