@@ -1,16 +1,16 @@
 # Notes
 
 ## Open questions
-- **Should a saved walk wait for a log that can't be read at the start,** such as one on a mount that's
-  slow to come back? It doesn't. The rows woven are then those of the changes, so the walk usually seems
-  to begin after them, and is dropped with the notice. The alternative is to hold it until the log is read.
+- **Should `r` be refused while the log can't be read?** It isn't, since the ticket doesn't list that
+  reason. The job is then checked against the rows that the screen has counted, so a carpet that the loom
+  has begun meanwhile can still be moved. The screen warns of the log all that time.
 
 ## Rules that must always hold
 1. **The count is exact.** A bobbin's yarn is summed from the actual rows, in whole units, through
-   every repeat, and the forecast names the very row that it can't finish.
+   every repeat of every carpet, and the forecast names the very row that it can't finish.
 2. **A stopped loom uses no yarn.** Only a woven row takes any, and no row is counted twice.
 3. **No bobbin runs out unannounced.** Each that's due to empty is either in a round that changes it
-   beforehand, or flagged.
+   beforehand, or flagged. That's so at a join between carpets too.
 4. **I can really walk the rounds.** They allow for every step and every change, never overlap, and
    never need more bobbins than I can carry.
 5. **A change that I acknowledge is kept,** with its leftover, through a restart or a power cut, and
@@ -20,14 +20,22 @@
 8. **Wherever the power is cut,** no acknowledged change is lost, and no walk still covers a bobbin that
    was acknowledged on it.
 9. **No bobbin is flagged to gain margin for another.**
+10. **Reading the job again never alters the past:** neither what was used by the rows woven within the
+    old queue, nor any recorded change.
 
 ## Other rules
 - Each column of the pattern has one bobbin of every color. In each row, one shows and the rest lie
   in the backing.
 - A bobbin is due before the first row that it can't supply in full. The row on the loom gives no
   time, since it may be all but finished.
-- A bobbin that outlasts the carpet isn't due. If the loom weaves past the carpet's end, the pattern
-  is taken to go on for ever.
+- Each carpet begins at the top of its own pattern, with no gap, and rows count straight through.
+- A bobbin that outlasts the last carpet isn't due. If the loom weaves past that carpet's end, its
+  pattern is taken to go on for ever.
+- An empty `queue` is no queue, and a blank `name` is no name. Without a queue, only the list of what to
+  fetch names the carpet.
+- A carpet is finished once its last row is woven, so at or past the end there's nothing to fetch.
+- What to fetch counts from now, so each carpet's numbers include those of the carpets before it. A
+  bobbin on a walk counts as it is until it's acknowledged.
 - If the loom weaves on past an empty bobbin, its leftover is 0.
 - Every bobbin on the rack that's due is planned, however far off. Its replacement is planned once
   the change is acknowledged.
@@ -49,8 +57,12 @@
 - A log whose disk hasn't answered for 3 seconds counts as one that can't be read.
 - A save that fails at its last step may still be on the disk, and then counts after a restart.
 - A change mounts a full bobbin of that color. Any bobbin may be changed, due or not.
-- Only one display may use a folder. It reads job.json and changes.csv once, so edit them only while
-  it's closed. It won't start on a damaged one.
+- Only one display may use a folder. It reads changes.csv once, so edit that only while it's closed, and
+  job.json at the start and at each `r`. It won't start on a damaged one.
+- `r` looks at the log after it has read the job, so a row that's logged while it waits counts as woven.
+  The row on the loom doesn't. A carpet with a woven row has to keep all of its pattern, and not only
+  the rows that are woven.
+- What `r` said stays until the next `r`, whether the job was taken or not. A restart forgets it.
 - A question's row stops at the rows woven when it opened, and at the latest earlier change of any of
   its bobbins, or else row 0. It may go back before the walk's start. "Ago" is the rows woven since, at
   `row_ms` each, and keeps counting while the question is open.
@@ -58,6 +70,8 @@
 - A saved walk doesn't fit the job if it names a bobbin that isn't there or names one twice, has more
   than the attendant carries, began before one of its bobbins was mounted, or has a duration that no
   round with those bobbins could have. One that can't be read counts as damaged.
+- A saved walk doesn't wait for a log that can't be read at the start. The rows woven are then those of
+  the changes, so it usually seems to begin after them, and is dropped.
 - A walk that's dropped is removed, so it doesn't come back when the log catches up. The notice stays
   until the next walk starts.
 - A walk's start or end that wasn't saved is tried again at each `y`, and the notice stays until a save
