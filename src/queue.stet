@@ -1,0 +1,98 @@
+// The carpets that are woven one after another, and which of them has each row. Rows are counted
+// from 0, straight through. A carpet's place is counted from 0 too.
+import json { Json }
+import ./job { Positive }
+
+pub data Carpet {
+  name: Text? = none,
+  // Each row has the letter of the color that shows in each column.
+  pattern: List<Text>,
+  // Without this, the pattern repeats for ever.
+  repeats: Positive? = none,
+}
+
+pub Carpet is Json
+
+// Each has a pattern, and only the last may go on for ever.
+pub spec fn can_be_queued(carpets: [Carpet]) -> Bool {
+  carpets.size > 0 and every place, carpet in carpets {
+    carpet.pattern.size > 0 and (carpet.repeats is not none or place == carpets.size - 1)
+  }
+}
+
+pub spec fn rise_from_zero(starts: [Int]) -> Bool {
+  starts.size > 0 and starts[0] == 0 and starts.is_sorted()
+}
+
+// `starts` has the first row of each carpet.
+pub type Queue { pub readonly carpets: List<Carpet>, pub readonly starts: List<Int> }
+  claim can_be_queued(@carpets) and @starts.size == @carpets.size and rise_from_zero(@starts)
+  // There's no gap between them.
+  claim every place in 1..@starts.size { ends_at(@carpets, @starts, place - 1, @starts[place]) }
+
+pub spec fn ends_at(carpets: [Carpet], starts: [Int], place: Int, end: Int) -> Bool {
+  require 0 <= place < carpets.size == starts.size
+
+  carpets[place].repeats is some(repeats)
+    and end == starts[place] + repeats * carpets[place].pattern.size
+}
+
+pub fn Queue.new(take carpets: List<Carpet>) -> Queue {
+  proved require can_be_queued(carpets)
+
+  claim result.carpets == old carpets
+
+  var starts: List<Int> = [0]
+  for place, carpet in carpets[..carpets.size - 1] {
+    repeats = carpet.repeats else panic("only the last carpet is endless")
+    starts.push(starts[place] + repeats * carpet.pattern.size)
+  }
+
+  Queue { carpets, starts }
+}
+
+// A row is in the last carpet that has begun by then, so the last of all is taken to go on.
+pub spec fn place_of(starts: [Int], row: Int) -> Int {
+  starts.find_last_where(start => start <= row) else 0
+}
+
+pub fn find_place(starts: [Int], row: Int) -> Size {
+  proved require rise_from_zero(starts) and row >= 0
+
+  claim result == place_of(starts, row)
+
+  starts.partition_point(start => start <= row) - 1
+}
+
+pub fn Queue.place_at(self, row: Size) -> Size { find_place(@starts, row) }
+
+// Returns the letters that show in this row.
+pub fn Queue.letters_at(self, row: Size) -> Str {
+  place = @place_at(row)
+  pattern = @carpets[place].pattern
+  pattern[(row - @starts[place]) % pattern.size]
+}
+
+// Returns which repeat of its own carpet a row is in, counted from 1.
+pub fn Queue.repeat_at(self, row: Size) -> Int {
+  place = @place_at(row)
+  (row - @starts[place]) / @carpets[place].pattern.size + 1
+}
+
+// Returns the rows woven when this carpet is finished, or none if it has no end.
+pub fn Queue.end_of(self, place: Size) -> Int? {
+  require place < @carpets.size
+
+  claim (result is none) == (@carpets[place].repeats is none)
+  claim if result is some(end) { ends_at(@carpets, @starts, place, end) }
+
+  carpet = @carpets[place]
+  carpet.repeats.map(repeats => @starts[place] + repeats * carpet.pattern.size)
+}
+
+pub fn Queue.total_rows(self) -> Int? { @end_of(@carpets.size - 1) }
+
+pub fn Queue.name_of(self, place: Size) -> Text {
+  if @carpets[place].name is some(name) and not name.is_blank() { return name }
+  "Carpet {place + 1}"
+}
