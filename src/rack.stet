@@ -1,7 +1,7 @@
 // The yarn on the rack now, which follows from the job, the rows woven and the bobbins changed.
 // There's no clock here, so time by itself can't use any yarn.
 import ./job { Bobbin, Job, Positive, RowCount, Units, fits_rack }
-import ./yarn { Usage, summed }
+import ./yarn { Repeat, Usage }
 
 // A bobbin was replaced when `row` rows had been woven, and had `leftover` units on it.
 pub data Change { row: RowCount, bobbin: Bobbin, leftover: Units }
@@ -69,7 +69,9 @@ pub type Rack {
   pub readonly usages: List<Usage>,
 }
   claim fits_rack(@job) and @mounted.size == @usages.size == @job.colors.size * @job.pattern[0].size
-  claim every bobbin, usage in @usages { follows_pattern(@job, bobbin, usage.uses) }
+  claim every bobbin, usage in @usages {
+    usage.starts == [0] and follows_pattern(@job, bobbin, usage.repeats[0].uses)
+  }
   claim every each in @mounted { each.since <= @woven }
   claim every change in @changes { change.row <= @woven and change.bobbin < @mounted.size }
   // The job and the record of changes say what's mounted, so a restart finds the same rack.
@@ -80,7 +82,8 @@ pub fn Rack.new(take job: Job) -> Rack {
 
   claim result.job == old job and result.woven == 0 and result.changes.is_empty()
 
-  usages = List.filled_by(job.bobbin_count(), bobbin => Usage.new(uses_of(job, bobbin)))
+  usages =
+    List.filled_by(job.bobbin_count(), bobbin => Usage.new([0], [Repeat.new(uses_of(job, bobbin))]))
   mounted = List.filled_by(job.bobbin_count(), bobbin => first_mounted(job, bobbin))
   Rack { job, mounted, usages }
 }
@@ -145,10 +148,10 @@ pub fn Rack.outlook(self, bobbin: Bobbin) -> Outlook {
   rows_left = @usages[bobbin].rows_from(left, @woven)
 
   // The usage's sums are the pattern's, for the rows that it can supply.
-  proof sums_agree(@job, bobbin, @usages[bobbin].uses, @woven, @woven + rows_left)
+  proof sums_agree(@job, bobbin, @usages[bobbin], @woven, @woven + rows_left)
 
   // They also agree through the row that it can't finish.
-  proof sums_agree(@job, bobbin, @usages[bobbin].uses, @woven, @woven + rows_left + 1)
+  proof sums_agree(@job, bobbin, @usages[bobbin], @woven, @woven + rows_left + 1)
   if @rows_to_go() is some(rows) and rows_left >= rows {
     return Outlook { left, rows_left, deadline: none }
   }
@@ -162,7 +165,7 @@ fn Rack.left_at(self, bobbin: Bobbin, row: RowCount) -> Units {
 
   claim result == left_after(self, bobbin, row)
 
-  proof sums_agree(@job, bobbin, @usages[bobbin].uses, @mounted[bobbin].since, row)
+  proof sums_agree(@job, bobbin, @usages[bobbin], @mounted[bobbin].since, row)
   @usages[bobbin].left_of(@mounted[bobbin].length, @mounted[bobbin].since, row)
 }
 
@@ -237,12 +240,14 @@ pub fn Rack.undo(edit self, bobbin: Bobbin) {
   @changes = changes
 }
 
-proof fn sums_agree(job: Job, bobbin: Int, uses: [Positive], start: Int, end: Int) {
-  require follows_pattern(job, bobbin, uses), 0 <= start <= end
+proof fn sums_agree(job: Job, bobbin: Int, usage: Usage, start: Int, end: Int) {
+  require usage.starts == [0],
+    follows_pattern(job, bobbin, usage.repeats[0].uses),
+    0 <= start <= end
 
-  claim summed(uses, end) - summed(uses, start) == use_between(job, bobbin, start, end)
+  claim usage.summed_between(start, end) == use_between(job, bobbin, start, end)
 
   decreases end - start
 
-  if start < end { sums_agree(job, bobbin, uses, start, end - 1) }
+  if start < end { sums_agree(job, bobbin, usage, start, end - 1) }
 }
