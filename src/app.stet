@@ -106,7 +106,7 @@ pub fn App.lose_log(edit self, take reason: Text) {
 // Three rows' time has gone by with no new row, and at least 10 seconds.
 spec fn has_gone_quiet(app: App, now: Duration) -> Bool {
   app.log.expects_more()
-    and app.rack.job.total_rows() != app.rack.woven
+    and app.rack.job.queue.total_rows() != app.rack.woven
     and now - app.last_moved > 10s
     and now - app.last_moved > Duration.from_ms(app.rack.job.loom.row_ms) * 3
 }
@@ -119,7 +119,7 @@ pub fn App.warning(self, now: Duration) -> Warning? {
       or @log.bad_line is not none
       or @log.latest_row != @rack.woven
       or has_gone_quiet(self, now)
-      or (@rack.job.repeats is some(repeats) and @rack.woven > repeats * @rack.job.pattern.size))
+      or (@rack.job.queue.total_rows() is some(total) and @rack.woven > total))
 
   if @log_failure is some(reason) { return :unreadable_log(reason) }
   if @log.bad_line is some(line) { return :bad_line(line) }
@@ -128,7 +128,7 @@ pub fn App.warning(self, now: Duration) -> Warning? {
   quiet = now - @last_moved
   patience = max(Duration.from_ms(3 * @rack.job.loom.row_ms), 10s)
   if @log.expects_more() and quiet > patience and not @is_finished() { return :quiet_for(quiet) }
-  if @rack.job.total_rows() is some(total) and @rack.woven > total { return :past_the_end }
+  if @rack.job.queue.total_rows() is some(total) and @rack.woven > total { return :past_the_end }
   none
 }
 

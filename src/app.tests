@@ -1,6 +1,7 @@
 import random
 import ./job { Attendant, Job, Loom, Positive, Units }
-import ./samples { sample_job }
+import ./queue { Queue }
+import ./samples { one_carpet, plain_row, random_carpets, sample_job }
 
 fn App.hear(edit self, lines: Str, now: Duration = 0s) {
   var log = copy @log
@@ -88,7 +89,7 @@ test "a log that goes back, is garbled or can't be read is a worry until it reco
 }
 
 test "a finished carpet is no worry, unless the loom weaves on" {
-  var app = App.new(Rack.new(Job { ..sample_job(), repeats: 2 }))
+  var app = App.new(Rack.new(sample_job(repeats: 2)))
   app.hear("row 6\n")
   expect app.is_finished() and app.warning(1h) is none
   app.hear("row 7\n", 1h)
@@ -124,7 +125,7 @@ test "taking back another bobbin's change leaves the walk alone" {
 
 test "the largest numbers that a job allows don't overflow" {
   (most, day) = (1_000_000_000, 86_400_000)
-  var job = Job { ..sample_job(), repeats: each(none, some(most)) }
+  var job = sample_job(repeats: each(none, some(most)))
   job.loom = Loom { row_ms: each(1, day), shown_use: each(1, most), hidden_use: 1 }
   job.attendant = Attendant {
     step_ms: each(0, day),
@@ -167,7 +168,7 @@ test "an attendant who follows the rounds never lets a bobbin run out" {
     }
 
     for bobbin, _ in copy real_left {
-      shows = job.pattern[row % 3][bobbin % 6] == "RB"[bobbin / 6]
+      shows = job.queue.carpets[0].pattern[row % 3][bobbin % 6] == "RB"[bobbin / 6]
       real_left[bobbin] -= if shows { 10 } else { 1 }
       expect real_left[bobbin] >= 0
     }
@@ -181,7 +182,7 @@ test "an attendant who follows the rounds never lets a bobbin run out" {
 
 // There's one shelf, each unit is a row of a second, and a replacement lasts to the end.
 fn busy_job(take lengths: List<Units>, carries: Positive) -> Job {
-  var job = Job { ..sample_job(), pattern: ["R".repeat(lengths.size)], repeats: 2000 }
+  var job = Job { ..sample_job(), queue: one_carpet(["R".repeat(lengths.size)], repeats: 2000) }
   job.loom = Loom { row_ms: 1000, shown_use: 1, hidden_use: 1 }
   job.attendant = Attendant { step_ms: 1000, change_ms: 5000, carries }
   job.colors.truncate(1)
@@ -200,7 +201,7 @@ test "setting off doesn't flag a bobbin that a later round had room for" {
 }
 
 test "a bobbin that's changed out of turn loses its place in the rounds to fall back on" {
-  var app = App.new(Rack.new(Job { ..sample_job(), repeats: 100 }))
+  var app = App.new(Rack.new(sample_job(repeats: 100)))
   app.set_off()
   expect itinerary(app.walk, app.forecast) == [[0], [1, 3]]
   expect itinerary(app.walk, app.forecast, [app.rack.change_at(1, 0)]) == [[0], [3]]
@@ -248,10 +249,8 @@ fn random_job(edit rng: random.Rng) -> Job {
     gather_ms: rng.below(20_000),
   }
 
-  job.pattern = List.filled_by(1 + rng.below(5), _ => {
-    List.filled_by(6, _ => if rng.below(2) == 0 { "R" } else { "B" }).join("")
-  })
-
+  // The carpets are short, so that there are joins on the way, and the loom may pass the end.
+  job.queue = Queue.new(random_carpets(edit rng, columns: 6))
   for edit color in job.colors {
     for edit length in color.lengths { length = rng.below(250) }
   }
@@ -280,10 +279,12 @@ test "a bobbin that really runs out was flagged, and none has less yarn than is 
 
     for bobbin, left in copy real_left {
       expect left >= app.forecast.outlooks[bobbin].left
-      shows = job.pattern[row % job.pattern.size][bobbin % 6] == "RB"[bobbin / 6]
+      shows = plain_row(job.queue.carpets, row).1[bobbin % 6] == "RB"[bobbin / 6]
       use = if shows { job.loom.shown_use } else { job.loom.hidden_use }
       if left < use {
+        // Nothing is due on a finished loom, which only warns once it has woven on.
         expect app.flags().out_of_reach.any(due => due.bobbin == bobbin)
+          == (row != job.queue.total_rows())
         expect errands.all(((_, other)) => other != bobbin)
         app.selected = bobbin
         app.ask_about_selected()

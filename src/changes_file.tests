@@ -1,4 +1,4 @@
-import ./samples { sample_job }
+import ./samples { one_carpet, sample_job }
 
 test "a change is one line, with the bobbin's name" {
   expect format(sample_job(), [Change { row: 27, bobbin: 4, leftover: 21 }])
@@ -11,7 +11,7 @@ test "what's written reads back the same" (drawn: List<(RowCount, u8, Units)>) {
 }
 
 test "every bobbin of a wide rack reads back as itself, though letters differ only in case" {
-  var job = Job { ..sample_job(), pattern: ["R".repeat(120)] }
+  var job = Job { ..sample_job(), queue: one_carpet(["R".repeat(120)]) }
   job.colors[1].letter = "r"
   for edit color in job.colors { color.lengths = List.filled(120, 9) }
   changes = List.filled_by(240, bobbin => Change { row: 1000, bobbin, leftover: 1234 })

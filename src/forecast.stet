@@ -47,7 +47,7 @@ spec fn is_on_walk(rack: Rack, walk: Walk?, due: Due) -> Bool {
 spec fn needs_planning(rack: Rack, walk: Walk?, outlooks: [Outlook], due: Due) -> Bool {
   due.bobbin < outlooks.size
     and outlooks[due.bobbin].deadline == due.deadline
-    and due.place == due.bobbin % rack.job.pattern[0].size + 1
+    and due.place == due.bobbin % rack.job.columns() + 1
     and not is_on_walk(rack, walk, due)
 }
 

@@ -1,12 +1,12 @@
 import ./job { Job, Units }
-import ./samples { plain_job, sample_job }
+import ./samples { one_carpet, plain_job, sample_job }
 
 fn bobbins_by_round(forecast: Forecast) -> List<List<Bobbin>> {
   forecast.plan.rounds.map(round => round.stops.map(stop => stop.due.bobbin))
 }
 
 test "only bobbins that empty before the carpet ends are planned" {
-  forecast = Forecast.new(Rack.new(Job { ..sample_job(), repeats: 100 }))
+  forecast = Forecast.new(Rack.new(sample_job(repeats: 100)))
   expect bobbins_by_round(forecast) == [[0], [1, 3]] and forecast.plan.flagged.is_empty()
   expect forecast.plan.rounds[0].leaves == 290_000 - 20_000 - 5000 - 1000
 }
@@ -22,7 +22,7 @@ test "a bobbin that's left too long is flagged, until it's changed" {
 }
 
 test "a walk's bobbins leave the plan, which waits for the attendant" {
-  var rack = Rack.new(Job { ..sample_job(), repeats: 100 })
+  var rack = Rack.new(sample_job(repeats: 100))
   rack.weave_to(2)
   forecast = Forecast.new(rack, Walk { bobbins: [1, 3], row: 1, duration: 270_000 })
   expect bobbins_by_round(forecast) == [[0]] and forecast.plan.rounds[0].leaves == 260_000
@@ -46,7 +46,7 @@ test "a walk that's never acknowledged can't hide a bobbin" {
 
 test "the search allows for the walk, so it doesn't lose a bobbin that could be saved after it" {
   // R2 and R3 would each have a round. After the walk, there's only time if they share one.
-  var job = Job { ..sample_job(), pattern: ["RRR"], repeats: 100 }
+  var job = Job { ..sample_job(), queue: one_carpet(["RRR"], repeats: 100) }
   (job.attendant.gather_ms, job.attendant.change_ms) = (0, 6000)
   job.colors[0].lengths = [8000, 40, 50]
   forecast = Forecast.new(Rack.new(job), Walk { bobbins: [0], row: 0, duration: 22_000 })
@@ -54,7 +54,7 @@ test "the search allows for the walk, so it doesn't lose a bobbin that could be 
 }
 
 test "with time in hand, every bobbin of a wide rack is in a round" {
-  var job = Job { ..sample_job(), pattern: ["R".repeat(400)] }
+  var job = Job { ..sample_job(), queue: one_carpet(["R".repeat(400)]) }
   for edit color in job.colors {
     color.lengths = List.filled_by(400, column => 900_000 + column)
   }
@@ -65,7 +65,7 @@ test "with time in hand, every bobbin of a wide rack is in a round" {
 
 // R20 is due in 1m08s, and R2 and R3 in five minutes.
 fn wide_job(first_length: Units) -> Job {
-  var job = Job { ..plain_job(), pattern: ["R".repeat(20)] }
+  var job = Job { ..plain_job(), queue: one_carpet(["R".repeat(20)]) }
   job.colors[0].lengths = [first_length, 3000, 3000] + List.filled(16, Units(50_000)) + [690]
   job
 }

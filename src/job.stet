@@ -1,6 +1,7 @@
-// What's being woven and how: the pattern, the yarn on the rack at the start, and the pace of the
+// What's being woven and how: the carpets, the yarn on the rack at the start, and the pace of the
 // loom and its attendant. None of it changes while the program runs.
 import json { Json }
+import ./queue { Carpet, Queue }
 
 // These ranges are far beyond any loom's, and keep every total inside an Int.
 pub type Units = Int where 0 <= it <= 1_000_000_000
@@ -40,63 +41,68 @@ pub data Color {
   lengths: List<Units>,  // each column's, before the first row
 }
 
-pub data Job {
+pub data Job { loom: Loom, attendant: Attendant, colors: List<Color>, queue: Queue }
+
+// A job as it's written.
+data JobFile {
   loom: Loom,
   attendant: Attendant,
   colors: List<Color>,
-  // Each row has the letter of the color that shows in each column.
   pattern: List<Text>,
-  // Without this, the pattern repeats for ever.
   repeats: Positive? = none,
 }
 
-pub Job is Json
+JobFile is Json
 
 pub data InvalidJob { reason: Text }
 
-// Every row of the pattern and every shelf of the rack has a place for each column.
+// Every shelf of the rack and every row of every pattern has a place for each column.
 pub spec fn fits_rack(job: Job) -> Bool {
-  job.pattern.size > 0
-    and job.pattern[0].size > 0
-    and job.pattern.all(row => row.size == job.pattern[0].size)
-    and job.colors.all(color => color.lengths.size == job.pattern[0].size)
+  job.colors.size > 0
+    and job.colors[0].lengths.size > 0
+    and job.colors.all(color => color.lengths.size == job.colors[0].lengths.size)
+    and every carpet in job.queue.carpets {
+      carpet.pattern.all(row => row.size == job.colors[0].lengths.size)
+    }
 }
 
 // Unknown fields are refused, so that a misspelled setting isn't silently left at its default.
 pub fn Job.parse(bytes: [u8]) -> Job {
   claim if succeeds { fits_rack(result) }
 
-  job = json.decode_strict<Job>(bytes) catch e { fail InvalidJob { reason: "{e}" } }
-  if job.flaw() is some(reason) { fail InvalidJob { reason } }
-  job
+  file = json.decode_strict<JobFile>(bytes) catch e { fail InvalidJob { reason: "{e}" } }
+  JobFile { loom, attendant, colors, pattern, repeats } = take file
+  if find_flaw(colors, pattern) is some(reason) { fail InvalidJob { reason } }
+  Job { loom, attendant, colors, queue: Queue.new([Carpet { pattern, repeats }]) }
 }
 
-fn Job.flaw(self) -> Text? {
-  if @pattern.is_empty() or @pattern[0].is_empty() { return "the pattern is empty" }
+fn find_flaw(colors: [Color], pattern: [Text]) -> Text? {
+  if pattern.is_empty() or pattern[0].is_empty() { return "the pattern is empty" }
 
+  columns = pattern[0].size
   var is_known = [false; 256]
-  for color in @colors {
+  for color in colors {
     if is_known[color.letter[0]] { return "two colors have the letter {color.letter}" }
     is_known[color.letter[0]] = true
-    if color.lengths.size != @columns() {
-      return "color {color.letter} needs {@columns()} lengths, and has {color.lengths.size}"
+    if color.lengths.size != columns {
+      return "color {color.letter} needs {columns} lengths, and has {color.lengths.size}"
     }
   }
 
-  for index, row in @pattern {
+  for index, row in pattern {
     if row.bytes.find_where(letter => not is_known[letter]) is some(column) {
       return "pattern row {index + 1}, column {column + 1}, isn't the letter of a color"
     }
 
-    if row.size != @columns() {
-      return "pattern row {index + 1} needs {@columns()} columns, and has {row.size}"
+    if row.size != columns {
+      return "pattern row {index + 1} needs {columns} columns, and has {row.size}"
     }
   }
 
   none
 }
 
-pub fn Job.columns(self) -> Size { @pattern[0].size }
+pub fn Job.columns(self) -> Size { @colors[0].lengths.size }
 
 pub fn Job.bobbin_count(self) -> Size { @colors.size * @columns() }
 
@@ -118,6 +124,3 @@ pub fn Job.bobbin_named(self, name: Str) -> Bobbin? {
   number = try name[1..].parse_digits(10)
   if 1 <= number <= @columns() { @bobbin_at(shelf, number - 1) } else { none }
 }
-
-// Returns the rows in the whole carpet, or none if it has no end.
-pub fn Job.total_rows(self) -> Int? { @repeats.map(repeats => repeats * @pattern.size) }

@@ -10,7 +10,9 @@ test "a job has a bobbin of each color for each column" {
   job = sample_job()
   expect List.filled_by(job.bobbin_count(), bobbin => job.name_of(bobbin)).join(" ")
     == "R1 R2 R3 B1 B2 B3"
-  expect job.total_rows() is none and Job { ..job, repeats: 4 }.total_rows() == 12
+  expect job.queue.total_rows() is none
+  expect Job.parse(sample_json.replace(`"pattern"`, `"repeats": 4, "pattern"`)).queue.total_rows()
+    == 12
 }
 
 test "the margin is 2 minutes and the gathering 10, unless they're set" {

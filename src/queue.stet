@@ -90,7 +90,14 @@ pub fn Queue.end_of(self, place: Size) -> Int? {
   carpet.repeats.map(repeats => @starts[place] + repeats * carpet.pattern.size)
 }
 
-pub fn Queue.total_rows(self) -> Int? { @end_of(@carpets.size - 1) }
+pub fn Queue.total_rows(self) -> Int? {
+  claim (result is none) == (@carpets[@carpets.size - 1].repeats is none)
+  claim if result is some(total) {
+    total == @carpets.sum(carpet => (carpet.repeats else 0) * carpet.pattern.size)
+  }
+
+  @end_of(@carpets.size - 1)
+}
 
 pub fn Queue.name_of(self, place: Size) -> Text {
   if @carpets[place].name is some(name) and not name.is_blank() { return name }

@@ -1,6 +1,7 @@
 // The yarn on the rack now, which follows from the job, the rows woven and the bobbins changed.
 // There's no clock here, so time by itself can't use any yarn.
 import ./job { Bobbin, Job, Positive, RowCount, Units, fits_rack }
+import ./queue { place_of }
 import ./yarn { Repeat, Usage }
 
 // A bobbin was replaced when `row` rows had been woven, and had `leftover` units on it.
@@ -13,21 +14,28 @@ pub data Outlook {
   left: Units,
   // It can supply this many more rows, and not one more.
   rows_left: RowCount,
-  // The weaving time in which to change it, in milliseconds, or none if it outlasts the carpet.
+  // The weaving time in which to change it, in milliseconds, or none if it outlasts the queue.
   deadline: Int?,
 }
 
-// The plain meaning of a bobbin's use in one row, read straight from the pattern.
-spec fn use_in_row(job: Job, bobbin: Int, row: Int) -> Int {
-  require is_on_rack(job, bobbin), row >= 0
+// The plain meaning of a bobbin's use in a row of a pattern.
+spec fn use_by(job: Job, bobbin: Int, letters: Str) -> Int {
+  require is_on_rack(job, bobbin), letters.size == job.columns()
 
-  columns = job.pattern[0].size
-  shown = job.pattern[row % job.pattern.size][bobbin % columns]
-  if shown == job.colors[bobbin / columns].letter[0] {
+  if letters[bobbin % job.columns()] == job.colors[bobbin / job.columns()].letter[0] {
     job.loom.shown_use
   } else {
     job.loom.hidden_use
   }
+}
+
+// A row is read straight from the pattern of its own carpet, which begins at its top.
+spec fn use_in_row(job: Job, bobbin: Int, row: Int) -> Int {
+  require is_on_rack(job, bobbin), row >= 0
+
+  place = place_of(job.queue.starts, row)
+  pattern = job.queue.carpets[place].pattern
+  use_by(job, bobbin, pattern[(row - job.queue.starts[place]) % pattern.size])
 }
 
 // Each row from `start` up to `end` is added, one at a time.
@@ -40,20 +48,29 @@ pub spec fn use_between(job: Job, bobbin: Int, start: Int, end: Int) -> Int {
 }
 
 spec fn is_on_rack(job: Job, bobbin: Int) -> Bool {
-  fits_rack(job) and bobbin >= 0 and bobbin / job.pattern[0].size < job.colors.size
+  fits_rack(job) and bobbin >= 0 and bobbin / job.columns() < job.colors.size
 }
 
-spec fn follows_pattern(job: Job, bobbin: Int, uses: [Positive]) -> Bool {
+spec fn follows_pattern(job: Job, bobbin: Int, pattern: [Text], uses: [Positive]) -> Bool {
+  is_on_rack(job, bobbin) and uses.size == pattern.size and every row, use in uses {
+    pattern[row].size == job.columns() and use == use_by(job, bobbin, pattern[row])
+  }
+}
+
+spec fn follows_queue(job: Job, bobbin: Int, usage: Usage) -> Bool {
   is_on_rack(job, bobbin)
-    and uses.size == job.pattern.size
-    and every row, use in uses { use == use_in_row(job, bobbin, row) }
+    and usage.starts == job.queue.starts
+    and usage.repeats.size == job.queue.carpets.size
+    and every place, repeat in usage.repeats {
+      follows_pattern(job, bobbin, job.queue.carpets[place].pattern, repeat.uses)
+    }
 }
 
 // A bobbin is the full one from its latest change, or else the one that the job began with.
 spec fn is_mounted(job: Job, changes: [Change], bobbin: Int, mounted: Mounted) -> Bool {
   require is_on_rack(job, bobbin)
 
-  columns = job.pattern[0].size
+  columns = job.columns()
   color = job.colors[bobbin / columns]
   match changes.last_where(change => change.bobbin == bobbin) {
     some(latest) => mounted.length == color.full and mounted.since == latest.row
@@ -68,10 +85,8 @@ pub type Rack {
   pub readonly mounted: List<Mounted>,
   pub readonly usages: List<Usage>,
 }
-  claim fits_rack(@job) and @mounted.size == @usages.size == @job.colors.size * @job.pattern[0].size
-  claim every bobbin, usage in @usages {
-    usage.starts == [0] and follows_pattern(@job, bobbin, usage.repeats[0].uses)
-  }
+  claim fits_rack(@job) and @mounted.size == @usages.size == @job.colors.size * @job.columns()
+  claim every bobbin, usage in @usages { follows_queue(@job, bobbin, usage) }
   claim every each in @mounted { each.since <= @woven }
   claim every change in @changes { change.row <= @woven and change.bobbin < @mounted.size }
   // The job and the record of changes say what's mounted, so a restart finds the same rack.
@@ -82,24 +97,28 @@ pub fn Rack.new(take job: Job) -> Rack {
 
   claim result.job == old job and result.woven == 0 and result.changes.is_empty()
 
-  usages =
-    List.filled_by(job.bobbin_count(), bobbin => Usage.new([0], [Repeat.new(uses_of(job, bobbin))]))
+  usages = List.filled_by(job.bobbin_count(), bobbin => usage_of(job, bobbin))
   mounted = List.filled_by(job.bobbin_count(), bobbin => first_mounted(job, bobbin))
   Rack { job, mounted, usages }
 }
 
-fn uses_of(job: Job, bobbin: Bobbin) -> List<Positive> {
+fn usage_of(job: Job, bobbin: Bobbin) -> Usage {
   proved require is_on_rack(job, bobbin)
 
-  claim follows_pattern(job, bobbin, result)
+  claim follows_queue(job, bobbin, result)
+
+  repeats = job.queue.carpets.map(carpet => Repeat.new(uses_of(job, bobbin, carpet.pattern)))
+  Usage.new(job.queue.starts, repeats)
+}
+
+fn uses_of(job: Job, bobbin: Bobbin, pattern: [Text]) -> List<Positive> {
+  proved require is_on_rack(job, bobbin) and pattern.all(row => row.size == job.columns())
+
+  claim follows_pattern(job, bobbin, pattern, result)
 
   column = job.column_of(bobbin)
   letter = job.color_of(bobbin).letter[0]
-  job.pattern.map(row => if row[column] == letter {
-    job.loom.shown_use
-  } else {
-    job.loom.hidden_use
-  })
+  pattern.map(row => if row[column] == letter { job.loom.shown_use } else { job.loom.hidden_use })
 }
 
 fn first_mounted(job: Job, bobbin: Bobbin) -> Mounted {
@@ -114,7 +133,7 @@ pub fn Rack.weave_to(edit self, rows: RowCount) {
   @woven = max(@woven, rows)
 }
 
-// The yarn on the bobbin that's mounted now, once `rows` rows of the carpet have been woven.
+// The yarn on the bobbin that's mounted now, once `rows` rows have been woven.
 pub spec fn left_after(rack: Rack, bobbin: Int, rows: Int) -> Int {
   require 0 <= bobbin < rack.mounted.size
 
@@ -129,10 +148,9 @@ pub fn Rack.outlook(self, bobbin: Bobbin) -> Outlook {
   claim use_between(@job, bobbin, @woven, @woven + result.rows_left) <= result.left
   claim use_between(@job, bobbin, @woven, @woven + result.rows_left + 1) > result.left
 
-  // The only bobbin that isn't due is one that lasts to the carpet's end.
+  // The only bobbin that isn't due is one that lasts to the last carpet's end.
   claim (result.deadline is none)
-    == (@job.repeats is some(repeats)
-      and @woven <= repeats * @job.pattern.size <= @woven + result.rows_left)
+    == (@job.queue.total_rows() is some(total) and @woven <= total <= @woven + result.rows_left)
 
   // However far along the current row is, the deadline comes before the row that it can't finish.
   claim if result.deadline is some(deadline) {
@@ -147,7 +165,7 @@ pub fn Rack.outlook(self, bobbin: Bobbin) -> Outlook {
   left = @left_at(bobbin, @woven)
   rows_left = @usages[bobbin].rows_from(left, @woven)
 
-  // The usage's sums are the pattern's, for the rows that it can supply.
+  // The usage's sums are the patterns', for the rows that it can supply.
   proof sums_agree(@job, bobbin, @usages[bobbin], @woven, @woven + rows_left)
 
   // They also agree through the row that it can't finish.
@@ -170,7 +188,7 @@ fn Rack.left_at(self, bobbin: Bobbin, row: RowCount) -> Units {
 }
 
 // Returns none if there's no end in sight, which is also so once the loom has woven past the end.
-pub fn Rack.rows_to_go(self) -> Size? { Size.of((try @job.total_rows()) - @woven) }
+pub fn Rack.rows_to_go(self) -> Size? { Size.of((try @job.queue.total_rows()) - @woven) }
 
 // Describes replacing a bobbin when `row` rows had been woven, without doing it.
 pub fn Rack.change_at(self, bobbin: Bobbin, row: RowCount) -> Change {
@@ -241,9 +259,7 @@ pub fn Rack.undo(edit self, bobbin: Bobbin) {
 }
 
 proof fn sums_agree(job: Job, bobbin: Int, usage: Usage, start: Int, end: Int) {
-  require usage.starts == [0],
-    follows_pattern(job, bobbin, usage.repeats[0].uses),
-    0 <= start <= end
+  require follows_queue(job, bobbin, usage), 0 <= start <= end
 
   claim usage.summed_between(start, end) == use_between(job, bobbin, start, end)
 

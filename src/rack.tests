@@ -1,5 +1,6 @@
 import ./job { Color, Loom }
-import ./samples { sample_job }
+import ./queue { Carpet, Queue }
+import ./samples { plain_row, sample_job }
 
 test "a bobbin's outlook comes from its own column and color" {
   var rack = Rack.new(sample_job())
@@ -17,9 +18,9 @@ test "a total that's repeated or goes back uses no yarn and returns none" {
 }
 
 test "a bobbin that outlasts the carpet isn't due, unless the loom weaves on" {
-  expect Rack.new(Job { ..sample_job(), repeats: 11 }).outlook(0).deadline == 290_000
+  expect Rack.new(sample_job(repeats: 11)).outlook(0).deadline == 290_000
 
-  var rack = Rack.new(Job { ..sample_job(), repeats: 10 })
+  var rack = Rack.new(sample_job(repeats: 10))
   rack.weave_to(each(0, 30))
   expect rack.outlook(0).deadline is none
   rack.weave_to(31)
@@ -57,7 +58,7 @@ type Step = weave(Small) | change(Small)
 data PlainLoom { job: Job, woven: Size = 0, left: List<Int> }
 
 fn PlainLoom.use(self, bobbin: Size, row: Size) -> Int {
-  shows = @job.pattern[row % @job.pattern.size][bobbin % 3] == "RB"[bobbin / 3]
+  shows = plain_row(@job.queue.carpets, row).1[bobbin % 3] == "RB"[bobbin / 3]
   if shows { @job.loom.shown_use } else { @job.loom.hidden_use }
 }
 
@@ -76,22 +77,25 @@ fn PlainLoom.rows_left(self, bobbin: Size) -> Int {
   rows
 }
 
+data Design { first_row: [Bool; 3], more_rows: List<[Bool; 3]>, repeats: Small }
+
+fn Design.carpet(self, repeats: Positive?) -> Carpet {
+  rows = List.filled(1, @first_row) + @more_rows
+  pattern = rows.map(row => row.map(is_red => if is_red { "R" } else { "B" }).join(""))
+  Carpet { pattern, repeats }
+}
+
 test "the rack agrees with a loom that weaves one row at a time" (
-  first_row: [Bool; 3],
-  more_rows: List<[Bool; 3]>,
+  earlier: List<Design>,
+  last: Design,
   lengths: [u8; 6],
   uses: (Small, Small),
-  repeats: Small,
   steps: List<Step>,
 ) {
-  var job = sample_job()
+  var carpets = earlier.map(design => design.carpet(design.repeats + 1))
+  carpets.push(last.carpet(Positive.of(last.repeats)))
+  var job = Job { ..sample_job(), queue: Queue.new(carpets) }
   job.loom = Loom { row_ms: 7, shown_use: uses.0 + 1, hidden_use: uses.1 + 1 }
-  job.repeats = Positive.of(repeats)
-  job.pattern = []
-  for row in List.filled(1, first_row) + more_rows {
-    job.pattern.push(row.map(is_red => if is_red { "R" } else { "B" }).join(""))
-  }
-
   for shelf in 0..2 {
     job.colors[shelf].full = 40 + shelf
     for column in 0..3 {
@@ -113,10 +117,10 @@ test "the rack agrees with a loom that weaves one row at a time" (
       }
     }
 
-    total = repeats * job.pattern.size
+    total = carpets.sum(carpet => (carpet.repeats else 0) * carpet.pattern.size)
     for bobbin in 0..6 {
       rows_left = plain.rows_left(bobbin)
-      lasts = repeats > 0 and plain.woven <= total <= plain.woven + rows_left
+      lasts = last.repeats > 0 and plain.woven <= total <= plain.woven + rows_left
       deadline: Int? = if lasts { none } else { 7 * max(rows_left - 1, 0) }
       expect rack.outlook(bobbin) == Outlook { left: plain.left[bobbin], rows_left, deadline }
     }

@@ -109,11 +109,11 @@ pub fn draw_coming_rows(edit frame: Frame, state: App) {
   }
 }
 
-// Returns none past the end of the carpet.
+// Returns none past the end of the last carpet.
 fn coming_dye(state: App, rows_ahead: Size, column: Size) -> tui.Color? {
   if state.rack.rows_to_go() is some(rows) and rows_ahead >= rows { return none }
   job = state.rack.job
-  letter = job.pattern[(state.rack.woven + rows_ahead) % job.pattern.size][column]
+  letter = job.queue.letters_at(state.rack.woven + rows_ahead)[column]
   dye(
     job.colors.first_where(color => color.letter[0] == letter)
       else panic("a job's letters are checked")

@@ -1,5 +1,7 @@
 // Small jobs that the tests share.
-import ./job { Job }
+import random
+import ./job { Job, Positive }
+import ./queue { Carpet, Queue }
 
 // R1 uses 10, 10 and 1 units in the pattern's three rows, and B1 uses 1, 1 and 10.
 pub const sample_json = """
@@ -14,7 +16,14 @@ pub const sample_json = """
   }
   """
 
-pub fn sample_job() -> Job { Job.parse(sample_json) }
+pub fn sample_job(repeats: Positive? = none) -> Job {
+  job = Job.parse(sample_json)
+  Job { ..job, queue: one_carpet(job.queue.carpets[0].pattern, repeats) }
+}
+
+pub fn one_carpet(take pattern: List<Text>, repeats: Positive? = none) -> Queue {
+  Queue.new([Carpet { pattern, repeats }])
+}
 
 // A row takes a second, and 10 units from each bobbin. R1 lasts 100 rows, and R2 lasts 120.
 pub const plain_json = """
@@ -29,3 +38,30 @@ pub const plain_json = """
   """
 
 pub fn plain_job() -> Job { Job.parse(plain_json) }
+
+// Returns one to four carpets in R and B, the last of which may be endless.
+pub fn random_carpets(edit rng: random.Rng, columns: Size) -> List<Carpet> {
+  var carpets = List.filled_by(1 + rng.below(4), _ => {
+    pattern = List.filled_by(1 + rng.below(5), _ => {
+      List.filled_by(columns, _ => if rng.below(2) == 0 { "R" } else { "B" }).join("")
+    })
+
+    Carpet { pattern, repeats: 1 + rng.below(8) }
+  })
+
+  if rng.below(3) == 0 { carpets[carpets.size - 1].repeats = none }
+  carpets
+}
+
+// Returns the place of a row's carpet and the row's letters, by going through the carpets in turn.
+pub fn plain_row(carpets: [Carpet], row: Size) -> (Size, Text) {
+  var place = 0, within: Int = row
+  while place < carpets.size - 1
+      and carpets[place].repeats is some(repeats)
+      and within >= repeats * carpets[place].pattern.size {
+    within -= repeats * carpets[place].pattern.size
+    place += 1
+  }
+
+  (place, carpets[place].pattern[within % carpets[place].pattern.size])
+}

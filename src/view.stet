@@ -109,10 +109,10 @@ fn loom_status(state: App) {
 
   rack = state.rack
   var progress = " {rack.woven.with_commas()}"
-  if rack.job.total_rows() is some(total) { progress.add(" of {total.with_commas()}") }
+  if rack.job.queue.total_rows() is some(total) { progress.add(" of {total.with_commas()}") }
   progress.add(" rows woven")
   if not state.is_finished() {
-    progress.add(" · repeat {rack.woven / rack.job.pattern.size + 1}")
+    progress.add(" · repeat {rack.job.queue.repeat_at(rack.woven)}")
     if not state.log.is_running { progress.add(" · times count from the restart") }
   }
 

@@ -3,7 +3,7 @@ import random
 import ./forecast
 import ./job { Attendant, Color, Job }
 import ./rack { Rack }
-import ./samples { plain_job, sample_job }
+import ./samples { one_carpet, plain_job, sample_job }
 
 const demo_json: [u8] = embed "../demo/job.json"
 
@@ -47,7 +47,7 @@ fn styles_of(frame: tui.Frame, line: Size, glyphs: Str) -> List<Style> {
 }
 
 test "the top line says what the loom is doing" {
-  var display = Display.new(Job { ..sample_job(), repeats: 400 }, "row 7\n")
+  var display = Display.new(sample_job(repeats: 400), "row 7\n")
   expect display.press().starts_with(" WEAVING  7 of 1,200 rows woven · repeat 3")
   display.hear("stop\n")
   expect display.press().contains("STOPPED  7 of 1,200 rows woven · repeat 3 · times count from")
@@ -62,12 +62,12 @@ test "each worry about the log is put on the screen" {
     ("row 7\n", "The loom has woven past the end of the carpet."),
   )
 
-  var display = Display.new(Job { ..sample_job(), repeats: 2 }, log)
+  var display = Display.new(sample_job(repeats: 2), log)
   expect display.press().contains(warning) and display.press("\r").contains(warning)
 }
 
 test "the map marks each bobbin by the time that it has left" {
-  var display = Display.new(Job { ..sample_job(), repeats: 400 })
+  var display = Display.new(sample_job(repeats: 400))
   screen = display.press(down + end)
   expect screen.contains("■ R ● ▒ ░") and screen.contains("■ B ▒ ░ ◆")
   display.hear("row 80\n")
@@ -78,7 +78,7 @@ test "the map marks each bobbin by the time that it has left" {
 
 test "the map colors each bobbin by the time that it has left" {
   // On the blue shelf, each unit is a row of 10 seconds.
-  var job = Job { ..sample_job(), pattern: ["RRRRRRR"], repeats: 1000 }
+  var job = Job { ..sample_job(), queue: one_carpet(["RRRRRRR"], repeats: 1000) }
   job.attendant = Attendant { ..job.attendant, carries: 1 }
   job.colors[0].lengths = List.filled(7, 10_000)
   job.colors[1].lengths = [0, 10, 30, 31, 91, 361, 1000]
@@ -102,15 +102,14 @@ test "a band ends exactly at its time" {
 }
 
 test "the arrows select a bobbin, and stop at the edges" {
-  var display = Display.new(Job { ..sample_job(), repeats: 400 }, "row 1\n")
+  var display = Display.new(sample_job(repeats: 400), "row 1\n")
   expect display.press(up).contains("R1 red · 200 left · 29 rows · due in 4m40s")
   expect display.press(down + down + right.repeat(5))
     .contains("B3 blue · 6,999 left · lasts to the end")
 }
 
 test "a rack that's wider than the screen follows the selection" {
-  var job = Job { ..sample_job(), repeats: 10 }
-  job.pattern = ["R".repeat(200)]
+  var job = Job { ..sample_job(), queue: one_carpet(["R".repeat(200)], repeats: 10) }
   for edit color in job.colors { color.lengths = List.filled(200, 9000) }
   var display = Display.new(job)
   expect not display.press().contains("190")
@@ -118,7 +117,7 @@ test "a rack that's wider than the screen follows the selection" {
 }
 
 test "a rack that's taller than the screen follows the selection" {
-  var job = Job { ..sample_job(), repeats: 1 }
+  var job = sample_job(repeats: 1)
   for letter in "CDEFGHIJKL".chars {
     job.colors.push(Color { ..job.colors[1], letter: "{letter}" })
   }
@@ -139,7 +138,7 @@ test "the coming rows begin with the next to be woven, and go on into the repeat
 }
 
 test "the coming rows are drawn up to the end of the carpet" {
-  var display = Display.new(Job { ..sample_job(), repeats: 2 }, "row 4\n")
+  var display = Display.new(sample_job(repeats: 2), "row 4\n")
   expect display.press().count("▀▀▀▀▀▀") == 1
   display.hear("row 6\n")
   expect not display.press().contains("▀")
@@ -151,7 +150,7 @@ test "a screen of any size can be drawn" (columns: u8, rows: u8) {
 }
 
 test "the rounds are listed with when to leave" {
-  var display = Display.new(Job { ..sample_job(), repeats: 100 })
+  var display = Display.new(sample_job(repeats: 100))
   screen = display.press()
   expect screen.contains("Rounds (2) · next: 4m24s")
   expect screen.contains("1     4m24s      7s  R1")
@@ -162,7 +161,7 @@ test "the rounds are listed with when to leave" {
 
 test "a round is listed, walked and confirmed whole, in the order that it was timed" {
   // The far end is the most urgent, so the others are changed on the way back.
-  var job = Job { ..sample_job(), pattern: ["RRRRR"], repeats: 100 }
+  var job = Job { ..sample_job(), queue: one_carpet(["RRRRR"], repeats: 100) }
   job.attendant.carries = 5
   job.attendant.change_ms = 10_000
   job.colors[0].lengths = [70, 60, 50, 40, 30]
@@ -215,7 +214,7 @@ test "a flag's reason allows for the walk that's under way" {
 test "a long list of flags has their full count, and names the most urgent" {
   // The far end is due first, and nothing can be changed in time.
   count = each(12, 13, 20)
-  var job = Job { ..sample_job(), pattern: ["R".repeat(count)], repeats: 100 }
+  var job = Job { ..sample_job(), queue: one_carpet(["R".repeat(count)], repeats: 100) }
   job.attendant.change_ms = 600_000
   job.colors[0].lengths = List.filled_by(count, column => 10 * (count - column))
   job.colors[1].lengths = List.filled(count, 7000)
@@ -229,7 +228,7 @@ test "a long list of flags has their full count, and names the most urgent" {
 test "it says to leave now only in the last second" {
   // R1's round would leave at 264 seconds with the usual margin of 20.
   (margin_ms, text) = each((264_000, "20s"), (283_000, "1s"), (283_001, "now"), (290_000, "now"))
-  var job = Job { ..sample_job(), repeats: 11 }
+  var job = sample_job(repeats: 11)
   job.attendant.margin_ms = margin_ms
   var display = Display.new(job)
   screen = display.press()
@@ -268,14 +267,14 @@ test "on any loom, waiting until the screen says to leave costs no bobbin" (seed
 }
 
 test "n and p go through the bobbins that need changing, flagged ones first" {
-  var display = Display.new(Job { ..sample_job(), repeats: 100 }, "row 29\n")
+  var display = Display.new(sample_job(repeats: 100), "row 29\n")
   expect display.press(right + right + "n").contains("◆ R1")
   expect display.press("n").contains("◆ R2") and display.press("nn").contains("◆ R1")
   expect display.press("p").contains("◆ B1")
 }
 
 test "with nothing due, there's no round" {
-  var display = Display.new(Job { ..sample_job(), repeats: 1 })
+  var display = Display.new(sample_job(repeats: 1))
   expect display.press("np").contains("There's no round to walk.")
 }
 
@@ -371,7 +370,7 @@ test "the row that's given applies to every bobbin of the walk" {
 }
 
 test "a long question keeps its row and keys in sight, and every leftover can be brought into it" {
-  var job = Job { ..plain_job(), pattern: ["R".repeat(40)] }
+  var job = Job { ..plain_job(), queue: one_carpet(["R".repeat(40)]) }
   job.attendant.carries = 40
   job.colors[0].lengths = List.filled(40, 9000)
   var display = Display.new(job, "row 200\n", each((80, 24), (44, 12)))
@@ -414,7 +413,7 @@ fn real_yarn(job: Job, changed: [(Bobbin, Int)], bobbin: Bobbin, rows: Int) -> I
   var yarn: Int = color.lengths[bobbin % 3]
   for row in 0..=rows {
     if changed.has((bobbin, row)) { yarn = color.full }
-    shows = job.pattern[row % 3][bobbin % 3] == color.letter[0]
+    shows = job.queue.carpets[0].pattern[row % 3][bobbin % 3] == color.letter[0]
     if row < rows {
       yarn = max(yarn - if shows { 10 } else { 1 }, 0)
     }
@@ -470,7 +469,7 @@ test "however late a change is entered, the record and the rack can be made the 
 }
 
 test "what's left of a round that's called off goes back in the plan" {
-  var display = Display.new(Job { ..sample_job(), repeats: 100 })
+  var display = Display.new(sample_job(repeats: 100))
   expect display.press("\ry \ry").contains("Under way, back in 14s  B1")
   expect display.press().contains("There's no round to walk.")
   screen = display.press("\x1b")
