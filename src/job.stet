@@ -43,13 +43,15 @@ pub data Color {
 
 pub data Job { loom: Loom, attendant: Attendant, colors: List<Color>, queue: Queue }
 
-// A job as it's written.
+// A job as it's written. Its first carpet's fields are its own, and `queue` has those that follow.
 data JobFile {
   loom: Loom,
   attendant: Attendant,
   colors: List<Color>,
+  name: Text? = none,
   pattern: List<Text>,
   repeats: Positive? = none,
+  queue: List<Carpet> = [],
 }
 
 JobFile is Json
@@ -70,25 +72,62 @@ pub spec fn fits_rack(job: Job) -> Bool {
 pub fn Job.parse(bytes: [u8]) -> Job {
   claim if succeeds { fits_rack(result) }
 
-  file = json.decode_strict<JobFile>(bytes) catch e { fail InvalidJob { reason: "{e}" } }
-  JobFile { loom, attendant, colors, pattern, repeats } = take file
-  if find_flaw(colors, pattern) is some(reason) { fail InvalidJob { reason } }
-  Job { loom, attendant, colors, queue: Queue.new([Carpet { pattern, repeats }]) }
+  file = json.decode_strict<JobFile>(bytes) catch e {
+    fail InvalidJob { reason: explain(e, bytes) }
+  }
+
+  JobFile { loom, attendant, colors, name, pattern, repeats, queue: rest } = take file
+  var carpets = rest
+  carpets.insert(0, Carpet { name, pattern, repeats })
+  if find_flaw(colors, carpets) is some(reason) { fail InvalidJob { reason } }
+  Job { loom, attendant, colors, queue: Queue.new(carpets) }
 }
 
-fn find_flaw(colors: [Color], pattern: [Text]) -> Text? {
-  if pattern.is_empty() or pattern[0].is_empty() { return "the pattern is empty" }
+// An error's path has an index into `queue`, which isn't the carpet's place.
+fn explain(error: json.Error, bytes: [u8]) -> Text {
+  (field, rest) = error.path.cut('[')
+  if field == "queue" and rest?.cut(']').0.to_int() is some(index) {
+    return "carpet {index + 2}: {error}"
+  }
 
-  columns = pattern[0].size
+  is_first_carpet = field == "name" or field == "pattern" or field == "repeats"
+  if is_first_carpet and has_queue(bytes) { "carpet 1: {error}" } else { "{error}" }
+}
+
+fn has_queue(bytes: [u8]) -> Bool {
+  document = json.parse(bytes) catch _ { return false }
+  document.at("queue").item(0).has_value()
+}
+
+fn find_flaw(colors: [Color], carpets: [Carpet]) -> Text? {
   var is_known = [false; 256]
   for color in colors {
     if is_known[color.letter[0]] { return "two colors have the letter {color.letter}" }
     is_known[color.letter[0]] = true
-    if color.lengths.size != columns {
-      return "color {color.letter} needs {columns} lengths, and has {color.lengths.size}"
+  }
+
+  for place, carpet in carpets {
+    which = if carpets.size > 1 { "carpet {place + 1}: " } else { "" }
+    if carpet.pattern.is_empty() or carpet.pattern[0].is_empty() {
+      return "{which}the pattern is empty"
+    }
+
+    // The job's first row says how many columns there are.
+    columns = carpets[0].pattern[0].size
+    if colors.first_where(color => color.lengths.size != columns) is some(color) {
+      return "{which}color {color.letter} needs {columns} lengths, and has {color.lengths.size}"
+    }
+
+    if find_bad_row(carpet.pattern, columns, is_known) is some(reason) { return "{which}{reason}" }
+    if carpet.repeats is none and place < carpets.size - 1 {
+      return "{which}only the last carpet may leave out repeats"
     }
   }
 
+  none
+}
+
+fn find_bad_row(pattern: [Text], columns: Size, is_known: [Bool; 256]) -> Text? {
   for index, row in pattern {
     if row.bytes.find_where(letter => not is_known[letter]) is some(column) {
       return "pattern row {index + 1}, column {column + 1}, isn't the letter of a color"

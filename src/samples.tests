@@ -39,6 +39,28 @@ pub const plain_json = """
 
 pub fn plain_job() -> Job { Job.parse(plain_json) }
 
+pub const hall = `"name": "Hall", "pattern": ["RN"], "repeats": 100`
+pub const stair = `{"name": "Stair", "pattern": ["NR", "NR", "RR"], "repeats": 50}`
+pub const porch = `{"name": "Porch", "pattern": ["NN"], "repeats": 150}`
+
+// A row takes a second. The three carpets end at rows 100, 250 and 400.
+pub fn queue_json(following: [Str] = [stair, porch]) -> Text {
+  queue = if following.is_empty() { "" } else { `, "queue": [` + following.join(", ") + "]" }
+  """
+    \{
+      "loom": \{"row_ms": 1000, "shown_use": 10, "hidden_use": 2},
+      "attendant": \{"step_ms": 1000, "change_ms": 10000, "carries": 3, "margin_ms": 20000},
+      "colors": [
+        \{"letter": "R", "name": "red", "rgb": [200, 0, 0], "full": 1000, "lengths": [1050, 2000]},
+        \{"letter": "N", "name": "navy", "rgb": [0, 0, 200], "full": 1000, "lengths": [1500, 1300]}
+      ],
+      {hall}{queue}
+    }
+    """
+}
+
+pub fn queue_job() -> Job { Job.parse(queue_json()) }
+
 // Returns one to four carpets in R and B, the last of which may be endless.
 pub fn random_carpets(edit rng: random.Rng, columns: Size) -> List<Carpet> {
   var carpets = List.filled_by(1 + rng.below(4), _ => {
