@@ -134,6 +134,8 @@ pub fn App.warning(self, now: Duration) -> Warning? {
 
 pub fn App.is_finished(self) -> Bool { @rack.rows_to_go() == 0 }
 
+pub fn App.is_stopped(self) -> Bool { not @log.is_running and not @is_finished() }
+
 // Returns the bobbins of the round that's under way or comes next, in the order to change them.
 pub fn App.next_bobbins(self) -> List<Bobbin> {
   if @walk is some(walk) { return walk.bobbins }

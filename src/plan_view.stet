@@ -6,7 +6,7 @@ import ./app { App }
 import ./job { Bobbin }
 import ./plan { Round }
 import ./rack_map { Band, band_of }
-import ./wording { time_text }
+import ./wording { stopped_note, time_text }
 
 const max_names_flagged = 12
 
@@ -45,10 +45,7 @@ pub fn walk(state: App) {
 
 pub fn rounds(state: App) {
   all = state.forecast.plan.rounds
-
-  // The title keeps the next round in sight when the list is scrolled.
-  next = if all.first() is some(round) { " · next: {leave_text(round)}" } else { "" }
-  ui.panel("Rounds ({all.size}){next}", height: :fill, padding: (1, 0), () => {
+  ui.panel(list_title(state, "Rounds ({all.size})", "next"), height: :fill, padding: (1, 0), () => {
     if all.is_empty() { return ui.label("There's no round to walk.") }
     ui.label(round_columns("", "leave in", "takes", "bobbins, in walking order"), style: Style {
       dim: true,
@@ -61,6 +58,18 @@ pub fn rounds(state: App) {
       index => round_line(state, index, all[index]),
     )
   })
+}
+
+// The title keeps the next round in sight when the list is scrolled. With a queue, it also has the
+// note on a stopped loom, for which the top line has no room.
+fn list_title(state: App, heading: Str, next_label: Str) -> Text {
+  var title = "{heading}"
+  if state.forecast.plan.rounds.first() is some(round) {
+    title.add(" · {next_label}: {leave_text(round)}")
+  }
+
+  if state.is_stopped() and state.rack.job.queue.has_several() { title.add(stopped_note) }
+  title
 }
 
 fn round_line(state: App, index: Size, round: Round) {

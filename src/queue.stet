@@ -99,6 +99,8 @@ pub fn Queue.total_rows(self) -> Int? {
   @end_of(@carpets.size - 1)
 }
 
+pub fn Queue.has_several(self) -> Bool { @carpets.size > 1 }
+
 pub fn Queue.name_of(self, place: Size) -> Text {
   if @carpets[place].name is some(name) and not name.is_blank() { return name }
   "Carpet {place + 1}"

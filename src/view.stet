@@ -8,15 +8,17 @@ import ./plan_view
 import ./rack { Change }
 import ./rack_map
 import ./walk_file { Notice }
-import ./wording { time_text }
+import ./wording { stopped_note, time_text }
 
 const alarm = Style { color: :red, bold: true, reverse: true }
 
 // The lines that a question needs beside its changes: the border, the row and the keys.
 const question_lines = 5
 
+const min_name_width = 10
+
 pub fn show(edit state: App, notices: [Notice], save: fn([Change]) fails io.Error) {
-  loom_status(state)
+  ui.with_size(height: :fixed(1), (columns, _) => loom_status(state, columns))
   if state.warning(ui.elapsed()) is some(warning) { ui.text(warning_text(warning), style: alarm) }
 
   // The flags go above the map, where a small screen can't cut them off.
@@ -98,7 +100,7 @@ fn full_name(state: App, bobbin: Bobbin) -> Text {
   "{state.rack.job.name_of(bobbin)} {state.rack.job.color_of(bobbin).name}"
 }
 
-fn loom_status(state: App) {
+fn loom_status(state: App, columns: Size) {
   (word, color): (Str, tui.Color) = if state.is_finished() {
     ("FINISHED", :cyan)
   } else if state.log.is_running {
@@ -107,17 +109,26 @@ fn loom_status(state: App) {
     ("STOPPED", :yellow)
   }
 
-  rack = state.rack
-  var progress = " {rack.woven.with_commas()}"
-  if rack.job.queue.total_rows() is some(total) { progress.add(" of {total.with_commas()}") }
-  progress.add(" rows woven")
-  if not state.is_finished() {
-    progress.add(" · repeat {rack.job.queue.repeat_at(rack.woven)}")
-    if not state.log.is_running { progress.add(" · times count from the restart") }
+  badge = Run { text: " {word} ", style: Style { color, bold: true, reverse: true } }
+  progress = progress_text(state, columns - badge.text.size)
+  ui.styled_text([badge, Run { text: progress }], wraps: false)
+}
+
+fn progress_text(state: App, room: Int) -> Text {
+  woven = state.rack.woven
+  queue = state.rack.job.queue
+  total = if queue.total_rows() is some(rows) { " of {rows.with_commas()}" } else { "" }
+  count = " {woven.with_commas()}{total} rows woven"
+  repeat = if state.is_finished() { "" } else { " · repeat {queue.repeat_at(woven)}" }
+  if not queue.has_several() {
+    return "{count}{repeat}{if state.is_stopped() { stopped_note } else { "" }}"
   }
 
-  badge = Run { text: " {word} ", style: Style { color, bold: true, reverse: true } }
-  ui.styled_text([badge, Run { text: progress }], wraps: false)
+  // A long name gives way to the place and the repeat.
+  place = queue.place_at(woven)
+  (before, after) = ("{count} · ", " ({place + 1} of {queue.carpets.size}){repeat}")
+  name_room = max(room - tui.display_width(before + after), min_name_width)
+  "{before}{tui.truncate(queue.name_of(place), name_room)}{after}"
 }
 
 table warning_text(warning: Warning) -> Text {
@@ -167,7 +178,14 @@ fn selection_text(state: App) -> Text {
     some(time) => "{outlook.rows_left.with_noun("row", "rows")} · due in {time_text(time)}"
   }
 
-  " ◆ {full_name(state, state.selected)} · {outlook.left.with_commas()} left · {future}"
+  queue = state.rack.job.queue
+  carpet = if queue.has_several() and outlook.deadline is not none {
+    ", in {queue.name_of(queue.place_at(state.rack.woven + outlook.rows_left))}"
+  } else {
+    ""
+  }
+
+  " ◆ {full_name(state, state.selected)} · {outlook.left.with_commas()} left · {future}{carpet}"
 }
 
 fn walk_keys(edit state: App) {

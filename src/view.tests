@@ -3,7 +3,7 @@ import random
 import ./forecast
 import ./job { Attendant, Color, Job }
 import ./rack { Rack }
-import ./samples { one_carpet, plain_job, sample_job }
+import ./samples { one_carpet, plain_job, queue_job, queue_json, sample_job, stair }
 
 const demo_json: [u8] = embed "../demo/job.json"
 
@@ -546,4 +546,62 @@ test "all the keys that are offered fit on the usual screen" {
 test "a flag is seen even on a tiny screen" {
   var display = Display.new(Job.parse(demo_json), size: (40, 5))
   expect display.press().contains("1 can't be reached in time  G58")
+}
+
+test "the top line has the carpet of the next row, and its own repeat" {
+  (row, line) = each(
+    (0, "STOPPED  0 of 400 rows woven · Hall (1 of 3) · repeat 1"),
+    (99, "WEAVING  99 of 400 rows woven · Hall (1 of 3) · repeat 100"),
+    (100, "WEAVING  100 of 400 rows woven · Stair (2 of 3) · repeat 1"),
+    (106, "WEAVING  106 of 400 rows woven · Stair (2 of 3) · repeat 3"),
+    (400, "FINISHED  400 of 400 rows woven · Porch (3 of 3)"),
+    (401, "WEAVING  401 of 400 rows woven · Porch (3 of 3) · repeat 152"),
+  )
+
+  var display = Display.new(queue_job(), "row {row}\n")
+  screen = display.press()
+  expect screen.lines()[0].trim() == line
+  expect screen.contains("past the end") == (row > 400)
+  expect screen.contains("times count from the restart") == (row == 0)
+}
+
+test "a long name doesn't push the place and the repeat off the top line" {
+  var display = Display.new(Job.parse(queue_json().replace("Hall", "Grand hall ".repeat(20))))
+  expect display.press().lines()[0].ends_with("· Grand hall Grand hall Grand… (1 of 3) · repeat 1")
+}
+
+test "a bobbin that's due names the carpet of the first row that it can't finish" {
+  var display = Display.new(queue_job())
+  expect display.press().contains("R1 red · 1,050 left · 111 rows · due in 1m50s, in Stair")
+  expect display.press(down).contains("N1 navy · 1,500 left · 270 rows · due in 4m29s, in Porch")
+  expect display.press(right).contains("N2 navy · 1,300 left · 250 rows · due in 4m09s, in Porch")
+  expect display.press(up).contains("R2 red · 2,000 left · lasts to the end\n")
+  expect display.state.forecast.plan.rounds
+      .flat_map(round => round.stops.map(stop => stop.due.bobbin))
+      .sorted()
+    == [0, 2, 3]
+
+  display.hear("row 250\n")
+  expect display.press(down).contains("N2 navy · 0 left · can't finish this row, in Porch")
+}
+
+test "without a queue, the top line and the selected bobbin name no carpet" {
+  var display = Display.new(Job.parse(queue_json([]).replace("1050", "500")))
+  expect display.press().contains("50 rows · due in 49s\n") and not display.press().contains("Hall")
+}
+
+fn endless_job() -> Job { Job.parse(queue_json([stair, `{"pattern": ["NN"]}`])) }
+
+test "a last carpet needs no name or end" {
+  var display = Display.new(endless_job())
+  expect display.press().contains(" 0 rows woven · Hall (1 of 3)")
+  expect display.press(right).contains("R2 red · 2,000 left · 400 rows · due in 6m39s, in Carpet 3")
+}
+
+test "the coming rows run on across a join" {
+  (red, navy) = (tui.Color.rgb(200, 0, 0), tui.Color.rgb(0, 0, 200))
+  var display = Display.new(Job.parse(queue_json().replace("1050", "9000")), "row 99\n")
+  cells = styles_of(display.frame_after(), 5, "▀")
+  expect cells.map(style => style.color) == [red, red, navy, navy]
+  expect cells.map(style => style.background) == [navy, navy, red, red]
 }

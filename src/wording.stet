@@ -1,5 +1,7 @@
 // How numbers are put to the attendant.
 
+pub const stopped_note = " · times count from the restart"
+
 // Rounds down, so that there never seems to be more time than there is.
 pub fn time_text(ms: Int) -> Text {
   seconds = ms / 1000
