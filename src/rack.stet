@@ -187,6 +187,16 @@ fn Rack.left_at(self, bobbin: Bobbin, row: RowCount) -> Units {
   @usages[bobbin].left_of(@mounted[bobbin].length, @mounted[bobbin].since, row)
 }
 
+// Returns how much more yarn than a bobbin has it would take to weave until `end` rows are done.
+pub fn Rack.shortfall(self, bobbin: Bobbin, end: Int) -> i128 {
+  require bobbin < @mounted.size and end >= @woven
+
+  claim result == max(use_between(@job, bobbin, @woven, end) - left_after(self, bobbin, @woven), 0)
+
+  proof sums_agree(@job, bobbin, @usages[bobbin], @woven, end)
+  max(@usages[bobbin].between(@woven, end) - @left_at(bobbin, @woven), 0)
+}
+
 // Returns none if there's no end in sight, which is also so once the loom has woven past the end.
 pub fn Rack.rows_to_go(self) -> Size? { Size.of((try @job.queue.total_rows()) - @woven) }
 
