@@ -41,6 +41,8 @@ pub type App {
   pub readonly selected: Bobbin = 0,
   pub readonly question: Question? = none,
   pub readonly save_failure: Text? = none,
+  // Whether what to fetch is listed in place of the rounds.
+  pub readonly lists_carpets: Bool = false,
   log_failure: Text? = none,
   last_moved: Duration = 0s,
 }
@@ -142,6 +144,8 @@ pub fn App.next_bobbins(self) -> List<Bobbin> {
   round = @forecast.plan.rounds.first() else return []
   round.stops.map(stop => stop.due.bobbin)
 }
+
+pub fn App.swap_list(edit self) { @lists_carpets = not @lists_carpets }
 
 // The selection stops at the edges of the rack.
 pub fn App.move_selection(edit self, shelves: Int, columns: Int) {

@@ -1,12 +1,13 @@
 // The lists around the map: the bobbins that are flagged, the walk that's under way, and the
-// rounds.
+// rounds or else the carpets.
 import extra/term_ui as ui
 import extra/tui { Run, Style }
 import ./app { App }
+import ./fetch
 import ./job { Bobbin }
 import ./plan { Round }
 import ./rack_map { Band, band_of }
-import ./wording { stopped_note, time_text }
+import ./wording { count_text, stopped_note, time_text }
 
 const max_names_flagged = 12
 
@@ -58,6 +59,42 @@ pub fn rounds(state: App) {
       index => round_line(state, index, all[index]),
     )
   })
+}
+
+pub fn carpets(state: App) {
+  first = fetch.first_unfinished(state.rack)
+  count = state.rack.job.queue.carpets.size - first
+  title = list_title(state, "To fetch", "next round")
+  ui.panel(title, height: :fill, padding: (1, 0), () => {
+    if count == 0 { return ui.label("There's no carpet left to weave.") }
+    heading = carpet_columns("", "ends in", "carpet · full bobbins from now to its end, at least")
+    ui.label(heading, style: Style { dim: true })
+    ui.scroll_list(
+      "carpets",
+      count,
+      takes_focus: false,
+      index => ui.text(carpet_text(state, first + index)),
+    )
+  })
+}
+
+fn carpet_text(state: App, place: Size) -> Text {
+  rack = state.rack
+  name = rack.job.queue.name_of(place)
+  end = rack.job.queue.end_of(place) else return carpet_columns("{place + 1}", "no end", name)
+
+  var needs = List<Text>()
+  for shelf, color in rack.job.colors {
+    count = fetch.bobbins_until(rack, shelf, end)
+    if count > 0 { needs.push("{count_text(count)} {color.name}") }
+  }
+
+  bobbins = if needs.is_empty() { "no bobbins" } else { needs.join(", ") }
+  carpet_columns("{place + 1}", time_text(fetch.time_until(rack, end)), "{name} · {bobbins}")
+}
+
+fn carpet_columns(number: Str, ends: Str, needs: Str) -> Text {
+  "{number.pad_start(3)} {ends.pad_start(9)}  {needs}"
 }
 
 // The title keeps the next round in sight when the list is scrolled. With a queue, it also has the

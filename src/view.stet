@@ -29,7 +29,8 @@ pub fn show(edit state: App, notices: [Notice], save: fn([Change]) fails io.Erro
     room = rows
     rack_panel(state, rows)
     plan_view.walk(state)
-    plan_view.rounds(state)
+    if state.lists_carpets { plan_view.carpets(state) } else { plan_view.rounds(state) }
+    queue_hints(state)
   })
 
   walk_keys(edit state)
@@ -37,6 +38,7 @@ pub fn show(edit state: App, notices: [Notice], save: fn([Change]) fails io.Erro
   if ui.is_pressed(:enter, help: "changed ◆") { state.ask_about_selected() }
   if ui.is_pressed(:char('u'), help: "undo") { state.ask_about_undo() }
   if ui.is_pressed(:char('x'), help: "undo ◆") { state.ask_about_undoing_selected() }
+  if ui.is_pressed(:char('c')) { state.swap_list() }
   if ui.is_pressed(:char('q'), help: "quit") { ui.quit() }
   ui.key_help()
   if state.question is some(question) { confirmation(edit state, question, room, save) }
@@ -186,6 +188,19 @@ fn selection_text(state: App) -> Text {
   }
 
   " ◆ {full_name(state, state.selected)} · {outlook.left.with_commas()} left · {future}{carpet}"
+}
+
+// These have a line of their own, since `ui.key_help` would wrap between a key and its meaning.
+fn queue_hints(state: App) {
+  if state.question is not none { return ui.label("") }
+  ui.styled_text(
+    hint("c", if state.lists_carpets { "rounds" } else { "what to fetch" }),
+    wraps: false,
+  )
+}
+
+fn hint(key: Str, meaning: Str) -> List<Run> {
+  [Run { text: key }, Run { text: " {meaning}  ", style: Style { dim: true } }]
 }
 
 fn walk_keys(edit state: App) {

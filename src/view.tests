@@ -2,6 +2,7 @@
 import random
 import ./forecast
 import ./job { Attendant, Color, Job }
+import ./queue { Carpet, Queue }
 import ./rack { Rack }
 import ./samples { one_carpet, plain_job, queue_job, queue_json, sample_job, stair }
 
@@ -541,6 +542,7 @@ test "all the keys that are offered fit on the usual screen" {
   var display = Display.new(sample_job())
   help = display.press(each("", " ")).lines()[23]
   expect help.contains("x undo ◆") and help.contains("q quit")
+  expect display.press().contains("c what to fetch") and display.press("c").contains("c rounds")
 }
 
 test "a flag is seen even on a tiny screen" {
@@ -604,4 +606,63 @@ test "the coming rows run on across a join" {
   cells = styles_of(display.frame_after(), 5, "▀")
   expect cells.map(style => style.color) == [red, red, navy, navy]
   expect cells.map(style => style.background) == [navy, navy, red, red]
+}
+
+// Returns each line of the list of carpets, with single spaces.
+fn listed(screen: Str) -> List<Text> {
+  below = screen.cut_text("to its end, at least").1 else return []
+  lines = below.lines()[1..].filter(line => line.starts_with("│"))
+  lines
+    .map(line => line.replace("│", "").words().list().join(" "))
+    .filter(line => not line.is_empty())
+}
+
+test "c swaps the rounds for the unfinished carpets, which stay current" {
+  var display = Display.new(queue_job())
+  rounds = display.press()
+  expect listed(display.press("c"))
+    == ["1 1m40s Hall · no bobbins", "2 4m10s Stair · 1 red", "3 6m40s Porch · 1 red, 4 navy"]
+  expect not display.press().contains("Rounds") and display.press("c") == rounds
+
+  _ = display.press("c")
+  display.hear("row 100\n")
+  expect listed(display.press()) == ["2 2m30s Stair · 1 red", "3 5m00s Porch · 1 red, 4 navy"]
+  display.hear(each("row 400\n", "row 401\n"))
+  expect display.press().contains("There's no carpet left to weave.")
+}
+
+test "an endless carpet has no time or bobbins, and a job with no queue has a list too" {
+  var display = Display.new(endless_job())
+  expect listed(display.press("c"))[1..] == ["2 4m10s Stair · 1 red", "3 no end Carpet 3"]
+  display = Display.new(sample_job(repeats: 100))
+  expect listed(display.press("c")) == ["1 50m00s Carpet 1 · 2 red, 1 blue"]
+}
+
+test "beside the carpets, all that's urgent stays in sight, and the other keys work" {
+  var job = queue_job()
+  (job.attendant.carries, job.colors[1].lengths[0]) = (1, 10)
+  var display = Display.new(job, "row 90\n?\n")
+  screen = display.press("c ")
+  for part in [
+    "log makes no sense",
+    "reached in time  N1",
+    "Under way",
+    "next round: 2m",
+    "Porch",
+  ] {
+    expect screen.contains(part)
+  }
+
+  expect listed(display.press("ay"))[1] == "2 2m40s Stair · 2 navy"
+}
+
+test "the largest numbers that a job allows can be listed" {
+  (most, day) = (1_000_000_000, 86_400_000)
+  carpet = Carpet { pattern: List.filled(1000, "RRR"), repeats: most }
+  var job = Job { ..plain_job(), queue: Queue.new([carpet, carpet]) }
+  (job.loom.row_ms, job.loom.shown_use) = (day, most)
+  (job.colors[0].full, job.colors[0].lengths) = (1, [0, 0, 0])
+  var display = Display.new(job)
+  expect listed(display.press("c"))[1]
+    == "2 48000000000000h00m Carpet 2 · 6,000,000,000,000,000,000,000 red"
 }
