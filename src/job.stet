@@ -1,5 +1,5 @@
 // What's being woven and how: the carpets, the yarn on the rack at the start, and the pace of the
-// loom and its attendant. None of it changes while the program runs.
+// loom and its attendant. Only the carpets can change while the program runs.
 import json { Json }
 import ./queue { Carpet, Queue }
 

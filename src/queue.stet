@@ -105,3 +105,44 @@ pub fn Queue.name_of(self, place: Size) -> Text {
   if @carpets[place].name is some(name) and not name.is_blank() { return name }
   "Carpet {place + 1}"
 }
+
+// How another queue would alter the woven rows of the carpet at a place.
+pub type Clash = dropped(Size) | other_pattern(Size) | cut_short(Size) | runs_over(Size)
+
+pub spec fn has_row(queue: Queue, row: Int) -> Bool {
+  row >= 0 and not (queue.total_rows() is some(total) and row >= total)
+}
+
+// A row of the old queue is still in the carpet of the same place, with the same pattern.
+pub spec fn keeps_row(before: Queue, after: Queue, row: Int) -> Bool {
+  place = place_of(before.starts, row)
+  not has_row(before, row)
+    or (has_row(after, row)
+      and place_of(after.starts, row) == place
+      and after.carpets[place].pattern == before.carpets[place].pattern)
+}
+
+// Returns why `next` can't take this queue's place once so many rows are woven, if it can't.
+pub fn Queue.find_clash(self, next: Queue, woven: Size) -> Clash? {
+  claim (result is none) == every row in 0..woven { keeps_row(self, next, row) }
+
+  for place, start in @starts {
+    if start >= woven { break }
+    if place >= next.carpets.size { return :dropped(place) }
+    if next.carpets[place].pattern != @carpets[place].pattern { return :other_pattern(place) }
+
+    end = @woven_by_end_of(place, woven)
+    next_end = next.woven_by_end_of(place, woven)
+    if next_end < end { return :cut_short(place) }
+
+    // Rows past the last carpet were a guess, so it may grow to take them in.
+    if next_end > end and place < @carpets.size - 1 { return :runs_over(place) }
+  }
+
+  none
+}
+
+// Returns how many of the woven rows are in this carpet or those before it.
+fn Queue.woven_by_end_of(self, place: Size, woven: Size) -> Int {
+  if @end_of(place) is some(end) { min(end, woven) } else { woven }
+}

@@ -1,7 +1,7 @@
 // The yarn on the rack now, which follows from the job, the rows woven and the bobbins changed.
 // There's no clock here, so time by itself can't use any yarn.
 import ./job { Bobbin, Job, Positive, RowCount, Units, fits_rack }
-import ./queue { place_of }
+import ./queue { Queue, has_row, keeps_row, place_of }
 import ./yarn { Repeat, Usage }
 
 // A bobbin was replaced when `row` rows had been woven, and had `leftover` units on it.
@@ -123,6 +123,29 @@ fn uses_of(job: Job, bobbin: Bobbin, pattern: [Text]) -> List<Positive> {
 
 fn first_mounted(job: Job, bobbin: Bobbin) -> Mounted {
   Mounted { length: job.color_of(bobbin).lengths[job.column_of(bobbin)], since: 0 }
+}
+
+// The rows that were woven within the old queue took the same yarn from every bobbin.
+pub spec fn has_same_past(before: Rack, after: Rack) -> Bool {
+  after.mounted.size == before.mounted.size and every bobbin in 0..before.mounted.size {
+    every row in 0..before.woven {
+      not has_row(before.job.queue, row)
+        or use_in_row(after.job, bobbin, row) == use_in_row(before.job, bobbin, row)
+    }
+  }
+}
+
+// Goes on with other carpets. Any rows past the old queue's end are counted afresh from them.
+pub fn Rack.requeue(edit self, take queue: Queue) {
+  proved require fits_rack(Job { ..@job, queue })
+  proved require every row in 0..@woven { keeps_row(@job.queue, queue, row) }
+
+  claim @job == Job { ..old @job, queue: old queue } and @woven == old @woven
+  claim @changes == old @changes and @mounted == old @mounted
+  claim has_same_past(old self, self)
+
+  @job.queue = queue
+  @usages = List.filled_by(@job.bobbin_count(), bobbin => usage_of(@job, bobbin))
 }
 
 // Takes the total of rows woven. Yarn can't be unwoven, so a lower total changes nothing.

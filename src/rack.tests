@@ -1,6 +1,6 @@
 import ./job { Color, Loom }
 import ./queue { Carpet, Queue }
-import ./samples { plain_row, sample_job }
+import ./samples { plain_row, queue_job, queue_json, sample_job }
 
 test "a bobbin's outlook comes from its own column and color" {
   var rack = Rack.new(sample_job())
@@ -125,4 +125,15 @@ test "the rack agrees with a loom that weaves one row at a time" (
       expect rack.outlook(bobbin) == Outlook { left: plain.left[bobbin], rows_left, deadline }
     }
   }
+}
+
+test "a new queue counts the rows past the old end afresh, and leaves the record as it was" {
+  var rack = Rack.new(Job.parse(queue_json([])))
+  rack.weave_to(106)
+  rack.record(rack.change_at(0, 106))
+  expect rack.outlook(3).left == 240
+
+  rack.requeue(queue_job().queue)
+  expect rack.outlook(3).left == 288 and rack.outlook(0).left == 1000
+  expect rack.changes == [Change { row: 106, bobbin: 0, leftover: 0 }]
 }
