@@ -2,10 +2,11 @@
 // here, so the caller says how long the program has been running.
 import io
 import ./forecast { Forecast, Walk, is_forecast_for, is_under_way_on }
-import ./job { Bobbin, RowCount }
+import ./job { Bobbin, Job, RowCount, fits_rack }
 import ./loom_log { LoomLog }
 import ./plan { Due, can_reach }
-import ./rack { Change, Rack, is_taken_back, left_after }
+import ./queue { Clash, keeps_row }
+import ./rack { Change, Rack, has_same_past, is_taken_back, left_after }
 
 pub type Warning =
   | unreadable_log(Text)
@@ -20,6 +21,17 @@ pub type Question = record(Entry) | undo(Change)
 
 // Changes that were made at `row`, and asked about when `asked_at` rows had been woven.
 pub data Entry { row: RowCount, asked_at: RowCount, changes: List<Change> }
+
+// What came of reading the job again.
+pub type Verdict = taken(row: RowCount) | refused(Refusal)
+
+pub type Refusal =
+  | invalid(Text)
+  | other_loom
+  | other_attendant
+  | other_colors
+  | clash(Clash)
+  | walk_under_way
 
 // However long a question stays open, it's about the bobbins that are mounted and their real yarn.
 spec fn is_true_of(rack: Rack, question: Question) -> Bool {
@@ -43,6 +55,7 @@ pub type App {
   pub readonly save_failure: Text? = none,
   // Whether what to fetch is listed in place of the rounds.
   pub readonly lists_carpets: Bool = false,
+  pub readonly verdict: Verdict? = none,
   log_failure: Text? = none,
   last_moved: Duration = 0s,
 }
@@ -54,7 +67,9 @@ pub type App {
   claim @rack.woven >= @log.highest_row
   claim if @question is some(question) { is_true_of(@rack, question) }
   claim if @walk is some(walk) { is_under_way_on(@rack, walk) }
-  claim every method { @rack.job == old @rack.job }
+  // The job only changes when it's read again, and what came of that stays until the next time.
+  claim every method except [offer_job] { @rack.job == old @rack.job }
+  claim every method except [offer_job, refuse_job] { @verdict == old @verdict }
   // Only the log takes yarn, and only a yes changes a bobbin.
   claim every method except [follow] { @rack.woven == old @rack.woven }
   claim every method except [confirm, record, undo] {
@@ -103,6 +118,59 @@ pub fn App.lose_log(edit self, take reason: Text) {
   claim self == App { ..old self, log_failure: old reason }
 
   @log_failure = reason
+}
+
+// Only the carpets differ, none of the woven rows is altered, and no walk is under way.
+spec fn can_take(app: App, job: Job, woven: Int) -> Bool {
+  job == Job { ..app.rack.job, queue: job.queue }
+    and (every row in 0..woven { keeps_row(app.rack.job.queue, job.queue, row) })
+    and app.walk is none
+}
+
+// Takes a job that has been read again, if it can. The loom may have woven on while it was read,
+// and `logged` is the log's total since.
+pub fn App.offer_job(edit self, take job: Job, logged: RowCount) {
+  proved require fits_rack(job)
+
+  claim if old @question is not none {
+    self == old self
+  } else if can_take(old self, old job, max(old @rack.woven, logged)) {
+    @verdict is some(:taken(_)) and @rack.job == old job
+  } else {
+    @verdict is some(:refused(_)) and self == App { ..old self, verdict: @verdict }
+  }
+
+  // Whatever the job says, the past stays as it was.
+  claim has_same_past(old @rack, @rack) and @rack.changes == old @rack.changes
+
+  if @question is not none { return }
+  woven = max(@rack.woven, logged)
+  if @find_refusal(job, woven) is some(refusal) {
+    @verdict = :refused(refusal)
+    return
+  }
+
+  @verdict = :taken(woven)
+  @rack.requeue(job.queue)
+  @forecast = Forecast.new(@rack, @walk, itinerary(@walk, @forecast))
+}
+
+fn App.find_refusal(self, job: Job, woven: RowCount) -> Refusal? {
+  claim (result is none) == can_take(self, job, woven)
+
+  if job.loom != @rack.job.loom { return :other_loom }
+  if job.attendant != @rack.job.attendant { return :other_attendant }
+  if job.colors != @rack.job.colors { return :other_colors }
+  if @rack.job.queue.find_clash(job.queue, woven) is some(clash) { return :clash(clash) }
+  if @walk is not none { return :walk_under_way }
+  none
+}
+
+// The job couldn't be read again, or wouldn't be accepted at the start.
+pub fn App.refuse_job(edit self, take reason: Text) {
+  claim self == App { ..old self, verdict: :refused(:invalid(old reason)) }
+
+  @verdict = :refused(:invalid(reason))
 }
 
 // Three rows' time has gone by with no new row, and at least 10 seconds.

@@ -307,6 +307,36 @@ test "a bobbin that really runs out was flagged, and none has less yarn than is 
   }
 }
 
+// The real loom takes each row from the queue as it stands at the time, and stops at its end.
+test "however the orders change, a bobbin has the yarn that the rows really woven left it" (
+  seed: u64,
+) {
+  var rng = random.new(seed), job = random_job(edit rng)
+  var app = App.new(Rack.new(job))
+  var real_left = job.colors.flat_map(color => color.lengths.map(length => Int(length)))
+  for _ in 0..40 {
+    var carpets = copy app.rack.job.queue.carpets
+    carpets.truncate(rng.below(carpets.size + 1))
+    if edit carpets.last() is some(last) { last.repeats = 1 + rng.below(8) }
+    if carpets.is_empty() or rng.below(2) == 0 { carpets.append(random_carpets(edit rng, 6)) }
+    app.offer_job(Job { ..job, queue: Queue.new(carpets) }, logged: 0)
+    if app.verdict is some(:taken(_)) { job.queue = Queue.new(carpets) }
+
+    expect app.rack.job == job
+    expect app.forecast.outlooks.map(outlook => Int(outlook.left)) == real_left
+    if app.is_finished() { continue }
+
+    letters = plain_row(job.queue.carpets, app.rack.woven).1
+    for bobbin in 0..12 {
+      shows = letters[bobbin % 6] == "RB"[bobbin / 6]
+      use = if shows { job.loom.shown_use } else { job.loom.hidden_use }
+      real_left[bobbin] = max(real_left[bobbin] - use, 0)
+    }
+
+    app.hear("row {app.rack.woven + 1}\n")
+  }
+}
+
 const small_carpet = """
   \{
     "loom": \{"row_ms": 1000, "shown_use": 10, "hidden_use": 1},

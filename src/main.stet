@@ -10,7 +10,7 @@ import terminal
 import extra/term_ui as ui
 import ./app { App }
 import ./changes_file
-import ./job { InvalidJob, Job }
+import ./job { InvalidJob, Job, fits_rack }
 import ./log_file { LogFile }
 import ./log_watch { LatestReading, LogWatch, Reading, poll_interval }
 import ./rack { Change, Rack }
@@ -37,13 +37,19 @@ claim before save_changes(_, _, changes) {
   last WalkFile.prepare_for(_, _, record) returned _ and record == changes
 }
 
+fn read_job(folder: Path) -> Job {
+  claim if succeeds { fits_rack(result) }
+
+  Job.parse(io.read("{folder}/job.json"))
+}
+
 fn load(folder: Path) -> Rack {
   // The next save would erase any change that's left out.
   claim if succeeds {
     every changes_file.parse(_, _) returned changes { result.changes == changes }
   }
 
-  job = Job.parse(io.read("{folder}/job.json")) catch InvalidJob(invalid) {
+  job = read_job(folder) catch InvalidJob(invalid) {
     fail Failure { message: "job.json: {system.unquoted_line(invalid.reason)}" }
   }
 
@@ -56,6 +62,26 @@ fn load(folder: Path) -> Rack {
   for change in changes { rack.record(change) }
   rack
 }
+
+fn reread_job(folder: Path, edit state: App) {
+  claim never uses files except [files.read]
+
+  job = read_job(folder) catch e {
+    return state.refuse_job(match e {
+      InvalidJob(invalid) => invalid.reason
+      io.Error(error) => "{error}"
+    })
+  }
+
+  // After a wait for the disk, the screen's count may be well behind the loom's.
+  var file = LogFile.new(log_path(folder))
+
+  // The screen warns of a log that can't be read, and its count is used.
+  file.catch_up() catch _ {}
+  state.offer_job(job, file.log.highest_row)
+}
+
+fn log_path(folder: Path) -> Path { "{folder}/woven.log" }
 
 fn save_changes(folder: Path, job: Job, changes: [Change]) {
   claim never uses files except [io.save]
@@ -85,9 +111,10 @@ fn follow_log(edit state: App, reading: Reading, now: Duration) {
 }
 
 fn run_screen(folder: Path, edit state: App, edit walks: WalkFile) -> ui.Ending {
-  // A disk may hang, and a screen that waits for it can't warn. Only a save has to wait.
-  claim never uses files except [save_changes, write_walk]
+  // A disk may hang, and a screen that waits for it can't warn. Only a save and `r` have to wait.
+  claim never uses files except [save_changes, write_walk, reread_job]
 
+  // This is only for the bobbins' names, which no new queue changes.
   job = copy state.rack.job
   walks.catch_up() catch _ {}  // The screen shows the failure.
 
@@ -99,10 +126,15 @@ fn run_screen(folder: Path, edit state: App, edit walks: WalkFile) -> ui.Ending 
         follow_log(edit state, LogWatch.reading_at(Clock.monotonic()), ui.elapsed())
       }
 
-      view.show(edit state, walks.notices(), changes => {
-        walks.prepare_for(job, changes)
-        save_changes(folder, job, changes)
-      })
+      view.show(
+        edit state,
+        walks.notices(),
+        (edit current) => reread_job(folder, edit current),
+        changes => {
+          walks.prepare_for(job, changes)
+          save_changes(folder, job, changes)
+        },
+      )
 
       walks.follow(state.rack, state.walk)
     },
@@ -115,7 +147,7 @@ fn run(folder: Path) -> ui.Ending {
     fail Failure { message: "another display is using that folder" }
   }
 
-  var state = App.new(load(folder)), log = LogFile.new("{folder}/woven.log")
+  var state = App.new(load(folder)), log = LogFile.new(log_path(folder))
   reading = log_watch.take_reading(edit log)
   follow_log(edit state, reading, 0s)
   var walks = WalkFile.open(folder, state.rack)

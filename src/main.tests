@@ -5,7 +5,7 @@ import server/scenarios {
   CommandResult, HostProcess, becomes_true, read_file, remove_file, run_command, start_command,
   wait, write_file,
 }
-import ./samples { plain_json, sample_json }
+import ./samples { plain_json, porch, queue_json, sample_json, stair }
 
 fn with_loom(scene: fn()) {
   files = [("loom/job.json", sample_json.bytes), ("loom/woven.log", "row 1\nrow 2\nrow 3\n".bytes)]
@@ -439,5 +439,145 @@ test "wherever the power is cut or a write fails, a restart finds the walk and t
       if is_sure and saved_record() == record { expect found == after }
       (walks, record) = ([found.bobbins], saved_record())
     }
+  })
+}
+
+fn with_queue(job: Str, row: Int, scene: fn()) {
+  files = [("loom/job.json", job.bytes), ("loom/woven.log", "row {row}\n".bytes)]
+  scenarios.run(main, autostart: false, files: files, scene)
+}
+
+const select_r1 = "\x1b[A\x1b[H"
+const select_n2 = "\x1b[B\x1b[F"
+
+test "a walk spans a join, and its change is counted through the queue" with scenarios {
+  with_queue(queue_json(), 90, () => {
+    var display = start_display()
+    press(display, " ", "Under way")
+    expect look_at(display).bobbins.has("R1")
+    loom_writes("row 106\n")
+    expect shows(display, "106 of 400") and shows(display, "Under way")
+    press(display, "\r" + "\x1b[C".repeat(5) + "y", "1 changed")
+    for _ in 0..2 {
+      expect saved_record() == "{header}95,R1,100\n"
+      press(display, select_r1, "R1 red · 922 left · 269 rows · due in 4m28s, in Porch")
+      press(display, "c", "2m24s  Stair · no bobbins")
+      expect shows(display, "4m54s  Porch · 1 red, 4 navy")
+      display = restart()
+    }
+  })
+}
+
+test "the display won't start with a bad carpet, and names it" with scenarios {
+  bad_stair = each(
+    stair.replace(`, "repeats": 50`, ""),
+    stair.replace(`"NR", "NR", "RR"`, ""),
+    stair.replace(`"RR"`, `"NRR"`),
+    stair.replace(`"RR"`, `"NX"`),
+  )
+
+  with_queue(queue_json([bad_stair, `{"pattern": ["NN"]}`]), 0, () => {
+    result = run_command("loom")
+    expect result.exit_code == 1 and result.stderr.starts_with("bobbins: job.json: carpet 2: ")
+  })
+}
+
+test "carpets with no row woven can be swapped, which takes effect at r" with scenarios {
+  with_queue(queue_json(), 100, () => {
+    display = start_display()
+    press(display, "{select_r1}c", "To fetch")
+    before = screen(display)
+    write_file("loom/job.json", queue_json([porch, stair]))
+    wait(2s)
+    expect screen(display) == before
+
+    // Nor does r do anything during a question.
+    press(display, "\rr", "Replaced with a full bobbin?")
+    press(display, "n", "quit")
+    expect screen(display) == before
+
+    press(display, "r", "The job was taken at row 100.")
+    expect shows(display, "Porch (2 of 3)")
+    expect shows(display, "R1 red · 50 left · 25 rows · due in 24s, in Porch")
+    press(display, select_n2, "N2 navy · 300 left · 30 rows · due in 29s, in Porch")
+    expect shows(display, "2m30s  Porch · 1 red, 3 navy")
+    expect shows(display, "5m00s  Stair · 1 red, 4 navy")
+    expect read_file("loom/changes.csv") is none and read_file("loom/walk.json") is none
+  })
+}
+
+test "a job that can't be taken is refused with its reason, until the next r" with scenarios {
+  good = queue_json()
+  (text, reason) = each(
+    (queue_json([porch, stair]), "carpet 2 has woven rows, so its pattern can't change."),
+    (good.replace(`"repeats": 100`, `"repeats": 101`), "carpet 1 can't be longer, since the next"),
+    (good.replace(`"repeats": 50`, `"repeats": 1`), "carpet 2 would be shorter than what's woven"),
+    (queue_json([]), "carpet 2 has woven rows, so it can't be dropped."),
+    (good.replace(`"hidden_use": 2`, `"hidden_use": 3`), "`loom` differs"),
+    (good.replace(`"carries": 3`, `"carries": 4`), "`attendant` differs"),
+    (good.replace("1050", "1051"), "`colors` differs"),
+    (good.replace(`"NN"`, `"NX"`), "carpet 3: pattern row 1, column 2"),
+    (copy good[..good.size / 2], "must be JSON, but ends too soon"),
+    ("", "\"loom/job.json\": no such file"),
+  )
+
+  with_queue(good, 106, () => {
+    display = start_display()
+    if text.is_empty() { remove_file("loom/job.json") } else { write_file("loom/job.json", text) }
+    press(display, "r", "The job was refused: {reason}")
+    write_file("loom/job.json", good.replace(`"repeats": 50`, `"repeats": 2`))
+    display.type_text("c \x1b[C{select_r1}")
+    wait(1m)
+    expect shows(display, reason) and shows(display, "106 of 400 rows woven · Stair (2 of 3)")
+    expect shows(display, "R1 red · 22 left · 5 rows")
+
+    press(display, "\x1b", "set off")
+    press(display, "r", "106 of 256 rows woven · Porch (3 of 3)")
+    expect shows(display, "R1 red · 22 left · 11 rows") and not screen(display).contains("refused")
+  })
+}
+
+test "a queue can be put in after the loom has woven past the end" with scenarios {
+  with_queue(queue_json([]), 100, () => {
+    display = start_display()
+    expect shows(display, "FINISHED") and shows(display, "■ N · ·") and shows(display, "■ R ◆ ·")
+    expect shows(display, "R1 red · 50 left · lasts")
+    loom_writes("row 106\n")
+    expect shows(display, "past the end")
+    press(display, select_n2, "N2 navy · 240 left")
+    press(display, "{select_r1}\ry", "1 changed")
+
+    write_file("loom/job.json", queue_json())
+    press(display, "r", "Stair (2 of 3) · repeat 3")
+    expect not screen(display).contains("past the end")
+    press(display, select_n2, "N2 navy · 288 left")
+    press(display, select_r1, "R1 red · 1,000 left")
+    expect saved_record() == "{header}106,R1,0\n"
+  })
+}
+
+test "a job isn't taken during a walk" with scenarios {
+  with_queue(queue_json(), 60, () => {
+    display = start_display()
+    press(display, " ", "Under way")
+    write_file("loom/job.json", queue_json([stair, porch, stair]))
+    press(display, "r", "The job was refused: a walk is under way.")
+    expect shows(display, "Under way") and shows(display, "Hall (1 of 3)")
+    press(display, "\x1b", "set off")
+    press(display, "r", "Hall (1 of 4)")
+  })
+}
+
+test "rows that are woven while r waits for its disk count as woven" with scenarios {
+  with_queue(queue_json(), 100, () => {
+    display = start_display()
+    write_file("loom/job.json", queue_json([porch, stair]))
+    scenarios.set_disk_fault(:stalled("loom"))
+    display.type_text("r")
+    wait(6s)
+    loom_writes("row 106\n")
+    scenarios.set_disk_fault(:ok)
+    expect shows(display, "refused: carpet 2 has woven rows")
+    expect shows(display, "106 of 400 rows woven · Stair (2 of 3)")
   })
 }

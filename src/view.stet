@@ -2,7 +2,7 @@
 import io
 import extra/term_ui as ui
 import extra/tui { Run, Style }
-import ./app { App, Question, Warning }
+import ./app { App, Question, Refusal, Verdict, Warning }
 import ./job { Bobbin, RowCount }
 import ./plan_view
 import ./rack { Change }
@@ -17,13 +17,19 @@ const question_lines = 5
 
 const min_name_width = 10
 
-pub fn show(edit state: App, notices: [Notice], save: fn([Change]) fails io.Error) {
+pub fn show(
+  edit state: App,
+  notices: [Notice],
+  reread_job: fn(edit App),
+  save: fn([Change]) fails io.Error,
+) {
   ui.with_size(height: :fixed(1), (columns, _) => loom_status(state, columns))
   if state.warning(ui.elapsed()) is some(warning) { ui.text(warning_text(warning), style: alarm) }
 
   // The flags go above the map, where a small screen can't cut them off.
   plan_view.flags(state)
   for notice in notices { ui.text(notice_text(notice), style: alarm) }
+  if state.verdict is some(verdict) { verdict_line(verdict) }
   var room: Size = 0
   ui.with_size((_, rows) => {
     room = rows
@@ -39,6 +45,7 @@ pub fn show(edit state: App, notices: [Notice], save: fn([Change]) fails io.Erro
   if ui.is_pressed(:char('u'), help: "undo") { state.ask_about_undo() }
   if ui.is_pressed(:char('x'), help: "undo ◆") { state.ask_about_undoing_selected() }
   if ui.is_pressed(:char('c')) { state.swap_list() }
+  if ui.is_pressed(:char('r')) { reread_job(edit state) }
   if ui.is_pressed(:char('q'), help: "quit") { ui.quit() }
   ui.key_help()
   if state.question is some(question) { confirmation(edit state, question, room, save) }
@@ -149,6 +156,26 @@ table notice_text(notice: Notice) -> Text {
   :end_not_saved(reason) => "The end of the walk wasn't saved: {reason}"
 }
 
+fn verdict_line(verdict: Verdict) {
+  match verdict {
+    :taken(row) =>
+      ui.text("The job was taken at row {row.with_commas()}.", style: Style { color: :green })
+    :refused(refusal) => ui.text("The job was refused: {refusal_text(refusal)}", style: alarm)
+  }
+}
+
+table refusal_text(refusal: Refusal) -> Text {
+  :invalid(reason)              => reason
+  :other_loom                   => "`loom` differs, and only the carpets may."
+  :other_attendant              => "`attendant` differs, and only the carpets may."
+  :other_colors                 => "`colors` differs, and only the carpets may."
+  :clash(:dropped(place))       => "carpet {place + 1} has woven rows, so it can't be dropped."
+  :clash(:other_pattern(place)) => "carpet {place + 1} has woven rows, so its pattern can't change."
+  :clash(:cut_short(place))     => "carpet {place + 1} would be shorter than what's woven of it."
+  :clash(:runs_over(place))     => "carpet {place + 1} can't be longer, since the next has begun."
+  :walk_under_way               => "a walk is under way."
+}
+
 // The shelves get up to a third of the screen, and the pattern a part of what's still to spare.
 fn rack_panel(state: App, rows: Size) {
   shelves = min(state.rack.job.colors.size, max(rows / 3, 1))
@@ -193,10 +220,8 @@ fn selection_text(state: App) -> Text {
 // These have a line of their own, since `ui.key_help` would wrap between a key and its meaning.
 fn queue_hints(state: App) {
   if state.question is not none { return ui.label("") }
-  ui.styled_text(
-    hint("c", if state.lists_carpets { "rounds" } else { "what to fetch" }),
-    wraps: false,
-  )
+  other_list = if state.lists_carpets { "rounds" } else { "what to fetch" }
+  ui.styled_text(hint("c", other_list) + hint("r", "read the job again"), wraps: false)
 }
 
 fn hint(key: Str, meaning: Str) -> List<Run> {

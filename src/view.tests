@@ -36,7 +36,7 @@ fn Display.press(edit self, keys: Str = "") -> Text { @frame_after(keys).text() 
 fn Display.frame_after(edit self, keys: Str = "") -> tui.Frame {
   @session.send_keys(keys)
   @session.render((edit provider) => with ui.View = edit provider {
-    show(edit @state, [], changes => @saved = copy changes)
+    show(edit @state, [], (edit _) => {}, changes => @saved = copy changes)
   })
 }
 
@@ -543,6 +543,7 @@ test "all the keys that are offered fit on the usual screen" {
   help = display.press(each("", " ")).lines()[23]
   expect help.contains("x undo ◆") and help.contains("q quit")
   expect display.press().contains("c what to fetch") and display.press("c").contains("c rounds")
+  expect display.press().contains("r read the job again")
 }
 
 test "a flag is seen even on a tiny screen" {
