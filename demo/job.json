@@ -1,7 +1,6 @@
 {
   "loom": {"row_ms": 1000, "shown_use": 12, "hidden_use": 3},
   "attendant": {"step_ms": 250, "change_ms": 10000, "carries": 6, "margin_ms": 60000},
-  "repeats": 360,
   "colors": [
     {"letter": "R", "name": "madder red", "rgb": [158, 38, 42], "full": 60000, "lengths": [
       29020, 14850, 34840, 55820, 6450, 8430, 46390, 10210, 32450, 50240, 7250, 1750, 20080,
@@ -39,6 +38,8 @@
       38040, 54580, 29730, 9600, 34920, 40440, 35380, 9450, 15510, 16420, 12900, 4750
     ]}
   ],
+  "name": "Hall",
+  "repeats": 360,
   "pattern": [
     "GNTTTTNGCNNGGGNNCRRRRRRRRRRRRRRGGRRRRRRRRRRRRRRCNNGGGNNCGNTTTTNG",
     "GNTCCTNGRCNNGNNCRRRRRRRRRRRRRRGGGGRRRRRRRRRRRRRRCNNGNNCRGNTCCTNG",
@@ -72,5 +73,37 @@
     "GNCCCCNGRRCNNNCRRRRRRRRRRRRRRGGNNGGRRRRRRRRRRRRRRCNNNCRRGNCCCCNG",
     "GNTCCTNGRCNNGNNCRRRRRRRRRRRRRRGGGGRRRRRRRRRRRRRRCNNGNNCRGNTCCTNG",
     "GNTTTTNGCNNGGGNNCRRRRRRRRRRRRRRGGRRRRRRRRRRRRRRCNNGGGNNCGNTTTTNG"
+  ],
+  "queue": [
+    {"name": "Stair", "repeats": 400, "pattern": [
+      "CNNNCNNNNNGGTTTGGNNNNNGGTTTGGNNNNNNGGTTTGGNNNNNGGTTTGGNNNNNCNNNC",
+      "CNNNCNNNNGGTTTGGNNNNNGGTTTGGNNNNNNNNGGTTTGGNNNNNGGTTTGGNNNNCNNNC",
+      "CNNNCNNNGGTTTGGNNNNNGGTTTGGNNNNNNNNNNGGTTTGGNNNNNGGTTTGGNNNCNNNC",
+      "CNNNCNNGGTTTGGNNNNNGGTTTGGNNNNNGGNNNNNGGTTTGGNNNNNGGTTTGGNNCNNNC",
+      "CNNNCNGGTTTGGNNNNNGGTTTGGNNNNNGGGGNNNNNGGTTTGGNNNNNGGTTTGGNCNNNC",
+      "CNNNCGGTTTGGNNNNNGGTTTGGNNNNNGGTTGGNNNNNGGTTTGGNNNNNGGTTTGGCNNNC",
+      "CNNNCGTTTGGNNNNNGGTTTGGNNNNNGGTTTTGGNNNNNGGTTTGGNNNNNGGTTTGCNNNC",
+      "CNNNCTTTGGNNNNNGGTTTGGNNNNNGGTTTTTTGGNNNNNGGTTTGGNNNNNGGTTTCNNNC",
+      "CNNNCTTGGNNNNNGGTTTGGNNNNNGGTTTGGTTTGGNNNNNGGTTTGGNNNNNGGTTCNNNC",
+      "CNNNCTGGNNNNNGGTTTGGNNNNNGGTTTGGGGTTTGGNNNNNGGTTTGGNNNNNGGTCNNNC",
+      "CNNNCGGNNNNNGGTTTGGNNNNNGGTTTGGNNGGTTTGGNNNNNGGTTTGGNNNNNGGCNNNC",
+      "CNNNCGNNNNNGGTTTGGNNNNNGGTTTGGNNNNGGTTTGGNNNNNGGTTTGGNNNNNGCNNNC"
+    ]},
+    {"name": "Porch", "repeats": 200, "pattern": [
+      "RGGRTTTTTTTCTTTTTTTTTTTTTCTTTTTTTTTTTTCTTTTTTTTTTTTTCTTTTTTTRGGR",
+      "RGGRTTTTTTCCCTTTTTTTTTTTCCCTTTTTTTTTTCCCTTTTTTTTTTTCCCTTTTTTRGGR",
+      "RGGRTTTTTCCCCCTTTTTTTTTCCCCCTTTTTTTTCCCCCTTTTTTTTTCCCCCTTTTTRGGR",
+      "RGGRTTTTCCCGCCCTTTTTTTCCCGCCCTTTTTTCCCGCCCTTTTTTTCCCGCCCTTTTRGGR",
+      "RGGRTTTCCCGCGCCCTTTTTCCCGCGCCCTTTTCCCGCGCCCTTTTTCCCGCGCCCTTTRGGR",
+      "RGGRTTCCCGCCCGCCCTTTCCCGCCCGCCCTTCCCGCCCGCCCTTTCCCGCCCGCCCTTRGGR",
+      "RGGRTCCCGCCRCCGCCCTCCCGCCRCCGCCCCCCGCCRCCGCCCTCCCGCCRCCGCCCTRGGR",
+      "RGGRCCCGCCRRRCCGCCCCCGCCRRRCCGCCCCGCCRRRCCGCCCCCGCCRRRCCGCCCRGGR",
+      "RGGRTCCCGCCRCCGCCCTCCCGCCRCCGCCCCCCGCCRCCGCCCTCCCGCCRCCGCCCTRGGR",
+      "RGGRTTCCCGCCCGCCCTTTCCCGCCCGCCCTTCCCGCCCGCCCTTTCCCGCCCGCCCTTRGGR",
+      "RGGRTTTCCCGCGCCCTTTTTCCCGCGCCCTTTTCCCGCGCCCTTTTTCCCGCGCCCTTTRGGR",
+      "RGGRTTTTCCCGCCCTTTTTTTCCCGCCCTTTTTTCCCGCCCTTTTTTTCCCGCCCTTTTRGGR",
+      "RGGRTTTTTCCCCCTTTTTTTTTCCCCCTTTTTTTTCCCCCTTTTTTTTTCCCCCTTTTTRGGR",
+      "RGGRTTTTTTCCCTTTTTTTTTTTCCCTTTTTTTTTTCCCTTTTTTTTTTTCCCTTTTTTRGGR"
+    ]}
   ]
 }

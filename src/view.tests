@@ -667,3 +667,8 @@ test "the largest numbers that a job allows can be listed" {
   expect listed(display.press("c"))[1]
     == "2 48000000000000h00m Carpet 2 · 6,000,000,000,000,000,000,000 red"
 }
+
+test "the demo has three different carpets" {
+  carpets = Job.parse(demo_json).queue.carpets
+  expect carpets.size == 3 and Set.of(carpets.map(carpet => carpet.pattern)).size == 3
+}
