@@ -67,21 +67,22 @@ pub fn carpets(state: App) {
   title = list_title(state, "To fetch", "next round")
   ui.panel(title, height: :fill, padding: (1, 0), () => {
     if count == 0 { return ui.label("There's no carpet left to weave.") }
-    heading = carpet_columns("", "ends in", "carpet · full bobbins from now to its end, at least")
-    ui.label(heading, style: Style { dim: true })
-    ui.scroll_list(
-      "carpets",
-      count,
-      takes_focus: false,
-      index => ui.text(carpet_text(state, first + index)),
-    )
+    carpet_line("", "ends in", "carpet · full bobbins from now to its end, at least", Style {
+      dim: true,
+    })
+
+    ui.scroll_list("carpets", count, takes_focus: false, index => {
+      (ends, needs) = carpet_texts(state, first + index)
+      carpet_line("{first + index + 1}", ends, needs)
+    })
   })
 }
 
-fn carpet_text(state: App, place: Size) -> Text {
+// Returns when a carpet ends, and its name with what to fetch.
+fn carpet_texts(state: App, place: Size) -> (Text, Text) {
   rack = state.rack
   name = rack.job.queue.name_of(place)
-  end = rack.job.queue.end_of(place) else return carpet_columns("{place + 1}", "no end", name)
+  end = rack.job.queue.end_of(place) else return ("no end", name)
 
   var needs = List<Text>()
   for shelf, color in rack.job.colors {
@@ -90,11 +91,15 @@ fn carpet_text(state: App, place: Size) -> Text {
   }
 
   bobbins = if needs.is_empty() { "no bobbins" } else { needs.join(", ") }
-  carpet_columns("{place + 1}", time_text(fetch.time_until(rack, end)), "{name} · {bobbins}")
+  (time_text(fetch.time_until(rack, end)), "{name} · {bobbins}")
 }
 
-fn carpet_columns(number: Str, ends: Str, needs: Str) -> Text {
-  "{number.pad_start(3)} {ends.pad_start(9)}  {needs}"
+// The last column wraps by itself, so that a count isn't taken for a carpet's number.
+fn carpet_line(number: Str, ends: Str, needs: Str, style: Style = Style {}) {
+  ui.row(gap: 2, () => {
+    ui.label("{number.pad_start(3)} {ends.pad_start(9)}", style)
+    ui.text(needs, style, width: :fill)
+  })
 }
 
 // The title keeps the next round in sight when the list is scrolled. With a queue, it also has the

@@ -672,3 +672,20 @@ test "the demo has three different carpets" {
   carpets = Job.parse(demo_json).queue.carpets
   expect carpets.size == 3 and Set.of(carpets.map(carpet => carpet.pattern)).size == 3
 }
+
+test "the last of a long queue can be scrolled to, and the list keeps its place as rows are woven" {
+  demo = Job.parse(demo_json)
+  carpet = Carpet { pattern: demo.queue.carpets[0].pattern, repeats: 100 }
+  var display = Display.new(Job { ..demo, queue: Queue.new(List.filled(50, carpet)) })
+  expect not display.press(each("c", " c")).contains("Carpet 50")
+  for _ in 0..50 { _ = display.press(page_down) }
+  display.hear("row 1\n")
+  screen = display.press()
+  for part in ["44h26m  Carpet 50", "next round: ", "c rounds", "r read the job again", "q quit"] {
+    expect screen.contains(part)
+  }
+
+  expect screen.contains("│                681 cream")
+  display.hear("row 156800\n")
+  expect listed(display.press())[0].starts_with("50 53m20s Carpet 50")
+}

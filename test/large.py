@@ -2,7 +2,8 @@
 """Runs the built program, $PROGRAM, on a rack of 8,000 bobbins with a log of a million rows.
 
 It's tried with an attendant who keeps up and with one who can't, since the search for rounds works
-hardest then. The leftover that it records is compared with a plain sum.
+hardest then. The leftover that it records is compared with a plain sum. Then it's tried with a queue
+of 50 carpets, on the demo's size of rack and on the large one.
 """
 import contextlib
 import fcntl
@@ -38,12 +39,13 @@ def wait_for(keyboard, text, what):
         else:
             os.write(keyboard, b"\x0c")
     print(f"  {what}: {time.monotonic() - started:.2f} s")
+    return time.monotonic() - started
 
 
 @contextlib.contextmanager
-def display(folder):
+def display(folder, size=(50, 200)):
     keyboard, terminal = pty.openpty()
-    fcntl.ioctl(terminal, termios.TIOCSWINSZ, struct.pack("4H", 50, 200, 0, 0))
+    fcntl.ioctl(terminal, termios.TIOCSWINSZ, struct.pack("4H", *size, 0, 0))
     program = subprocess.Popen([os.environ["PROGRAM"], folder], stdin=terminal, stdout=terminal)
     os.close(terminal)
     try:
@@ -105,5 +107,59 @@ def run(folder, most_left):
     assert (int(row), int(leftover)) == (WOVEN + 7, length - used(letter, column, WOVEN + 7))
 
 
+def run_queue(folder, letters, columns, height, size):
+    print(folder)
+    carpets = [
+        {"repeats": 10, "pattern": ["".join(random.choices(letters, k=columns)) for _ in range(height)]}
+        for _ in range(50)
+    ]
+    colors = [
+        {"letter": letter, "name": f"yarn{letter}", "rgb": [9, 9, 9], "full": 60_000,
+         "lengths": [random.randrange(1000, 60_000) for _ in range(columns)]}
+        for letter in letters
+    ]
+
+    def write_job():
+        with open(f"{folder}/job.json", "w") as file:
+            json.dump({
+                "loom": {"row_ms": 1000, "shown_use": SHOWN, "hidden_use": HIDDEN},
+                "attendant": {"step_ms": 250, "change_ms": 10000, "carries": 6},
+                "colors": colors,
+                **carpets[0],
+                "queue": carpets[1:],
+            }, file)
+
+    # The first color's bobbins for the whole queue, by a plain sum.
+    to_fetch = 0
+    for column, length in enumerate(colors[0]["lengths"]):
+        use = 10 * sum(
+            SHOWN if row[column] == letters[0] else HIDDEN
+            for carpet in carpets for row in carpet["pattern"]
+        )
+        to_fetch += -(-max(use - length, 0) // 60_000)
+
+    os.mkdir(folder)
+    write_job()
+    with open(f"{folder}/woven.log", "w") as log, display(folder, size) as keyboard:
+        wait_for(keyboard, "(1 of 50)", "starting")
+        os.write(keyboard, b"c")
+        wait_for(keyboard, "To fetch", "the list")
+        os.write(keyboard, b"\x1b[6~" * 50)
+        wait_for(keyboard, f"Carpet 50 · {to_fetch:,} yarnA", "the last carpet")
+
+        seconds = 0
+        for row in range(1, 6):
+            print(f"row {row}", file=log, flush=True)
+            seconds += wait_for(keyboard, f" {row} of {500 * height:,} rows", "a new row")
+        assert seconds < 5 or columns > 64, "the demo's rack didn't keep up with a row a second"
+
+        carpets.pop()
+        write_job()
+        os.write(keyboard, b"r")
+        wait_for(keyboard, "(1 of 49)", "reading the job again")
+
+
 run("keeping-up", most_left=2_000_000)
 run("overloaded", most_left=200_000)
+run_queue("queue", "ABCDE", columns=64, height=200, size=(24, 80))
+run_queue("wide-queue", LETTERS, COLUMNS, height=40, size=(50, 200))
