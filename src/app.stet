@@ -1,6 +1,7 @@
 // The state of the display, and what the loom and the attendant can do to it. There are no ports
 // here, so the caller says how long the program has been running.
 import io
+import ./fetch { Unfinished }
 import ./forecast { Forecast, Walk, is_forecast_for, is_under_way_on }
 import ./job { Bobbin, Job, RowCount, fits_rack }
 import ./loom_log { LoomLog }
@@ -53,8 +54,8 @@ pub type App {
   pub readonly selected: Bobbin = 0,
   pub readonly question: Question? = none,
   pub readonly save_failure: Text? = none,
-  // Whether what to fetch is listed in place of the rounds.
-  pub readonly lists_carpets: Bool = false,
+  // The list of what to fetch, while it's open. It's too slow to work out for every frame.
+  pub readonly to_fetch: List<Unfinished>? = none,
   pub readonly verdict: Verdict? = none,
   log_failure: Text? = none,
   last_moved: Duration = 0s,
@@ -64,6 +65,7 @@ pub type App {
   claim every round in @forecast.plan.rounds {
     every stop in round.stops { stop.due.bobbin < @rack.mounted.size }
   }
+  claim if @to_fetch is some(carpets) { carpets == fetch.list(@rack) }
   claim @rack.woven >= @log.highest_row
   claim if @question is some(question) { is_true_of(@rack, question) }
   claim if @walk is some(walk) { is_under_way_on(@rack, walk) }
@@ -110,6 +112,7 @@ pub fn App.follow(edit self, log: LoomLog, now: Duration) {
   (@log, @log_failure) = (log, none)
   if log.highest_row > @rack.woven {
     @rack.weave_to(log.highest_row)
+    refresh(edit @to_fetch, @rack)
     @forecast = Forecast.new(@rack, @walk, itinerary(@walk, @forecast))
   }
 }
@@ -152,6 +155,7 @@ pub fn App.offer_job(edit self, take job: Job, logged: RowCount) {
 
   @verdict = :taken(woven)
   @rack.requeue(job.queue)
+  refresh(edit @to_fetch, @rack)
   @forecast = Forecast.new(@rack, @walk, itinerary(@walk, @forecast))
 }
 
@@ -213,7 +217,13 @@ pub fn App.next_bobbins(self) -> List<Bobbin> {
   round.stops.map(stop => stop.due.bobbin)
 }
 
-pub fn App.swap_list(edit self) { @lists_carpets = not @lists_carpets }
+pub fn App.swap_list(edit self) {
+  @to_fetch = if @to_fetch is none { fetch.list(@rack) } else { none }
+}
+
+fn refresh(edit to_fetch: List<Unfinished>?, rack: Rack) {
+  if to_fetch is not none { to_fetch = fetch.list(rack) }
+}
 
 // The selection stops at the edges of the rack.
 pub fn App.move_selection(edit self, shelves: Int, columns: Int) {
@@ -463,6 +473,7 @@ fn App.record(edit self, changes: [Change]) {
   claim @question is none
 
   for change in changes { @rack.record(change) }
+  refresh(edit @to_fetch, @rack)
   take_off_walk(edit @walk, changes)
   @forecast = Forecast.new(@rack, @walk, itinerary(@walk, @forecast, changes))
   @select_most_urgent()
@@ -475,6 +486,7 @@ fn App.undo(edit self, latest: Change) {
   claim @question is none
 
   @rack.undo(latest.bobbin)
+  refresh(edit @to_fetch, @rack)
   take_off_walk(edit @walk, [latest])
   @forecast = Forecast.new(@rack, @walk, itinerary(@walk, @forecast, [latest]))
   @selected = latest.bobbin

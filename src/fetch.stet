@@ -3,8 +3,31 @@
 import ./job { Bobbin }
 import ./rack { Rack, left_after, use_between }
 
+// `bobbins` has a count for each color.
+pub data Needs { time_ms: i128, bobbins: List<i128> }
+
+// An endless carpet has no `needs`.
+pub data Unfinished { place: Size, needs: Needs? }
+
+pub fn list(rack: Rack) -> List<Unfinished> {
+  claim result.size == rack.job.queue.carpets.size - first_unfinished(rack)
+  claim every at, carpet in result {
+    carpet.place == first_unfinished(rack) + at and match rack.job.queue.end_of(carpet.place) {
+      some(end) => carpet.needs == needs_until(rack, end)
+      none => carpet.needs is none
+    }
+  }
+
+  queue = rack.job.queue
+  first = first_unfinished(rack)
+  List.filled_by(queue.carpets.size - first, at => Unfinished {
+    place: first + at,
+    needs: queue.end_of(first + at).map(end => needs_until(rack, end)),
+  })
+}
+
 // Returns the place of the first carpet with a row still to weave, or else the count of carpets.
-pub fn first_unfinished(rack: Rack) -> Size {
+fn first_unfinished(rack: Rack) -> Size {
   claim result <= rack.job.queue.carpets.size
   claim every place in 0..rack.job.queue.carpets.size {
     (place < result) == (rack.job.queue.end_of(place) is some(end) and end <= rack.woven)
@@ -15,11 +38,18 @@ pub fn first_unfinished(rack: Rack) -> Size {
   queue.place_at(rack.woven)
 }
 
-// Returns the milliseconds of weaving until `end` rows have been woven.
-pub fn time_until(rack: Rack, end: Int) -> i128 {
-  claim result == (end - rack.woven) * rack.job.loom.row_ms
+// Returns what it takes until `end` rows have been woven.
+fn needs_until(rack: Rack, end: Int) -> Needs {
+  require end >= rack.woven
 
-  i128(end - rack.woven) * rack.job.loom.row_ms
+  claim result.time_ms == (end - rack.woven) * rack.job.loom.row_ms
+  claim result.bobbins.size == rack.job.colors.size
+  claim every shelf, count in result.bobbins { count == bobbins_until(rack, shelf, end) }
+
+  Needs {
+    time_ms: i128(end - rack.woven) * rack.job.loom.row_ms,
+    bobbins: List.filled_by(rack.job.colors.size, shelf => bobbins_until(rack, shelf, end)),
+  }
 }
 
 // One place on the rack needs its coming use less its yarn, in full bobbins and rounded up.
@@ -32,7 +62,7 @@ spec fn needed_at(rack: Rack, bobbin: Int, end: Int) -> Int {
 
 // Returns how many full bobbins of this shelf's color it takes until `end` rows have been woven.
 // That's the least, since a bobbin that's changed early has a leftover.
-pub fn bobbins_until(rack: Rack, shelf: Size, end: Int) -> i128 {
+fn bobbins_until(rack: Rack, shelf: Size, end: Int) -> i128 {
   require shelf < rack.job.colors.size and end >= rack.woven
 
   spec columns = rack.job.columns()

@@ -3,9 +3,7 @@ import ./job { Job }
 import ./queue { Queue }
 import ./samples { plain_row, queue_job, random_carpets, sample_job }
 
-fn bobbins_by_shelf(rack: Rack, end: Int) -> List<i128> {
-  List.filled_by(rack.job.colors.size, shelf => bobbins_until(rack, shelf, end))
-}
+fn bobbins_by_shelf(rack: Rack, end: Int) -> List<i128> { needs_until(rack, end).bobbins }
 
 test "a carpet is finished once its last row is woven" {
   (row, place) = each((0, 0), (99, 0), (100, 1), (399, 2), (400, 3), (401, 3))
@@ -18,7 +16,7 @@ test "each place on the rack is rounded up by itself, and one that's just enough
   // N2 has just enough for 250 rows. By row 400, N1 is 1,300 short and N2 is 1,500 short.
   rack = Rack.new(queue_job())
   expect bobbins_by_shelf(rack, 250) == [1, 0] and bobbins_by_shelf(rack, 251) == [1, 1]
-  expect bobbins_by_shelf(rack, 400) == [1, 4] and time_until(rack, 400) == 400_000
+  expect bobbins_by_shelf(rack, 400) == [1, 4] and needs_until(rack, 400).time_ms == 400_000
 }
 
 test "yarn that an empty bobbin failed to give isn't fetched afterwards" {

@@ -3,8 +3,8 @@
 import extra/term_ui as ui
 import extra/tui { Run, Style }
 import ./app { App }
-import ./fetch
-import ./job { Bobbin }
+import ./fetch { Needs, Unfinished }
+import ./job { Bobbin, Job }
 import ./plan { Round }
 import ./rack_map { Band, band_of }
 import ./wording { count_text, stopped_note, time_text }
@@ -61,41 +61,40 @@ pub fn rounds(state: App) {
   })
 }
 
-pub fn carpets(state: App) {
-  first = fetch.first_unfinished(state.rack)
-  count = state.rack.job.queue.carpets.size - first
+pub fn carpets(state: App, all: [Unfinished]) {
   title = list_title(state, "To fetch", "next round")
   ui.panel(title, height: :fill, padding: (1, 0), () => {
-    if count == 0 { return ui.label("There's no carpet left to weave.") }
-    carpet_line("", "ends in", "carpet · full bobbins from now to its end, at least", Style {
+    if all.is_empty() { return ui.label("There's no carpet left to weave.") }
+    carpet_columns("", "ends in", "carpet · full bobbins from now to its end, at least", Style {
       dim: true,
     })
 
-    ui.scroll_list("carpets", count, takes_focus: false, index => {
-      (ends, needs) = carpet_texts(state, first + index)
-      carpet_line("{first + index + 1}", ends, needs)
-    })
+    ui.scroll_list(
+      "carpets",
+      all.size,
+      takes_focus: false,
+      index => carpet_line(state.rack.job, all[index]),
+    )
   })
 }
 
-// Returns when a carpet ends, and its name with what to fetch.
-fn carpet_texts(state: App, place: Size) -> (Text, Text) {
-  rack = state.rack
-  name = rack.job.queue.name_of(place)
-  end = rack.job.queue.end_of(place) else return ("no end", name)
+fn carpet_line(job: Job, carpet: Unfinished) {
+  (number, name) = ("{carpet.place + 1}", job.queue.name_of(carpet.place))
+  needs = carpet.needs else return carpet_columns(number, "no end", name)
+  carpet_columns(number, time_text(needs.time_ms), "{name} · {bobbins_text(job, needs)}")
+}
 
-  var needs = List<Text>()
-  for shelf, color in rack.job.colors {
-    count = fetch.bobbins_until(rack, shelf, end)
-    if count > 0 { needs.push("{count_text(count)} {color.name}") }
+fn bobbins_text(job: Job, needs: Needs) -> Text {
+  var parts = List<Text>()
+  for shelf, count in needs.bobbins {
+    if count > 0 { parts.push("{count_text(count)} {job.colors[shelf].name}") }
   }
 
-  bobbins = if needs.is_empty() { "no bobbins" } else { needs.join(", ") }
-  (time_text(fetch.time_until(rack, end)), "{name} · {bobbins}")
+  if parts.is_empty() { "no bobbins" } else { parts.join(", ") }
 }
 
 // The last column wraps by itself, so that a count isn't taken for a carpet's number.
-fn carpet_line(number: Str, ends: Str, needs: Str, style: Style = Style {}) {
+fn carpet_columns(number: Str, ends: Str, needs: Str, style: Style = Style {}) {
   ui.row(gap: 2, () => {
     ui.label("{number.pad_start(3)} {ends.pad_start(9)}", style)
     ui.text(needs, style, width: :fill)

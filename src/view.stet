@@ -35,7 +35,12 @@ pub fn show(
     room = rows
     rack_panel(state, rows)
     plan_view.walk(state)
-    if state.lists_carpets { plan_view.carpets(state) } else { plan_view.rounds(state) }
+    if state.to_fetch is some(carpets) {
+      plan_view.carpets(state, carpets)
+    } else {
+      plan_view.rounds(state)
+    }
+
     queue_hints(state)
   })
 
@@ -220,7 +225,7 @@ fn selection_text(state: App) -> Text {
 // These have a line of their own, since `ui.key_help` would wrap between a key and its meaning.
 fn queue_hints(state: App) {
   if state.question is not none { return ui.label("") }
-  other_list = if state.lists_carpets { "rounds" } else { "what to fetch" }
+  other_list = if state.to_fetch is none { "what to fetch" } else { "rounds" }
   ui.styled_text(hint("c", other_list) + hint("r", "read the job again"), wraps: false)
 }
 

@@ -655,6 +655,7 @@ test "beside the carpets, all that's urgent stays in sight, and the other keys w
   }
 
   expect listed(display.press("ay"))[1] == "2 2m40s Stair · 2 navy"
+  expect listed(display.press("uy"))[1] == "2 2m40s Stair · 1 red, 2 navy"
 }
 
 test "the largest numbers that a job allows can be listed" {
