@@ -54,8 +54,7 @@ fn needs_until(rack: Rack, end: Int) -> Needs {
 
 // One place on the rack needs its coming use less its yarn, in full bobbins and rounded up.
 spec fn needed_at(rack: Rack, bobbin: Int, end: Int) -> Int {
-  require 0 <= bobbin < rack.mounted.size
-
+  if not 0 <= bobbin < rack.mounted.size { return 0 }
   use = use_between(rack.job, bobbin, rack.woven, end)
   max(use - left_after(rack, bobbin, rack.woven), 0).ceil_div(rack.job.color_of(bobbin).full)
 }

@@ -1,7 +1,7 @@
 // What's being woven and how: the carpets, the yarn on the rack at the start, and the pace of the
 // loom and its attendant. Only the carpets can change while the program runs.
 import json { Json }
-import ./queue { Carpet, Queue }
+import ./queue { Carpet, Queue, can_be_queued }
 
 // These ranges are far beyond any loom's, and keep every total inside an Int.
 pub type Units = Int where 0 <= it <= 1_000_000_000
@@ -100,6 +100,18 @@ fn has_queue(bytes: [u8]) -> Bool {
 }
 
 fn find_flaw(colors: [Color], carpets: [Carpet]) -> Text? {
+  require carpets.size > 0
+
+  claim if result is none {
+    can_be_queued(carpets)
+      and colors.size > 0
+      and carpets[0].pattern[0].size > 0
+      and colors.all(color => color.lengths.size == carpets[0].pattern[0].size)
+      and every carpet in carpets {
+        carpet.pattern.all(row => row.size == carpets[0].pattern[0].size)
+      }
+  }
+
   var is_known = [false; 256]
   for color in colors {
     if is_known[color.letter[0]] { return "two colors have the letter {color.letter}" }
@@ -107,6 +119,10 @@ fn find_flaw(colors: [Color], carpets: [Carpet]) -> Text? {
   }
 
   for place, carpet in carpets {
+    invariant place == 0
+      or (carpets[0].pattern.size > 0
+        and colors.all(color => color.lengths.size == carpets[0].pattern[0].size))
+
     which = if carpets.size > 1 { "carpet {place + 1}: " } else { "" }
     if carpet.pattern.is_empty() or carpet.pattern[0].is_empty() {
       return "{which}the pattern is empty"
@@ -128,6 +144,12 @@ fn find_flaw(colors: [Color], carpets: [Carpet]) -> Text? {
 }
 
 fn find_bad_row(pattern: [Text], columns: Size, is_known: [Bool; 256]) -> Text? {
+  claim if result is none {
+    every row in pattern {
+      row.size == columns and row.bytes.all(letter => is_known[letter])
+    }
+  }
+
   for index, row in pattern {
     if row.bytes.find_where(letter => not is_known[letter]) is some(column) {
       return "pattern row {index + 1}, column {column + 1}, isn't the letter of a color"

@@ -110,7 +110,11 @@ pub fn Queue.name_of(self, place: Size) -> Text {
 pub type Clash = dropped(Size) | other_pattern(Size) | cut_short(Size) | runs_over(Size)
 
 pub spec fn has_row(queue: Queue, row: Int) -> Bool {
-  row >= 0 and not (queue.total_rows() is some(total) and row >= total)
+  last = queue.carpets[queue.carpets.size - 1]
+  row >= 0 and match last.repeats {
+    some(repeats) => row < queue.starts[queue.carpets.size - 1] + repeats * last.pattern.size
+    none => true
+  }
 }
 
 // A row of the old queue is still in the carpet of the same place, with the same pattern.
@@ -127,16 +131,39 @@ pub fn Queue.find_clash(self, next: Queue, woven: Size) -> Clash? {
   claim (result is none) == every row in 0..woven { keeps_row(self, next, row) }
 
   for place, start in @starts {
+    invariant every row in 0..woven {
+      place_of(@starts, row) >= place or keeps_row(self, next, row)
+    }
+
+    invariant place == 0
+      or place >= @starts.size
+      or @starts[place] >= woven
+      or (place <= next.carpets.size and next.end_of(place - 1) == @starts[place])
+
     if start >= woven { break }
-    if place >= next.carpets.size { return :dropped(place) }
-    if next.carpets[place].pattern != @carpets[place].pattern { return :other_pattern(place) }
+    prove has_row(self, start) and place_of(@starts, start) == place
+    if place >= next.carpets.size {
+      prove not keeps_row(self, next, start)
+      return :dropped(place)
+    }
+
+    if next.carpets[place].pattern != @carpets[place].pattern {
+      prove not keeps_row(self, next, start)
+      return :other_pattern(place)
+    }
 
     end = @woven_by_end_of(place, woven)
     next_end = next.woven_by_end_of(place, woven)
-    if next_end < end { return :cut_short(place) }
+    if next_end < end {
+      prove not keeps_row(self, next, end - 1)
+      return :cut_short(place)
+    }
 
     // Rows past the last carpet were a guess, so it may grow to take them in.
-    if next_end > end and place < @carpets.size - 1 { return :runs_over(place) }
+    if next_end > end and place < @carpets.size - 1 {
+      prove not keeps_row(self, next, end)
+      return :runs_over(place)
+    }
   }
 
   none
@@ -145,4 +172,17 @@ pub fn Queue.find_clash(self, next: Queue, woven: Size) -> Clash? {
 // Returns how many of the woven rows are in this carpet or those before it.
 fn Queue.woven_by_end_of(self, place: Size, woven: Size) -> Int {
   if @end_of(place) is some(end) { min(end, woven) } else { woven }
+}
+
+// If no woven row has moved to another carpet, none of their carpets begins at another row.
+pub proof fn begins_alike(before: Queue, after: Queue, woven: Int, row: Int) {
+  require every each in 0..woven { keeps_row(before, after, each) }
+  require 0 <= row < woven and has_row(before, row)
+
+  spec place = place_of(before.starts, row)
+  claim keeps_row(before, after, row) and after.starts[place] == before.starts[place]
+
+  prove keeps_row(before, after, row)
+  prove keeps_row(before, after, before.starts[place])
+  prove keeps_row(before, after, after.starts[place])
 }

@@ -1,7 +1,7 @@
 // The yarn on the rack now, which follows from the job, the rows woven and the bobbins changed.
 // There's no clock here, so time by itself can't use any yarn.
 import ./job { Bobbin, Job, Positive, RowCount, Units, fits_rack }
-import ./queue { Queue, has_row, keeps_row, place_of }
+import ./queue { Queue, begins_alike, has_row, keeps_row, place_of }
 import ./yarn { Repeat, Usage }
 
 // A bobbin was replaced when `row` rows had been woven, and had `leftover` units on it.
@@ -146,6 +146,15 @@ pub fn Rack.requeue(edit self, take queue: Queue) {
 
   @job.queue = queue
   @usages = List.filled_by(@job.bobbin_count(), bobbin => usage_of(@job, bobbin))
+  spec before = old @job
+  prove every bobbin in 0..@mounted.size {
+    every row in 0..@woven {
+      not has_row(before.queue, row)
+        or use_in_row(@job, bobbin, row) == use_in_row(before, bobbin, row)
+    }
+  } by {
+    if has_row(before.queue, row) { begins_alike(before.queue, @job.queue, @woven, row) }
+  }
 }
 
 // Takes the total of rows woven. Yarn can't be unwoven, so a lower total changes nothing.
