@@ -131,6 +131,7 @@ pub fn Queue.find_clash(self, next: Queue, woven: Size) -> Clash? {
   claim (result is none) == every row in 0..woven { keeps_row(self, next, row) }
 
   for place, start in @starts {
+    // The earlier carpets' rows are kept, and this one begins at the same row in both queues.
     invariant every row in 0..woven {
       place_of(@starts, row) >= place or keeps_row(self, next, row)
     }
@@ -142,15 +143,8 @@ pub fn Queue.find_clash(self, next: Queue, woven: Size) -> Clash? {
 
     if start >= woven { break }
     prove has_row(self, start) and place_of(@starts, start) == place
-    if place >= next.carpets.size {
-      prove not keeps_row(self, next, start)
-      return :dropped(place)
-    }
-
-    if next.carpets[place].pattern != @carpets[place].pattern {
-      prove not keeps_row(self, next, start)
-      return :other_pattern(place)
-    }
+    if place >= next.carpets.size { return :dropped(place) }
+    if next.carpets[place].pattern != @carpets[place].pattern { return :other_pattern(place) }
 
     end = @woven_by_end_of(place, woven)
     next_end = next.woven_by_end_of(place, woven)
