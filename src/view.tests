@@ -150,6 +150,15 @@ test "a screen of any size can be drawn" (columns: u8, rows: u8) {
   _ = display.press(down + end)
 }
 
+test "so can one with a queue, its list and a refusal" (columns: u8, rows: u8, name: Text) {
+  var carpets = queue_job().queue.carpets
+  carpets[0].name = name
+  job = Job { ..queue_job(), queue: Queue.new(carpets) }
+  var display = Display.new(job, "row 40\n", (Int(columns), Int(rows)))
+  display.state.refuse_job(name)
+  _ = display.press(" c" + page_down)
+}
+
 test "the rounds are listed with when to leave" {
   var display = Display.new(sample_job(repeats: 100))
   screen = display.press()
