@@ -28,7 +28,6 @@
   in the backing.
 - A bobbin is due before the first row that it can't supply in full. The row on the loom gives no
   time, since it may be all but finished.
-- Each carpet begins at the top of its own pattern, with no gap, and rows count straight through.
 - A bobbin that outlasts the last carpet isn't due. If the loom weaves past that carpet's end, its
   pattern is taken to go on for ever.
 - An empty `queue` is no queue, and a blank `name` is no name. Without a queue, only the list of what to
@@ -62,7 +61,7 @@
 - `r` looks at the log after it has read the job, so a row that's logged while it waits counts as woven.
   The row on the loom doesn't. A carpet with a woven row has to keep all of its pattern, and not only
   the rows that are woven.
-- What `r` said stays until the next `r`, whether the job was taken or not. A restart forgets it.
+- A restart forgets what `r` said.
 - A question's row stops at the rows woven when it opened, and at the latest earlier change of any of
   its bobbins, or else row 0. It may go back before the walk's start. "Ago" is the rows woven since, at
   `row_ms` each, and keeps counting while the question is open.
