@@ -1,16 +1,17 @@
 # Notes
 
 ## Open questions
-- **Should `r` be refused while the log can't be read?** It isn't, since the ticket doesn't list that
-  reason. The job is then checked against the rows that the screen has counted, so a carpet that the loom
-  has begun meanwhile can still be moved. The screen warns of the log all that time.
+- **What if a new queue makes a bobbin on the walk due before the attendant gets to it?** The ticket
+  doesn't say. The job is taken and the bobbin stays on the walk, but it's flagged too, as rule 3 requires.
+  The attendant may be away from the screen, so whoever pressed `r` has to act on the flag.
 
 ## Rules that must always hold
 1. **The count is exact.** A bobbin's yarn is summed from the actual rows, in whole units, through
    every repeat of every carpet, and the forecast names the very row that it can't finish.
 2. **A stopped loom uses no yarn.** Only a woven row takes any, and no row is counted twice.
 3. **No bobbin runs out unannounced.** Each that's due to empty is either in a round that changes it
-   beforehand, or flagged. That's so at a join between carpets too.
+   beforehand, or flagged. That's so at a join between carpets too, and when the queue changes under
+   a walk.
 4. **I can really walk the rounds.** They allow for every step and every change, never overlap, and
    never need more bobbins than I can carry.
 5. **A change that I acknowledge is kept,** with its leftover, through a restart or a power cut, and
@@ -22,6 +23,7 @@
 9. **No bobbin is flagged to gain margin for another.**
 10. **Reading the job again never alters the past:** neither what was used by the rows woven within the
     old queue, nor any recorded change.
+11. **Reading the job again never ends a walk,** or alters its bobbins, its start or its time.
 
 ## Other rules
 - Each column of the pattern has one bobbin of every color. In each row, one shows and the rest lie
@@ -61,14 +63,23 @@
 - `r` looks at the log after it has read the job, so a row that's logged while it waits counts as woven.
   The row on the loom doesn't. A carpet with a woven row has to keep all of its pattern, and not only
   the rows that are woven.
+- `r` is refused if the log is missing or can't be read then, unless job.json is itself unreadable or
+  invalid, which is said first. It waits for a disk that hangs. A log that has a bad line, has gone quiet or
+  has gone back can still be read.
 - A restart forgets what `r` said.
 - A question's row stops at the rows woven when it opened, and at the latest earlier change of any of
   its bobbins, or else row 0. It may go back before the walk's start. "Ago" is the rows woven since, at
   `row_ms` each, and keeps counting while the question is open.
-- A walk is trusted until it's overdue. From then on, its bobbins are flagged as they go out of reach.
+- A walk keeps the time at which its round was to change each bobbin, even when others are acknowledged
+  first. One that the present queue makes due before its time is flagged, until it leaves the walk or
+  another queue gives it long enough. A bobbin that only loses its margin isn't flagged.
+- Otherwise a walk is trusted until it's overdue. From then on, its bobbins are flagged as they go out of
+  reach.
 - A saved walk doesn't fit the job if it names a bobbin that isn't there or names one twice, has more
-  than the attendant carries, began before one of its bobbins was mounted, or has a duration that no
-  round with those bobbins could have. One that can't be read counts as damaged.
+  than the attendant carries, began before one of its bobbins was mounted, or has a duration or a
+  bobbin's time that no round with those bobbins could have. One that can't be read counts as damaged.
+- A walk that an older version saved has no times for its bobbins, so each is given the latest that it
+  could have had.
 - A saved walk doesn't wait for a log that can't be read at the start. The rows woven are then those of
   the changes, so it usually seems to begin after them, and is dropped.
 - A walk that's dropped is removed, so it doesn't come back when the log catches up. The notice stays
