@@ -28,6 +28,7 @@ pub type Verdict = taken(row: RowCount) | refused(Refusal)
 
 pub type Refusal =
   | invalid(Text)
+  | unreadable_log(Text)
   | other_loom
   | other_attendant
   | other_colors
@@ -170,11 +171,11 @@ fn App.find_refusal(self, job: Job, woven: RowCount) -> Refusal? {
   none
 }
 
-// The job couldn't be read again, or wouldn't be accepted at the start.
-pub fn App.refuse_job(edit self, take reason: Text) {
-  claim self == App { ..old self, verdict: :refused(:invalid(old reason)) }
+// There's no job to offer, or no telling which rows are woven.
+pub fn App.refuse_job(edit self, take refusal: Refusal) {
+  claim self == App { ..old self, verdict: :refused(old refusal) }
 
-  @verdict = :refused(:invalid(reason))
+  @verdict = :refused(refusal)
 }
 
 // Three rows' time has gone by with no new row, and at least 10 seconds.

@@ -66,19 +66,28 @@ fn load(folder: Path) -> Rack {
 fn reread_job(folder: Path, edit state: App) {
   claim never uses files except [files.read]
 
+  // A job is only checked against the total of a log that has just been read.
+  claim before App.offer_job(_, _, logged) {
+    last log_watch.take_reading(_) returned :read(log) and logged == log.highest_row
+  }
+
+  claim if log_watch.take_reading returned :failed(_) {
+    state.verdict is some(:refused(:unreadable_log(_))) and state.rack == old state.rack
+  }
+
   job = read_job(folder) catch e {
-    return state.refuse_job(match e {
+    return state.refuse_job(:invalid(match e {
       InvalidJob(invalid) => invalid.reason
       io.Error(error) => "{error}"
-    })
+    }))
   }
 
   // After a wait for the disk, the screen's count may be well behind the loom's.
   var file = LogFile.new(log_path(folder))
-
-  // The screen warns of a log that can't be read, and its count is used.
-  file.catch_up() catch _ {}
-  state.offer_job(job, file.log.highest_row)
+  match log_watch.take_reading(edit file) {
+    :read(log) => state.offer_job(job, log.highest_row)
+    :failed(reason) => state.refuse_job(:unreadable_log(reason))
+  }
 }
 
 fn log_path(folder: Path) -> Path { "{folder}/woven.log" }

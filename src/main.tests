@@ -581,3 +581,36 @@ test "rows that are woven while r waits for its disk count as woven" with scenar
     expect shows(display, "106 of 400 rows woven · Stair (2 of 3)")
   })
 }
+
+test "a job is refused while the log is away, and taken once it's back" with scenarios {
+  with_queue(queue_json(), 95, () => {
+    display = start_display()
+    remove_file("loom/woven.log")
+    write_file("loom/job.json", queue_json([porch, stair]))
+    press(display, "r", "The job was refused: the log can't be read")
+    press(display, select_r1, "R1 red · 100 left · 16 rows · due in 15s, in Stair")
+
+    write_file("loom/woven.log", "row 95\n")
+    press(display, "r", "The job was taken at row 95.")
+    expect shows(display, "R1 red · 100 left · 30 rows · due in 29s, in Porch")
+  })
+}
+
+test "a carpet that's begun while the log can't be read isn't moved" with scenarios {
+  keys = each("", " ")
+  with_queue(queue_json(), 95, () => {
+    display = start_display()
+    press(display, keys, "quit")
+    wait(200ms)
+    before = look_at(display)
+    deny(["loom/woven.log"])
+    loom_writes("row 106\n")
+    write_file("loom/job.json", queue_json([porch, stair]))
+    press(display, "r", "The job was refused: the log can't be read")
+    expect look_at(display) == before and before.walk.is_empty() == keys.is_empty()
+
+    deny([])
+    press(display, "r", "refused: carpet 2 has woven rows")
+    expect shows(display, "106 of 400 rows woven · Stair (2 of 3)")
+  })
+}

@@ -171,6 +171,7 @@ fn verdict_line(verdict: Verdict) {
 
 table refusal_text(refusal: Refusal) -> Text {
   :invalid(reason)              => reason
+  :unreadable_log(reason)       => "the log can't be read: {reason}"
   :other_loom                   => "`loom` differs, and only the carpets may."
   :other_attendant              => "`attendant` differs, and only the carpets may."
   :other_colors                 => "`colors` differs, and only the carpets may."

@@ -155,7 +155,7 @@ test "so can one with a queue, its list and a refusal" (columns: u8, rows: u8, n
   carpets[0].name = name
   job = Job { ..queue_job(), queue: Queue.new(carpets) }
   var display = Display.new(job, "row 40\n", (Int(columns), Int(rows)))
-  display.state.refuse_job(name)
+  display.state.refuse_job(:invalid(name))
   _ = display.press(" c" + page_down)
 }
 
