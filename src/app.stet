@@ -2,7 +2,7 @@
 // here, so the caller says how long the program has been running.
 import io
 import ./fetch { Unfinished }
-import ./forecast { Forecast, Walk, is_forecast_for, is_under_way_on }
+import ./forecast { Forecast, Walk, WalkStop, is_forecast_for, is_under_way_on }
 import ./job { Bobbin, Job, RowCount, fits_rack }
 import ./loom_log { LoomLog }
 import ./plan { Due, can_reach }
@@ -85,8 +85,8 @@ pub type App {
   // A walk was timed for the bobbins that were mounted at its start, so it never covers others.
   claim every method {
     if (old @walk) is some(before) and @walk is some(walk) {
-      walk.row == before.row and walk.duration == before.duration and every bobbin in walk.bobbins {
-        before.bobbins.has(bobbin) and @rack.mounted[bobbin] == (old @rack.mounted)[bobbin]
+      walk.row == before.row and walk.duration == before.duration and every stop in walk.stops {
+        before.stops.has(stop) and @rack.mounted[stop.bobbin] == (old @rack.mounted)[stop.bobbin]
       }
     }
   }
@@ -213,7 +213,7 @@ pub fn App.is_stopped(self) -> Bool { not @log.is_running and not @is_finished()
 
 // Returns the bobbins of the round that's under way or comes next, in the order to change them.
 pub fn App.next_bobbins(self) -> List<Bobbin> {
-  if @walk is some(walk) { return walk.bobbins }
+  if @walk is some(walk) { return walk.bobbins() }
   round = @forecast.plan.rounds.first() else return []
   round.stops.map(stop => stop.due.bobbin)
 }
@@ -270,7 +270,7 @@ fn App.is_within_reach(self, due: Due) -> Bool {
 fn App.to_do(self) -> List<Bobbin> {
   var bobbins = @forecast.plan.flagged.sorted_by(due => due.deadline).map(due => due.bobbin)
   if @walk is some(walk) {
-    for bobbin in walk.bobbins { bobbins.push_unique(bobbin) }
+    for stop in walk.stops { bobbins.push_unique(stop.bobbin) }
   }
 
   for round in @forecast.plan.rounds { bobbins.append(round.stops.map(stop => stop.due.bobbin)) }
@@ -292,7 +292,8 @@ pub fn App.step_selection(edit self, step: Int) {
 pub fn App.set_off(edit self) {
   claim if old @walk is none and (old @forecast).plan.rounds.first() is some(round) {
     @walk is some(walk)
-      and walk.bobbins == round.stops.map(stop => stop.due.bobbin)
+      and walk.stops.map(stop => stop.bobbin) == round.stops.map(stop => stop.due.bobbin)
+      and (every at, stop in walk.stops { stop.done == round.stops[at].done - round.leaves })
       and walk.row == @rack.woven
       and walk.duration == round.returns - round.leaves
   } else {
@@ -303,7 +304,10 @@ pub fn App.set_off(edit self) {
   round = @forecast.plan.rounds.first() else return
   earlier = itinerary(@walk, @forecast)
   @walk = Walk {
-    bobbins: @next_bobbins(),
+    stops: round.stops.map(stop => WalkStop {
+      bobbin: stop.due.bobbin,
+      done: stop.done - round.leaves,
+    }),
     row: @rack.woven,
     duration: round.returns - round.leaves,
   }
@@ -331,8 +335,8 @@ pub fn App.call_off(edit self) {
 // that has been `changed` is due at another time now, so it loses its place.
 fn itinerary(walk: Walk?, forecast: Forecast, changed: [Change] = []) -> List<List<Bobbin>> {
   var rounds = forecast.plan.rounds.map(round => round.stops.map(stop => stop.due.bobbin))
-  if walk is some(current) { rounds.insert(0, current.bobbins) }
-  for edit round in rounds { remove_changed(edit round, changed) }
+  if walk is some(current) { rounds.insert(0, current.bobbins()) }
+  for edit round in rounds { round.retain(bobbin => not is_changed(bobbin, changed)) }
   rounds
 }
 
@@ -348,20 +352,20 @@ pub fn App.ask_about_selected(edit self) {
     and is_about(entry, [@selected])
     and entry.asked_at == @rack.woven
     and entry.row == match @walk {
-      some(walk) if walk.bobbins.has(@selected) => walk.row
+      some(walk) if walk.stops.any(stop => stop.bobbin == @selected) => walk.row
       else => @rack.woven
     }
 
   claim self == App { ..old self, question: @question }
 
-  row = if @walk is some(walk) and walk.bobbins.has(@selected) { walk.row } else { @rack.woven }
+  row = if @walk is some(walk) and walk.has(@selected) { walk.row } else { @rack.woven }
   @question = :record(Entry.new(@rack, [@selected], row, @rack.woven))
 }
 
 pub fn App.ask_about_walk(edit self) {
   claim if @walk is some(walk) {
     @question is some(:record(entry))
-      and is_about(entry, walk.bobbins)
+      and is_about(entry, walk.stops.map(stop => stop.bobbin))
       and entry.asked_at == @rack.woven
       and entry.row == walk.row
   }
@@ -369,7 +373,7 @@ pub fn App.ask_about_walk(edit self) {
   claim self == App { ..old self, question: @question }
 
   if @walk is some(walk) {
-    @question = :record(Entry.new(@rack, walk.bobbins, walk.row, @rack.woven))
+    @question = :record(Entry.new(@rack, walk.bobbins(), walk.row, @rack.woven))
   }
 }
 
@@ -496,10 +500,10 @@ fn App.undo(edit self, latest: Change) {
 // A walk ends when it has no bobbin left.
 fn take_off_walk(edit walk: Walk?, changes: [Change]) {
   edit current = walk else return
-  remove_changed(edit current.bobbins, changes)
-  if current.bobbins.is_empty() { walk = none }
+  current.stops.retain(stop => not is_changed(stop.bobbin, changes))
+  if current.stops.is_empty() { walk = none }
 }
 
-fn remove_changed(edit bobbins: List<Bobbin>, changes: [Change]) {
-  bobbins.retain(bobbin => not changes.any(change => change.bobbin == bobbin))
+fn is_changed(bobbin: Bobbin, changes: [Change]) -> Bool {
+  changes.any(change => change.bobbin == bobbin)
 }

@@ -105,7 +105,7 @@ test "a walk can't hide a bobbin that an undo has brought back" {
   app.ask_about_selected()
   app.confirm(_ => {})
   app.set_off()
-  expect app.walk?.bobbins.has(0) == true and app.forecast.plan.flagged.is_empty()
+  expect app.walk?.has(0) == true and app.forecast.plan.flagged.is_empty()
 
   app.selected = 0
   if each(true, false) { app.ask_about_undo() } else { app.ask_about_undoing_selected() }
@@ -120,7 +120,7 @@ test "taking back another bobbin's change leaves the walk alone" {
   app.set_off()
   app.ask_about_undo()
   app.confirm(_ => {})
-  expect app.rack.changes.is_empty() and app.walk?.bobbins == [1, 3]
+  expect app.rack.changes.is_empty() and app.walk?.bobbins() == [1, 3]
 }
 
 test "the largest numbers that a job allows don't overflow" {

@@ -6,12 +6,19 @@ import ./rounds
 
 // A round that the attendant set off on at `row`, and its bobbins that aren't acknowledged yet.
 // It's kept out of the plan, so that it can't be reshuffled while nobody is at the screen.
-pub data Walk { bobbins: List<Bobbin>, row: RowCount, duration: Int }
+pub data Walk { stops: List<WalkStop>, row: RowCount, duration: Int }
+
+// The bobbin is to be changed by `done` milliseconds after setting off.
+pub data WalkStop { bobbin: Bobbin, done: Int }
+
+pub fn Walk.bobbins(self) -> List<Bobbin> { @stops.map(stop => stop.bobbin) }
+
+pub fn Walk.has(self, bobbin: Bobbin) -> Bool { @stops.any(stop => stop.bobbin == bobbin) }
 
 // It has begun, and its bobbins were all mounted by then.
 pub spec fn is_under_way_on(rack: Rack, walk: Walk) -> Bool {
-  walk.row <= rack.woven and every bobbin in walk.bobbins {
-    bobbin < rack.mounted.size and rack.mounted[bobbin].since <= walk.row
+  walk.row <= rack.woven and every stop in walk.stops {
+    stop.bobbin < rack.mounted.size and rack.mounted[stop.bobbin].since <= walk.row
   }
 }
 
@@ -25,8 +32,7 @@ pub fn Walk.time_left(self, rack: Rack) -> Int {
 // Returns whether the walk can still be relied on to save this bobbin. While it's on time, one that
 // seems to be empty has been changed, and the attendant isn't back yet to say so.
 fn Walk.covers(self, rack: Rack, due: Due) -> Bool {
-  @bobbins.has(due.bobbin)
-    and (@time_left(rack) >= 0 or is_within_reach(rack.job.attendant, 0, due))
+  @has(due.bobbin) and (@time_left(rack) >= 0 or is_within_reach(rack.job.attendant, 0, due))
 }
 
 // The plan begins at `free_at`, when the attendant is back from any walk.
@@ -39,7 +45,7 @@ spec fn time_left_on(walk: Walk, rack: Rack) -> Int {
 // An overdue walk only counts for a bobbin that could still be reached from the screen.
 spec fn is_on_walk(rack: Rack, walk: Walk?, due: Due) -> Bool {
   walk is some(current)
-    and current.bobbins.has(due.bobbin)
+    and current.stops.any(stop => stop.bobbin == due.bobbin)
     and (time_left_on(current, rack) >= 0 or can_reach(rack.job.attendant, 0, due))
 }
 

@@ -24,7 +24,8 @@ test "a bobbin that's left too long is flagged, until it's changed" {
 test "a walk's bobbins leave the plan, which waits for the attendant" {
   var rack = Rack.new(sample_job(repeats: 100))
   rack.weave_to(2)
-  forecast = Forecast.new(rack, Walk { bobbins: [1, 3], row: 1, duration: 270_000 })
+  stops: List<WalkStop> = [WalkStop { bobbin: 1, done: 7000 }, WalkStop { bobbin: 3, done: 13_000 }]
+  forecast = Forecast.new(rack, Walk { stops, row: 1, duration: 270_000 })
   expect bobbins_by_round(forecast) == [[0]] and forecast.plan.rounds[0].leaves == 260_000
 }
 
@@ -32,7 +33,7 @@ test "a walk that's never acknowledged can't hide a bobbin" {
   var job = sample_job()
   job.attendant.change_ms = 15_000
   var rack = Rack.new(job)
-  on_time = Walk { bobbins: [0], row: 27, duration: 20_000 }
+  on_time = Walk { stops: [WalkStop { bobbin: 0, done: 16_000 }], row: 27, duration: 20_000 }
   overdue = Walk { ..on_time, row: 20 }
   rack.weave_to(27)
   expect Forecast.new(rack, overdue).plan.flagged.is_empty()
@@ -49,7 +50,8 @@ test "the search allows for the walk, so it doesn't lose a bobbin that could be 
   var job = Job { ..sample_job(), queue: one_carpet(["RRR"], repeats: 100) }
   (job.attendant.gather_ms, job.attendant.change_ms) = (0, 6000)
   job.colors[0].lengths = [8000, 40, 50]
-  forecast = Forecast.new(Rack.new(job), Walk { bobbins: [0], row: 0, duration: 22_000 })
+  walk = Walk { stops: [WalkStop { bobbin: 0, done: 21_000 }], row: 0, duration: 22_000 }
+  forecast = Forecast.new(Rack.new(job), walk)
   expect bobbins_by_round(forecast) == [[1, 2]] and forecast.plan.flagged.is_empty()
 }
 

@@ -279,6 +279,15 @@ test "a walk goes on through restarts, until it's called off" with scenarios {
   })
 }
 
+test "a walk that an older version saved goes on" with scenarios {
+  bobbins = `[{"name":"R1","changes":0},{"name":"R2","changes":0}]`
+  with_plain_loom("row 70\n", () => {
+    write_file("loom/walk.json", `{"row":60,"duration_ms":24000,"bobbins":` + bobbins + "}")
+    expect look_at(start_display()).walk == "Under way, back in 14s  R1 R2"
+    expect look_at(restart()).walk == "Under way, back in 14s  R1 R2"
+  })
+}
+
 test "a walk that began after the rows woven is dropped for good" with scenarios {
   with_plain_loom("row 60\n", () => {
     var display = start_display()

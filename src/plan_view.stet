@@ -40,7 +40,7 @@ pub fn walk(state: App) {
   }
 
   var runs: List<Run> = [Run { text, style: Style { color, bold: true, reverse: true } }]
-  for bobbin in current.bobbins { runs.append([Run { text: " " }, name_run(state, bobbin)]) }
+  for bobbin in current.bobbins() { runs.append([Run { text: " " }, name_run(state, bobbin)]) }
   ui.styled_text(runs)
 }
 

@@ -16,7 +16,11 @@ fn rack_at(row: RowCount) -> Rack {
 
 test "a walk may begin at the rows woven, and no later" {
   walk = saved("R2 R1", 24_000)
-  expect walk.resume(rack_at(60)) == Walk { bobbins: [1, 0], row: 60, duration: 24_000 }
+  stops: List<WalkStop> = [
+    WalkStop { bobbin: 1, done: 12_000 },
+    WalkStop { bobbin: 0, done: 23_000 },
+  ]
+  expect walk.resume(rack_at(60)) == Walk { stops, row: 60, duration: 24_000 }
   expect walk.resume(rack_at(59)) fails :too_late
 }
 
@@ -31,6 +35,23 @@ test "a walk that none of the job's rounds could have been doesn't fit" {
   )
 
   expect walk.resume(rack_at(60)) fails :unfit
+}
+
+test "a bobbin's time has to leave room for the way there, and for the way back" {
+  (done_ms, fits) = each((10_999, false), (11_000, true), (23_000, true), (23_001, false))
+  var walk = saved("R1", 24_000)
+  walk.bobbins[0].done_ms = done_ms
+  if fits {
+    expect walk.resume(rack_at(60))?.stops == [WalkStop { bobbin: 0, done: done_ms }]
+  } else {
+    expect walk.resume(rack_at(60)) fails :unfit
+  }
+}
+
+test "an older version's walk opens, and a bobbin is given the latest time that it could have had" {
+  text = `{"row":60,"duration_ms":24000,"bobbins":[{"name":"R1","changes":0}]}`
+  expect json.decode_strict<SavedWalk>(text).resume(rack_at(60))
+    == Walk { stops: [WalkStop { bobbin: 0, done: 23_000 }], row: 60, duration: 24_000 }
 }
 
 test "a walk doesn't fit if it has more than the attendant carries" {
@@ -61,16 +82,18 @@ test "what's left of any round reads back the same, whichever of its saves was t
   var rack = Rack.new(job)
   rack.weave_to(rng.below(2))
   for round in Forecast.new(rack).plan.rounds {
-    var bobbins = round.stops.map(stop => stop.due.bobbin), texts = List<Text>()
+    var stops =
+      round.stops.map(stop => WalkStop { bobbin: stop.due.bobbin, done: stop.done - round.leaves })
+    var texts = List<Text>()
     duration = round.returns - round.leaves
-    while not bobbins.is_empty() {
-      walk = Walk { bobbins, row: rack.woven, duration }
+    while not stops.is_empty() {
+      walk = Walk { stops, row: rack.woven, duration }
       texts.push(json.encode(SavedWalk.new(rack, walk)))
       for text in texts {
         expect json.decode_strict<SavedWalk>(text).resume(rack) == walk
       }
 
-      rack.record(rack.change_at(bobbins.remove(rng.below(bobbins.size)), rack.woven))
+      rack.record(rack.change_at(stops.remove(rng.below(stops.size)).bobbin, rack.woven))
     }
 
     for text in texts {

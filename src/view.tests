@@ -338,7 +338,7 @@ test "a bobbin that isn't on the walk dates from the row at which it's acknowled
   display.hear("row 6\n")
   _ = display.press(right + "\ry")
   expect display.saved == [Change { row: 6, bobbin: 1, leftover: 94 }]
-  expect display.state.walk?.bobbins == [0]
+  expect display.state.walk?.bobbins() == [0]
 }
 
 test "a change that's entered late can be dated back, as far as the one before it" {
@@ -366,7 +366,7 @@ test "a change on a forgotten walk can be dated forward, as far as when the ques
   expect question.contains("R1 red · 0 left over at row 100") and question.contains(" 5s ago")
   _ = display.press("y")
   expect display.saved == [Change { row: 100, bobbin: 0, leftover: 0 }]
-  expect display.state.forecast.outlooks[0].left == 8950 and display.state.walk?.bobbins == [1]
+  expect display.state.forecast.outlooks[0].left == 8950 and display.state.walk?.bobbins() == [1]
 }
 
 test "the row that's given applies to every bobbin of the walk" {
@@ -445,7 +445,7 @@ test "however late a change is entered, the record and the rack can be made the 
     woven += rng.below(150)
     display.hear("row {woven}\n")
 
-    walk: List<Bobbin> = copy (display.state.walk?.bobbins else [])
+    walk: List<Bobbin> = display.state.walk?.bobbins() else []
     is_whole_walk = not walk.is_empty() and rng.below(2) == 0
     bobbins: List<Bobbin> = if is_whole_walk { walk } else { [display.state.selected] }
     _ = display.press(if is_whole_walk { "a" } else { "\r" })
