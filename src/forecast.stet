@@ -29,10 +29,18 @@ pub fn Walk.time_left(self, rack: Rack) -> Int {
   @duration - (rack.woven - @row) * rack.job.loom.row_ms
 }
 
-// Returns whether the walk can still be relied on to save this bobbin. While it's on time, one that
-// seems to be empty has been changed, and the attendant isn't back yet to say so.
+// Returns whether the walk can still be relied on to save this bobbin. If the walk gets there in
+// time and isn't overdue, one that seems to be empty has been changed, and the attendant isn't back
+// yet to say so.
 fn Walk.covers(self, rack: Rack, due: Due) -> Bool {
-  @has(due.bobbin) and (@time_left(rack) >= 0 or is_within_reach(rack.job.attendant, 0, due))
+  @stops.any(stop => stop.bobbin == due.bobbin and @is_in_time_for(rack, stop))
+    and (@time_left(rack) >= 0 or is_within_reach(rack.job.attendant, 0, due))
+}
+
+// This was so at setting off, but another queue may use the bobbin up sooner. As for any deadline,
+// the row that was on the loom gives no time.
+fn Walk.is_in_time_for(self, rack: Rack, stop: WalkStop) -> Bool {
+  stop.done <= (rack.rows_left_at(stop.bobbin, @row) - 1) * rack.job.loom.row_ms
 }
 
 // The plan begins at `free_at`, when the attendant is back from any walk.
@@ -42,10 +50,22 @@ spec fn time_left_on(walk: Walk, rack: Rack) -> Int {
   walk.row * rack.job.loom.row_ms + walk.duration - rack.woven * rack.job.loom.row_ms
 }
 
-// An overdue walk only counts for a bobbin that could still be reached from the screen.
+// However far along its row the loom was at setting off, the bobbin is changed before the first row
+// that it can't finish.
+pub spec fn is_changed_in_time(rack: Rack, walk: Walk, stop: WalkStop) -> Bool {
+  stop.bobbin < rack.mounted.size
+    and rack.mounted[stop.bobbin].since <= walk.row
+    and stop.done + rack.job.loom.row_ms
+      <= rack.rows_left_at(stop.bobbin, walk.row) * rack.job.loom.row_ms
+}
+
+// A walk only counts for a bobbin that it gets to in time. Once it's overdue, that must also still
+// be within reach of the screen.
 spec fn is_on_walk(rack: Rack, walk: Walk?, due: Due) -> Bool {
   walk is some(current)
-    and current.stops.any(stop => stop.bobbin == due.bobbin)
+    and current.stops.any(
+      stop => stop.bobbin == due.bobbin and is_changed_in_time(rack, current, stop)
+    )
     and (time_left_on(current, rack) >= 0 or can_reach(rack.job.attendant, 0, due))
 }
 

@@ -45,6 +45,17 @@ test "a walk that's never acknowledged can't hide a bobbin" {
   expect Forecast.new(rack, on_time).plan.flagged.map(due => due.bobbin) == [0]
 }
 
+test "a walk doesn't hide a bobbin that's due before it gets there" {
+  // At setting off, R1 had 40 rows left, so it was due in 39 seconds.
+  (done, flagged) = each((39_000, 0), (39_001, 1))
+  var rack = Rack.new(plain_job())
+  walk = Walk { stops: [WalkStop { bobbin: 0, done }], row: 60, duration: 42_000 }
+  rack.weave_to(each(60, 80, 99, 100, 102))
+  forecast = Forecast.new(rack, walk)
+  expect forecast.plan.flagged.count(due => due.bobbin == 0) == flagged
+  expect not bobbins_by_round(forecast).any(round => round.has(0))
+}
+
 test "the search allows for the walk, so it doesn't lose a bobbin that could be saved after it" {
   // R2 and R3 would each have a round. After the walk, there's only time if they share one.
   var job = Job { ..sample_job(), queue: one_carpet(["RRR"], repeats: 100) }

@@ -210,6 +210,19 @@ pub fn Rack.outlook(self, bobbin: Bobbin) -> Outlook {
   Outlook { left, rows_left, deadline: max(rows_left - 1, 0) * @job.loom.row_ms }
 }
 
+// Returns how many more rows the bobbin could supply once `row` were woven, by the present queue.
+pub fn Rack.rows_left_at(self, bobbin: Bobbin, row: RowCount) -> RowCount {
+  require bobbin < @mounted.size and @mounted[bobbin].since <= row
+
+  claim use_between(@job, bobbin, row, row + result) <= left_after(self, bobbin, row)
+  claim use_between(@job, bobbin, row, row + result + 1) > left_after(self, bobbin, row)
+
+  rows = @usages[bobbin].rows_from(@left_at(bobbin, row), row)
+  proof sums_agree(@job, bobbin, @usages[bobbin], row, row + rows)
+  proof sums_agree(@job, bobbin, @usages[bobbin], row, row + rows + 1)
+  rows
+}
+
 fn Rack.left_at(self, bobbin: Bobbin, row: RowCount) -> Units {
   require bobbin < @mounted.size and @mounted[bobbin].since <= row
 
