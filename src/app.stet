@@ -33,7 +33,6 @@ pub type Refusal =
   | other_attendant
   | other_colors
   | clash(Clash)
-  | walk_under_way
 
 // However long a question stays open, it's about the bobbins that are mounted and their real yarn.
 spec fn is_true_of(rack: Rack, question: Question) -> Bool {
@@ -124,11 +123,10 @@ pub fn App.lose_log(edit self, take reason: Text) {
   @log_failure = reason
 }
 
-// Only the carpets differ, none of the woven rows is altered, and no walk is under way.
+// Only the carpets differ, and none of the woven rows is altered.
 spec fn can_take(app: App, job: Job, woven: Int) -> Bool {
   job == Job { ..app.rack.job, queue: job.queue }
-    and (every row in 0..woven { keeps_row(app.rack.job.queue, job.queue, row) })
-    and app.walk is none
+    and every row in 0..woven { keeps_row(app.rack.job.queue, job.queue, row) }
 }
 
 // Takes a job that has been read again, if it can. The loom may have woven on while it was read,
@@ -144,8 +142,9 @@ pub fn App.offer_job(edit self, take job: Job, logged: RowCount) {
     @verdict is some(:refused(_)) and self == App { ..old self, verdict: @verdict }
   }
 
-  // Whatever the job says, the past stays as it was.
+  // Whatever the job says, the past stays as it was, and so does any walk.
   claim has_same_past(old @rack, @rack) and @rack.changes == old @rack.changes
+  claim @walk == old @walk
 
   if @question is not none { return }
   woven = max(@rack.woven, logged)
@@ -167,7 +166,6 @@ fn App.find_refusal(self, job: Job, woven: RowCount) -> Refusal? {
   if job.attendant != @rack.job.attendant { return :other_attendant }
   if job.colors != @rack.job.colors { return :other_colors }
   if @rack.job.queue.find_clash(job.queue, woven) is some(clash) { return :clash(clash) }
-  if @walk is not none { return :walk_under_way }
   none
 }
 

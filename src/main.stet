@@ -65,6 +65,7 @@ fn load(folder: Path) -> Rack {
 
 fn reread_job(folder: Path, edit state: App) {
   claim never uses files except [files.read]
+  claim state.walk == old state.walk and state.rack.changes == old state.rack.changes
 
   // A job is only checked against the total of a log that has just been read.
   claim before App.offer_job(_, _, logged) {

@@ -179,7 +179,6 @@ table refusal_text(refusal: Refusal) -> Text {
   :clash(:other_pattern(place)) => "carpet {place + 1} has woven rows, so its pattern can't change."
   :clash(:cut_short(place))     => "carpet {place + 1} would be shorter than what's woven of it."
   :clash(:runs_over(place))     => "carpet {place + 1} can't be longer, since the next has begun."
-  :walk_under_way               => "a walk is under way."
 }
 
 // The shelves get up to a third of the screen, and the pattern a part of what's still to spare.
