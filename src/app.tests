@@ -9,6 +9,12 @@ fn App.hear(edit self, lines: Str, now: Duration = 0s) {
   @follow(log, now)
 }
 
+fn App.acknowledge(edit self, bobbin: Bobbin) {
+  @selected = bobbin
+  @ask_about_selected()
+  @confirm(_ => {})
+}
+
 fn sample_app() -> App { App.new(Rack.new(sample_job())) }
 
 test "a stopped loom uses no yarn, and its silence is no worry" {
@@ -334,6 +340,71 @@ test "however the orders change, a bobbin has the yarn that the rows really wove
     }
 
     app.hear("row {app.rack.woven + 1}\n")
+  }
+}
+
+// Returns a queue that keeps the woven rows, and ends the carpet on the loom soon.
+fn with_new_orders(edit rng: random.Rng, rack: Rack) -> Queue {
+  queue = rack.job.queue
+  place = queue.place_at(rack.woven)
+  var carpets = copy queue.carpets[..place + 1]
+  carpets[place].repeats = queue.repeat_at(rack.woven) + rng.below(2)
+  Queue.new(carpets + random_carpets(edit rng, columns: 6))
+}
+
+// The attendant keeps to the times of the round that was shown, and may acknowledge any bobbin
+// that's done. The loom is stopped for one that's really empty.
+test "however the orders change during a walk, a bobbin that really runs out was flagged" (
+  seed: u64,
+) {
+  var rng = random.new(seed), job = random_job(edit rng)
+  job.loom = Loom { row_ms: 100 + rng.below(400), shown_use: 10, hidden_use: 1 }
+  var app = App.new(Rack.new(job)), errands = List<(Int, Bobbin)>()
+  var real_left = job.colors.flat_map(color => color.lengths.map(length => Int(length)))
+  for row in 0..60 {
+    now = row * job.loom.row_ms
+    for (done, bobbin) in errands {
+      if done <= now { real_left[bobbin] = job.color_of(bobbin).full }
+    }
+
+    errands.retain(((done, _)) => done > now)
+    for bobbin in app.walk?.bobbins() else [] {
+      if errands.all(((_, other)) => other != bobbin) and rng.below(3) == 0 {
+        app.acknowledge(bobbin)
+      }
+    }
+
+    if app.is_finished() or rng.below(4) == 0 {
+      before = copy app
+      job.queue = with_new_orders(edit rng, app.rack)
+      app.offer_job(job, logged: row)
+      expect app.verdict == :taken(row) and app.walk == before.walk
+      expect app.forecast.free_at == before.forecast.free_at
+    }
+
+    for bobbin, left in copy real_left {
+      shows = plain_row(job.queue.carpets, row).1[bobbin % 6] == "RB"[bobbin / 6]
+      use = if shows { 10 } else { 1 }
+      if left < use {
+        expect app.flags().out_of_reach.any(due => due.bobbin == bobbin)
+        errands.retain(((_, other)) => other != bobbin)
+        app.acknowledge(bobbin)
+        real_left[bobbin] = job.color_of(bobbin).full
+      }
+
+      real_left[bobbin] -= use
+    }
+
+    if app.walk is none and app.forecast.plan.rounds.first() is some(round) {
+      shift = now + rng.below(job.loom.row_ms) + 1 - round.leaves
+      errands = round.stops.map(stop => (stop.done + shift, stop.due.bobbin))
+      app.set_off()
+      expect errands.all(
+        ((_, bobbin)) => app.forecast.plan.flagged.all(due => due.bobbin != bobbin)
+      )
+    }
+
+    app.hear("row {row + 1}\n")
   }
 }
 

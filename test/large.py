@@ -93,6 +93,8 @@ def run(folder, most_left):
 
     with display(folder) as keyboard:
         wait_for(keyboard, "Under way", "starting on a walk")
+        os.write(keyboard, b"r")
+        wait_for(keyboard, "taken at row 1,000,007", "reading the job again")
         os.write(keyboard, b"\r\x1b[6~")
         wait_for(keyboard, "At row 999,907", "moving a row")
         os.write(keyboard, b"y")
@@ -157,6 +159,14 @@ def run_queue(folder, letters, columns, height, size):
         write_job()
         os.write(keyboard, b"r")
         wait_for(keyboard, "(1 of 49)", "reading the job again")
+
+        os.write(keyboard, b" ")
+        wait_for(keyboard, "Under way", "setting off")
+        carpets.pop()
+        write_job()
+        os.write(keyboard, b"r")
+        wait_for(keyboard, "(1 of 48)", "reading it during a walk")
+        wait_for(keyboard, "Under way", "the walk")
 
 
 run("keeping-up", most_left=2_000_000)
