@@ -2,7 +2,7 @@
 // here, so the caller says how long the program has been running.
 import io
 import ./fetch { Unfinished }
-import ./forecast { Forecast, Walk, WalkStop, is_forecast_for, is_under_way_on }
+import ./forecast { Forecast, Walk, WalkStop, is_changed_in_time, is_forecast_for, is_under_way_on }
 import ./job { Bobbin, Job, RowCount, fits_rack }
 import ./loom_log { LoomLog }
 import ./plan { Due, can_reach }
@@ -298,8 +298,21 @@ pub fn App.set_off(edit self) {
     self == old self
   }
 
+  // So no bobbin is flagged for being too far along the walk, unless the queue changes.
+  claim if old @walk is none and @walk is some(walk) {
+    every stop in walk.stops {
+      @rack.outlook(stop.bobbin).deadline is some(deadline)
+        and 0 < stop.done <= deadline
+        and is_changed_in_time(@rack, walk, stop)
+    }
+  }
+
   if @walk is not none { return }
   round = @forecast.plan.rounds.first() else return
+  prove every at, stop in round.stops { stop.done > round.leaves >= 0 } by {
+    plan.no_way_is_quicker(@rack.job.attendant, round.leaves, round.stops, at)
+  }
+
   earlier = itinerary(@walk, @forecast)
   @walk = Walk {
     stops: round.stops.map(stop => WalkStop {

@@ -129,7 +129,7 @@ pub proof fn no_round_saves(attendant: Attendant, free_at: Int, due: Due, round:
   }
 }
 
-proof fn no_way_is_quicker(attendant: Attendant, leaves: Int, stops: [Stop], at: Int) {
+pub proof fn no_way_is_quicker(attendant: Attendant, leaves: Int, stops: [Stop], at: Int) {
   require are_in_time(attendant, leaves, stops), 0 <= at < stops.size
 
   claim stops[at].done >= leaves + stops[at].due.place * attendant.step_ms + attendant.change_ms

@@ -177,6 +177,7 @@ pub fn Rack.outlook(self, bobbin: Bobbin) -> Outlook {
   require bobbin < @mounted.size
 
   claim result.left == left_after(self, bobbin, @woven)
+  claim result.rows_left == @rows_left_at(bobbin, @woven)
   claim use_between(@job, bobbin, @woven, @woven + result.rows_left) <= result.left
   claim use_between(@job, bobbin, @woven, @woven + result.rows_left + 1) > result.left
 
