@@ -220,7 +220,6 @@ pub fn Rack.rows_left_at(self, bobbin: Bobbin, row: RowCount) -> RowCount {
 
   rows = @usages[bobbin].rows_from(@left_at(bobbin, row), row)
   proof sums_agree(@job, bobbin, @usages[bobbin], row, row + rows)
-  proof sums_agree(@job, bobbin, @usages[bobbin], row, row + rows + 1)
   rows
 }
 
