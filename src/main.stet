@@ -72,6 +72,8 @@ fn reread_job(folder: Path, edit state: App) {
     last log_watch.take_reading(_) returned :read(log) and logged == log.highest_row
   }
 
+  claim after read_job(_) returned _ { log_watch.take_reading called }
+  claim after log_watch.take_reading(_) returned :read(_) { App.offer_job called }
   claim if log_watch.take_reading returned :failed(_) {
     state.verdict is some(:refused(:unreadable_log(_))) and state.rack == old state.rack
   }
