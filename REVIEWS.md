@@ -61,3 +61,68 @@ settled in earlier tickets. They're on job Q unless they say otherwise.
   Esc and Esc. At row 94, Enter on R1 then offers row 94, which is too late unless it's moved back.
 - **A link to a file outside the folder is refused** with just "access is denied". If it's woven.log, the
   screen warns and stays at row 0. If it's changes.csv, the display won't start.
+
+## 2027-01-09, second review, at 20b778e
+I ran the built program on a terminal, and looked where the review above didn't.
+- **The plan.** 15,500 racks, of which 1,500 were built from rounds known to save every bobbin. On the
+  other 14,000, no round was late, and none kept less in hand than full loads by deadline. A punctual
+  attendant also worked 465 racks whose walks don't end on a row, about half with a restart after each
+  walk. No flag was added, and nothing ran out.
+- **The disk and the terminal.** Saves that fail or hang (by faults put into the program's system calls),
+  signals, a closed terminal, resizing during a question, pasted keys, and long or odd names.
+- **Size.** A log of 30 million rows, a record of 500,000 changes, queues of tall patterns, and memory
+  over 1,500 rows and keys.
+
+I didn't try real power cuts. The code hasn't changed, so the two bugs above are still open.
+
+In the racks below there's one color, R, whose `full` is 60,000. The pattern is one row of R, with 50,000
+repeats. `row_ms` is 1,000, both uses are 1, and `change_ms` is 10,000. A bobbin that isn't named has
+60,000, and so lasts. The log is at row 0.
+
+### Bugs
+1. **An urgent round takes in bobbins that are due in 11 hours, for no gain, and their yarn is wasted.**
+   - Input: 64 columns, `step_ms` 250 and `carries` 12, with `margin_ms` and `gather_ms` left out. R7 has
+     144, R8 137, R9 89, R11 83, R15 135, R19 100, R39 115, R41 106, R42 134 and R53 104. R28 has 40,000,
+     and R50 has 45,000. Press Space, log row 170, and press `a` and `y`.
+   - Right: the first round has just the ten urgent bobbins, and R28 and R50 wait. README.md says that a
+     bobbin joins a round if it's due within `gather_ms`, here 10 minutes. NOTES.md allows a later one "to
+     keep the margin", but the least time in hand is 15.75 s with them or without. When those two have
+     60,000, the program itself walks the same ten in the same order, in 2m09s.
+   - Seen: the round is `R11 R9 R19 R53 R41 R39 R42 R15 R8 R7 R28 R50`, leaves now and takes 2m50s. The
+     record has `0,R28,40000` and `0,R50,45000`, so two thirds and three quarters of a bobbin are left over.
+   - How often: of 6,000 racks with 9 to 14 urgent bobbins, 17 had a first round with one to five bobbins
+     that were due hours later. All 17 had `carries` of 12 or 16. With fewer I saw it only in later rounds,
+     which were put right before they were walked.
+
+### For the owner to decide
+Each of these was seen, could hurt, and isn't listed above. README.md or NOTES.md names the first six.
+They're on job Q unless they say otherwise.
+
+- **A change that was "Not saved" and then declined can count after a restart.** At row 60, press Enter
+  and `y` on R1, with the save's last step failing, and then `n`. At row 105, R1 is flagged with 32 left.
+  After a restart it has 582 left and no flag. If it wasn't really changed, it runs out unannounced.
+- **A save that hangs freezes the screen with no warning.** Press Space at row 60, with the save held for
+  20 s. After 15 s of weaving it still says WEAVING, row 60, and R1 due in 50s. README.md's "One that hangs
+  draws a warning" could mislead, since only a read of the log that hangs draws one.
+- **A bobbin can be flagged though the plainest plan saves it.** Take 24 columns, `step_ms` 1,000,
+  `carries` 3 and `margin_ms` 20,000. R3 has 34, R10 51, R5 66, R17 98, R9 116, R4 131, R22 167, R23 178,
+  R20 191, R12 233, R14 245, R6 263, R21 300, R7 324, R2 339 and R8 359. R20 "can't be fitted in with the
+  others", so the attendant would stop the loom. Three at a time in that order saves all 16 with the whole
+  margin, and a later search did save R20. Of the 1,500 racks with a known answer, 11 had a needless flag.
+- **A line that's added to changes.csv while the display runs is erased.** Record `60,R1,450`, add
+  `55,N2,750` by hand, and record another change. The added line is gone, and nothing says so.
+- **A loom that's faster than `row_ms` draws no warning.** Set off at row 60, and log ten rows a second.
+  R1 is said to be due in 50s, and is empty in about 5.
+- **A walk that was called off comes back if that wasn't saved.** Press Space and Esc at row 60, while
+  walk.json can't be removed. The screen says so, but after a restart at row 80 the notice is gone, and R1
+  is left to a walk that nobody is on.
+- **A changes.csv that's sorted newest first is misread, with no warning.** With `190,R1,188` above
+  `60,R1,450`, R1 shows 136 left at row 200, where it has 956. Enter and `y` then record that leftover.
+- **"Stopped" is trusted for ever.** Log `stop` at row 60, and replace woven.log with a copy, while the loom
+  goes on writing to the old file. It weaves to row 120, and the screen says STOPPED at row 60, with no
+  warning.
+- **Tall patterns take a lot of memory, and `r` doubles it.** With 8,000 bobbins, each carpet of 2,000
+  pattern rows takes 260 MB. A queue of 15, in a job.json of 30 MB, took 3.9 GB, and 7.8 GB after `r`,
+  which froze the screen for 7 s.
+- **A question can hide what matters, at 80 by 24.** With a warning showing, `a` on a walk of 30 covers the
+  line of flags. A color's name of 45 characters cuts its leftover short, in a line that ends "450…".
