@@ -1,9 +1,7 @@
 # Notes
 
 ## Open questions
-- **What if a new queue makes a bobbin on the walk due before the attendant gets to it?** The ticket
-  doesn't say. The job is taken and the bobbin stays on the walk, but it's flagged too, as rule 3 requires.
-  The attendant may be away from the screen, so whoever pressed `r` has to act on the flag.
+None.
 
 ## Rules that must always hold
 1. **The count is exact.** A bobbin's yarn is summed from the actual rows, in whole units, through
