@@ -755,3 +755,74 @@ test "a bobbin is flagged just if a new queue uses it up before its own time on 
     expect not screen(display).contains("can't be") and look_at(display).walk == walk
   })
 }
+
+const put_back =
+  "Put the edit back, or remove carpets.json from the folder to have the job believed."
+
+fn quit(display: HostProcess) {
+  display.type_text("q")
+  expect display.wait_for_exit(1s) == 0
+}
+
+fn folder_contents() -> List<(Text, List<u8>)> {
+  scenarios.main_host().edit_disk(disk => disk.files.map((path, bytes) => (copy path, copy bytes)))
+}
+
+// Returns what the display says as it refuses to start.
+fn refused_start() -> Text {
+  before = folder_contents()
+  display = start_command("loom", has_terminal: true)
+  expect display.wait_for_exit(1s) == 1 and folder_contents() == before
+  (display.stderr() + display.terminal_output()).trim()
+}
+
+const swap_refusal =
+  "bobbins: job.json: carpet 2 has woven rows, so its pattern can't change. {put_back}"
+
+test "a restart refuses a job that r refused, until it's put back or the memory is cleared"
+    with scenarios {
+  with_queue(queue_json(), 106, () => {
+    var display = start_display()
+    write_file("loom/job.json", queue_json([porch, stair]))
+    press(display, "r", "The job was refused: carpet 2 has woven rows")
+    quit(display)
+    for _ in 0..2 { expect refused_start() == swap_refusal }
+
+    write_file("loom/job.json", queue_json())
+    display = start_display()
+    press(display, select_r1, "R1 red · 22 left · 5 rows")
+    expect shows(display, "can't be reached in time  R1")
+    quit(display)
+
+    write_file("loom/job.json", queue_json([porch, stair]))
+    remove_file("loom/carpets.json")
+    press(start_display(), select_r1, "R1 red · 38 left · 19 rows · due in 18s, in Porch")
+  })
+}
+
+test "the carpets that r took are remembered through a power cut" with scenarios {
+  with_queue(queue_json(), 95, () => {
+    display = start_display()
+    write_file("loom/job.json", queue_json([porch, stair]))
+    press(display, "r", "The job was taken at row 95.")
+    loom_writes("row 106\n")
+    scenarios.power_loss()
+
+    write_file("loom/job.json", queue_json())
+    expect refused_start() == swap_refusal
+    write_file("loom/job.json", queue_json([porch, stair]))
+    press(start_display(), select_r1, "R1 red · 38 left · 19 rows · due in 18s, in Porch")
+  })
+}
+
+test "edits that alter no woven row are believed at the start" with scenarios {
+  with_queue(queue_json(), 95, () => {
+    quit(start_display())
+    write_file("loom/job.json", queue_json([porch, stair]).replace(`"carries": 3`, `"carries": 2`))
+    display = start_display()
+    press(display, select_r1, "R1 red · 100 left · 30 rows · due in 29s, in Porch")
+    rounds = screen(display).cut_text("in walking order").1 else panic("the rounds are shown")
+    sizes = rounds.lines().map(line => line.count(" R") + line.count(" N"))
+    expect sizes.sum() == 3 and sizes.max() == 2
+  })
+}
