@@ -1,11 +1,13 @@
 // These tests run the real main on a simulated machine, where waiting takes no time.
+import json
 import random
 import extra/tui
 import server/scenarios {
   CommandResult, HostProcess, becomes_true, read_file, remove_file, run_command, start_command,
   wait, write_file,
 }
-import ./samples { plain_json, porch, queue_json, sample_json, stair }
+import ./queue { Carpet }
+import ./samples { plain_json, plain_row, porch, queue_json, random_carpets, sample_json, stair }
 
 fn with_loom(scene: fn()) {
   files = [("loom/job.json", sample_json.bytes), ("loom/woven.log", "row 1\nrow 2\nrow 3\n".bytes)]
@@ -824,5 +826,63 @@ test "edits that alter no woven row are believed at the start" with scenarios {
     rounds = screen(display).cut_text("in walking order").1 else panic("the rounds are shown")
     sizes = rounds.lines().map(line => line.count(" R") + line.count(" N"))
     expect sizes.sum() == 3 and sizes.max() == 2
+  })
+}
+
+fn sample_json_with(carpets: [Carpet]) -> Text {
+  first = json.encode(carpets[0])
+  sample_json.replace(
+    `"pattern": ["RBR", "RBB", "BBR"]`,
+    "{first[1..first.size - 1]}, \"queue\": {json.encode(copy carpets[1..])}",
+  )
+}
+
+// Returns the place and the pattern of each row's carpet, for as many of these rows as there are.
+fn origins(carpets: [Carpet], rows: Size) -> List<(Size, List<Text>)> {
+  var found = List<(Size, List<Text>)>()
+  for place, carpet in carpets {
+    length = (carpet.repeats else rows) * carpet.pattern.size
+    found.append(List.filled(min(length, rows - found.size), (place, copy carpet.pattern)))
+  }
+
+  found
+}
+
+// The real loom weaves from the carpets that were last taken, even while the display is closed.
+test "however a job is offered, it's taken just if the woven rows are as they were really woven" (
+  seed: u64,
+) with scenarios {
+  var rng = random.new(seed), taken = random_carpets(edit rng, columns: 3)
+  with_queue(sample_json_with(taken), 0, () => {
+    var display = start_display(), woven = 0, real_left = 8000
+    for _ in 0..8 {
+      var carpets = copy taken[..rng.below(taken.size + 1)]
+      if edit carpets.last() is some(last) { last.repeats = 1 + rng.below(8) }
+      if carpets.is_empty() or rng.below(2) == 0 { carpets.append(random_carpets(edit rng, 3)) }
+      write_file("loom/job.json", sample_json_with(carpets))
+
+      is_restart = rng.below(3) > 0
+      if is_restart { scenarios.power_loss() }
+      past = origins(taken, woven + rng.below(10))
+      for row in woven..past.size {
+        real_left -= if plain_row(taken, row).1[2] == 'R' { 10 } else { 1 }
+      }
+
+      woven = past.size
+      loom_writes("row {woven}\n")
+      is_right = origins(carpets, woven) == past
+      if is_right { taken = carpets }
+      if is_restart {
+        if not is_right { expect refused_start().ends_with(put_back) }
+        write_file("loom/job.json", sample_json_with(taken))
+        display = start_display()
+      } else {
+        display.type_text("r")
+        wait(200ms)
+        expect shows(display, if is_right { "was taken at row {woven}." } else { "was refused" })
+      }
+
+      press(display, "\x1b[A\x1b[F", "◆ R3 red · {real_left.with_commas()} left")
+    }
   })
 }
