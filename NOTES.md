@@ -22,6 +22,7 @@ None.
 10. **Reading the job again never alters the past:** neither what was used by the rows woven within the
     old queue, nor any recorded change.
 11. **Reading the job again never ends a walk,** or alters its bobbins, its start or its time.
+12. **A restart never counts a woven row from another carpet or pattern** than the display remembers.
 
 ## Other rules
 - Each column of the pattern has one bobbin of every color. In each row, one shows and the rest lie
@@ -65,6 +66,10 @@ None.
   invalid, which is said first. It waits for a disk that hangs. A log that has a bad line, has gone quiet or
   has gone back can still be read.
 - A restart forgets what `r` said.
+- With no rows woven, even a damaged carpets.json doesn't stop the start, and it's replaced. One that
+  can't be read counts as damaged. A run that has no terminal takes no job, and leaves it alone.
+- Carpets that weren't saved are tried again at each `r` that takes the job, and the notice stays until
+  that works. Until then, a restart checks the job against the carpets from before, if there were any.
 - A question's row stops at the rows woven when it opened, and at the latest earlier change of any of
   its bobbins, or else row 0. It may go back before the walk's start. "Ago" is the rows woven since, at
   `row_ms` each, and keeps counting while the question is open.

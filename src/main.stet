@@ -9,17 +9,20 @@ import tasks
 import terminal
 import extra/term_ui as ui
 import ./app { App }
+import ./carpets_file { CarpetsFile, Damaged, write_carpets }
 import ./changes_file
 import ./job { InvalidJob, Job, fits_rack }
 import ./log_file { LogFile }
 import ./log_watch { LatestReading, LogWatch, Reading, poll_interval }
+import ./queue { keeps_row }
 import ./rack { Change, Rack }
 import ./view
 import ./walk_file { WalkFile, write_walk }
+import ./wording { clash_text }
 
 // Forecasts when each bobbin of a carpet loom will empty. FOLDER holds job.json and the loom's
-// woven.log. The changes that you acknowledge are kept there in changes.csv, and a round that's
-// under way in walk.json.
+// woven.log. The changes that you acknowledge are kept there in changes.csv, a round that's under
+// way in walk.json, and the carpets that were last taken in carpets.json.
 data Options { folder: cli.File }
 
 Options is cli.Cli { folder as "FOLDER" }
@@ -30,11 +33,16 @@ const time_to_stop = 5s
 type Failure { message: LogLine }
 
 // Nothing else writes a file, so the job and the loom's log are never touched.
-claim never uses files except [files.read, io.lock, save_changes, write_walk]
+claim never uses files except [files.read, io.lock, save_changes, write_walk, write_carpets]
 
 // No record is saved that would bring back a walk on the disk.
 claim before save_changes(_, _, changes) {
   last WalkFile.prepare_for(_, _, record) returned _ and record == changes
+}
+
+// The screen never starts on a job that alters a woven row of the carpets that are remembered.
+claim before run_screen(_, state, _) {
+  last check_past(_, checked) returned _ and checked == state.rack
 }
 
 fn read_job(folder: Path) -> Job {
@@ -62,6 +70,37 @@ fn load(folder: Path) -> Rack {
   for change in changes { rack.record(change) }
   rack
 }
+
+const to_forget = "remove carpets.json from the folder to have the job believed."
+
+// If the job alters a woven row, there's no telling whether it or the memory is right.
+fn check_past(folder: Path, rack: Rack) {
+  claim never uses files except [files.read]
+  claim succeeds
+    == (rack.woven == 0
+      or (last carpets_file.recall(_) returned memory
+        and if memory is some(taken) {
+          every row in 0..rack.woven { keeps_row(taken, rack.job.queue, row) }
+        }))
+
+  if rack.woven == 0 { return }
+  memory = carpets_file.recall(folder) catch e {
+    problem = match e {
+      Damaged(_) => "carpets.json is damaged"
+      io.Error(error) => "{error}"
+    }
+
+    refuse_start(
+      "{problem}, so the job can't be checked against the rows woven. Restore it, or {to_forget}"
+    )
+  }
+
+  if memory?.find_clash(rack.job.queue, rack.woven) is some(clash) {
+    refuse_start("job.json: {clash_text(clash)} Put the edit back, or {to_forget}")
+  }
+}
+
+fn refuse_start(reason: Str) -> never { fail Failure { message: "{system.unquoted_line(reason)}" } }
 
 fn reread_job(folder: Path, edit state: App) {
   claim never uses files except [files.read]
@@ -124,11 +163,13 @@ fn follow_log(edit state: App, reading: Reading, now: Duration) {
 
 fn run_screen(folder: Path, edit state: App, edit walks: WalkFile) -> ui.Ending {
   // A disk may hang, and a screen that waits for it can't warn. Only a save and `r` have to wait.
-  claim never uses files except [save_changes, write_walk, reread_job]
+  claim never uses files except [save_changes, write_walk, write_carpets, reread_job]
 
   // This is only for the bobbins' names, which no new queue changes.
   job = copy state.rack.job
   walks.catch_up() catch _ {}  // The screen shows the failure.
+  var memory = CarpetsFile.new(folder)
+  memory.remember(state.rack.job.queue)
 
   // After a panic it's better to end than to keep showing a forecast that has stopped moving.
   ui.run_without_undo(
@@ -140,8 +181,11 @@ fn run_screen(folder: Path, edit state: App, edit walks: WalkFile) -> ui.Ending 
 
       view.show(
         edit state,
-        walks.notices(),
-        (edit current) => reread_job(folder, edit current),
+        walks.notices() + memory.notices(),
+        (edit current) => {
+          reread_job(folder, edit current)
+          if current.verdict is some(:taken(_)) { memory.remember(current.rack.job.queue) }
+        },
         changes => {
           walks.prepare_for(job, changes)
           save_changes(folder, job, changes)
@@ -162,6 +206,7 @@ fn run(folder: Path) -> ui.Ending {
   var state = App.new(load(folder)), log = LogFile.new(log_path(folder))
   reading = log_watch.take_reading(edit log)
   follow_log(edit state, reading, 0s)
+  check_past(folder, state.rack)
   var walks = WalkFile.open(folder, state.rack)
   if walks.walk is some(walk) { state.resume(walk) }
   state.select_most_urgent()

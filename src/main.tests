@@ -234,7 +234,7 @@ fn press(display: HostProcess, keys: Str, expected: Str) {
 
 fn weave_to(display: HostProcess, row: Int) {
   loom_writes("row {row}\n")
-  expect shows(display, " {row} rows woven")
+  expect becomes_true(2s, () => screen(display).words().get(1) == "{row}")
 }
 
 fn restart() -> HostProcess {
@@ -712,7 +712,7 @@ test "a job that's refused leaves the walk as it was" with scenarios {
   })
 }
 
-test "during a walk, r writes nothing, and does nothing in a question" with scenarios {
+test "during a walk, r writes only the carpets, and does nothing in a question" with scenarios {
   with_walk(65, display => {
     saved_walk = read_file("loom/walk.json")
     write_file("loom/job.json", queue_json([]))
@@ -723,7 +723,7 @@ test "during a walk, r writes nothing, and does nothing in a question" with scen
     // A save of the same text would fail, and so show too.
     scenarios.set_disk_fault(:full, optional: true)
     press(display, "r", "65 of 100")
-    expect not screen(display).contains("saved")
+    expect screen(display).count("saved") == 1 and shows(display, "carpets weren't saved")
     expect read_file("loom/walk.json") == saved_walk and read_file("loom/changes.csv") is none
   })
 }
@@ -767,7 +767,9 @@ fn quit(display: HostProcess) {
 }
 
 fn folder_contents() -> List<(Text, List<u8>)> {
-  scenarios.main_host().edit_disk(disk => disk.files.map((path, bytes) => (copy path, copy bytes)))
+  scenarios.main_host()
+    .edit_disk(disk => disk.files.map((path, bytes) => (copy path, copy bytes)))
+    .filter(((path, _)) => path.starts_with("loom/"))
 }
 
 // Returns what the display says as it refuses to start.
@@ -775,7 +777,7 @@ fn refused_start() -> Text {
   before = folder_contents()
   display = start_command("loom", has_terminal: true)
   expect display.wait_for_exit(1s) == 1 and folder_contents() == before
-  (display.stderr() + display.terminal_output()).trim()
+  display.stderr().trim()
 }
 
 const swap_refusal =
@@ -884,5 +886,92 @@ test "however a job is offered, it's taken just if the woven rows are as they we
 
       press(display, "\x1b[A\x1b[F", "◆ R3 red · {real_left.with_commas()} left")
     }
+  })
+}
+
+test "a damaged memory stops the display, unless no row is woven" with scenarios {
+  text = each(
+    "",
+    `{"carpets":[{"pattern":["RN"],"repea`,
+    `{"carpets":[]}`,
+    `{"carpets":[{"pattern":[]}]}`,
+    `{"carpets":[{"pattern":["RN"]},{"pattern":["NN"]}]}`,
+  )
+
+  with_queue(queue_json(), 1, () => {
+    write_file("loom/carpets.json", text)
+    message = refused_start()
+    expect message.starts_with("bobbins: carpets.json is damaged")
+    expect message.contains("remove carpets.json")
+
+    write_file("loom/woven.log", "")
+    quit(start_display())
+    loom_writes("row 106\n")
+    quit(start_display())
+  })
+}
+
+test "a memory that can't be read isn't taken for none" with scenarios {
+  with_queue(queue_json(), 106, () => {
+    quit(start_display())
+    deny(["loom/carpets.json"])
+    expect refused_start().contains("access is denied, so the job can't be checked")
+  })
+}
+
+test "with no log, the rows woven at the start are those of the changes" with scenarios {
+  has_change = each(false, true)
+  with_queue(queue_json(), 106, () => {
+    display = start_display()
+    if has_change { press(display, "\ry", "1 changed") }
+    quit(display)
+    remove_file("loom/woven.log")
+    write_file("loom/job.json", queue_json([porch, stair]))
+    if has_change {
+      expect refused_start() == swap_refusal
+    } else {
+      expect shows(start_display(), "Can't read the log")
+    }
+  })
+}
+
+test "a refused start leaves a saved walk, and a run with no terminal takes no job" with scenarios {
+  with_walk(65, display => {
+    quit(display)
+    write_file("loom/job.json", queue_json([porch, stair]))
+    expect run_command("loom").stderr.contains("can't use the terminal")
+    loom_writes("row 101\n")
+    expect refused_start() == swap_refusal
+    write_file("loom/job.json", queue_json())
+    expect look_at(start_display()).bobbins.has("R1")
+  })
+}
+
+test "a job whose carpets can't be saved is still taken, with a notice until they are"
+    with scenarios {
+  is_restart = each(false, true)
+  with_queue(queue_json(), 95, () => {
+    var display = start_display()
+    write_file("loom/job.json", queue_json([porch, stair]))
+    scenarios.set_disk_fault(:full)
+    if is_restart {
+      quit(display)
+      display = start_display()
+    } else {
+      press(display, "r", "The job was taken at row 95.")
+    }
+
+    press(display, select_r1, "R1 red · 100 left · 30 rows")
+    weave_to(display, 106)
+    expect shows(display, "The job's carpets weren't saved")
+
+    scenarios.set_disk_fault(:ok)
+    press(display, "r", "The job was taken at row 106.")
+    expect not screen(display).contains("saved")
+    quit(display)
+
+    // They needn't be written again, so a full disk is no worry.
+    scenarios.set_disk_fault(:full, optional: true)
+    expect not screen(restart()).contains("saved")
   })
 }

@@ -51,6 +51,16 @@ pub fn Queue.new(take carpets: List<Carpet>) -> Queue {
   Queue { carpets, starts }
 }
 
+// Returns none if these carpets can't be woven one after another.
+pub fn Queue.of(take carpets: List<Carpet>) -> Queue? {
+  claim (result is not none) == can_be_queued(old carpets)
+  claim if result is some(queue) { queue.carpets == old carpets }
+
+  if carpets.is_empty() or carpets.any(carpet => carpet.pattern.is_empty()) { return none }
+  if carpets[..carpets.size - 1].any(carpet => carpet.repeats is none) { return none }
+  Queue.new(carpets)
+}
+
 // A row is in the last carpet that has begun by then, so the last of all is taken to go on.
 pub spec fn place_of(starts: [Int], row: Int) -> Int {
   starts.find_last_where(start => start <= row) else 0

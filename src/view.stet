@@ -4,11 +4,11 @@ import extra/term_ui as ui
 import extra/tui { Run, Style }
 import ./app { App, Question, Refusal, Verdict, Warning }
 import ./job { Bobbin, RowCount }
+import ./notice { Notice }
 import ./plan_view
 import ./rack { Change }
 import ./rack_map
-import ./walk_file { Notice }
-import ./wording { stopped_note, time_text }
+import ./wording { clash_text, stopped_note, time_text }
 
 const alarm = Style { color: :red, bold: true, reverse: true }
 
@@ -154,11 +154,12 @@ table warning_text(warning: Warning) -> Text {
 }
 
 table notice_text(notice: Notice) -> Text {
-  :dropped(:damaged)     => "A saved walk was dropped. It's damaged, or can't be read."
-  :dropped(:unfit)       => "A saved walk was dropped. It doesn't fit this job."
-  :dropped(:too_late)    => "A saved walk was dropped. It began after the rows woven."
-  :not_saved(reason)     => "The walk wasn't saved: {reason}"
-  :end_not_saved(reason) => "The end of the walk wasn't saved: {reason}"
+  :walk_dropped(:damaged)     => "A saved walk was dropped. It's damaged, or can't be read."
+  :walk_dropped(:unfit)       => "A saved walk was dropped. It doesn't fit this job."
+  :walk_dropped(:too_late)    => "A saved walk was dropped. It began after the rows woven."
+  :walk_not_saved(reason)     => "The walk wasn't saved: {reason}"
+  :walk_end_not_saved(reason) => "The end of the walk wasn't saved: {reason}"
+  :carpets_not_saved(reason)  => "The job's carpets weren't saved for a restart: {reason}"
 }
 
 fn verdict_line(verdict: Verdict) {
@@ -170,15 +171,12 @@ fn verdict_line(verdict: Verdict) {
 }
 
 table refusal_text(refusal: Refusal) -> Text {
-  :invalid(reason)              => reason
-  :unreadable_log(reason)       => "the log can't be read: {reason}"
-  :other_loom                   => "`loom` differs, and only the carpets may."
-  :other_attendant              => "`attendant` differs, and only the carpets may."
-  :other_colors                 => "`colors` differs, and only the carpets may."
-  :clash(:dropped(place))       => "carpet {place + 1} has woven rows, so it can't be dropped."
-  :clash(:other_pattern(place)) => "carpet {place + 1} has woven rows, so its pattern can't change."
-  :clash(:cut_short(place))     => "carpet {place + 1} would be shorter than what's woven of it."
-  :clash(:runs_over(place))     => "carpet {place + 1} can't be longer, since the next has begun."
+  :invalid(reason)        => reason
+  :unreadable_log(reason) => "the log can't be read: {reason}"
+  :other_loom             => "`loom` differs, and only the carpets may."
+  :other_attendant        => "`attendant` differs, and only the carpets may."
+  :other_colors           => "`colors` differs, and only the carpets may."
+  :clash(clash)           => clash_text(clash)
 }
 
 // The shelves get up to a third of the screen, and the pattern a part of what's still to spare.

@@ -4,10 +4,9 @@ import io
 import json
 import ./forecast { Walk, is_under_way_on }
 import ./job { Job }
+import ./notice { Notice }
 import ./rack { Change, Rack }
 import ./saved_walk { Flaw, SavedBobbin, SavedWalk }
-
-pub type Notice = dropped(Flaw) | not_saved(Text) | end_not_saved(Text)
 
 pub type WalkFile {
   folder: Path,
@@ -116,9 +115,9 @@ pub fn write_walk(folder: Path, contents: SavedWalk?) {
 
 pub fn WalkFile.notices(self) -> List<Notice> {
   var notices = List<Notice>()
-  if @flaw is some(flaw) { notices.push(:dropped(flaw)) }
+  if @flaw is some(flaw) { notices.push(:walk_dropped(flaw)) }
   if @failure is some(reason) {
-    notices.push(if @walk is none { :end_not_saved(reason) } else { :not_saved(reason) })
+    notices.push(if @walk is none { :walk_end_not_saved(reason) } else { :walk_not_saved(reason) })
   }
 
   notices

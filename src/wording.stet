@@ -1,4 +1,5 @@
-// How numbers are put to the attendant.
+// How numbers and reasons are put to the attendant.
+import ./queue { Clash }
 
 pub const stopped_note = " · times count from the restart"
 
@@ -24,3 +25,10 @@ pub fn count_text(count: i128) -> Text {
 
 expect [0, 999, 1000, 20_003_040].map(count => count_text(count)).join(" ")
   == "0 999 1,000 20,003,040"
+
+pub table clash_text(clash: Clash) -> Text {
+  :dropped(place)       => "carpet {place + 1} has woven rows, so it can't be dropped."
+  :other_pattern(place) => "carpet {place + 1} has woven rows, so its pattern can't change."
+  :cut_short(place)     => "carpet {place + 1} would be shorter than what's woven of it."
+  :runs_over(place)     => "carpet {place + 1} can't be longer, since the next has begun."
+}
