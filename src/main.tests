@@ -975,3 +975,52 @@ test "a job whose carpets can't be saved is still taken, with a notice until the
     expect not screen(restart()).contains("saved")
   })
 }
+
+const changed_elsewhere = "Not saved: changes.csv was changed elsewhere."
+
+// The first display's lock stays with the folder that's moved away.
+fn put_back_a_copy() {
+  files = folder_contents()
+  scenarios.main_host().run_function(() => io.rename("loom", "old"))
+  for (path, bytes) in files { write_file(path, bytes) }
+}
+
+test "a display doesn't save over another's change in a copy of its folder" with scenarios {
+  with_queue(queue_json(), 60, () => {
+    first = start_display()
+    put_back_a_copy()
+    press(start_display(), "\x1b[C\ry", "1 changed")
+    press(first, "{select_r1}\ry", "Not saved")
+    expect saved_record() == "{header}60,R2,1880\n"
+    expect shows(first, changed_elsewhere) and shows(first, "A restart will read it.")
+    press(first, "n", "◆ R1 red · 450 left")
+  })
+}
+
+test "a line that's added to the record by hand is kept, and a restart reads it" with scenarios {
+  with_queue(queue_json(), 60, () => {
+    var display = start_display()
+    press(display, "{select_r1}\ry", "1 changed")
+    edited = "{saved_record()}55,N2,750\n"
+    write_file("loom/changes.csv", edited)
+    press(display, "{select_r2}\ry", "Not saved")
+    expect saved_record() == edited and edited == "{header}60,R1,450\n55,N2,750\n"
+    press(display, "n", "◆ R2 red · 1,880 left")
+    quit(display)
+
+    display = start_display()
+    press(display, select_n2, "N2 navy · 950 left")
+    press(display, "{select_r2}\ry", "3 changed")
+    expect saved_record() == "{edited}60,R2,1880\n"
+  })
+}
+
+test "a record that's removed is written afresh" with scenarios {
+  with_queue(queue_json(), 60, () => {
+    display = start_display()
+    press(display, "{select_r1}\ry", "1 changed")
+    remove_file("loom/changes.csv")
+    press(display, "{select_r2}\ry", "2 changed")
+    expect saved_record() == "{header}60,R1,450\n60,R2,1880\n"
+  })
+}
