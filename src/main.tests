@@ -1,6 +1,7 @@
 // These tests run the real main on a simulated machine, where waiting takes no time.
 import json
 import random
+import sim
 import extra/tui
 import server/scenarios {
   CommandResult, HostProcess, becomes_true, read_file, remove_file, run_command, start_command,
@@ -1022,5 +1023,84 @@ test "a record that's removed is written afresh" with scenarios {
     remove_file("loom/changes.csv")
     press(display, "{select_r2}\ry", "2 changed")
     expect saved_record() == "{header}60,R1,450\n60,R2,1880\n"
+  })
+}
+
+// Returns whether the screen counted the answer. If it didn't, the question is declined.
+fn answers(display: HostProcess, keys: Str) -> Bool {
+  before = look_at(display).change_count
+  display.type_text(keys)
+  wait(200ms)
+  if screen(display).contains("Not saved") { press(display, "n", "quit") }
+  look_at(display).change_count != before
+}
+
+// `known` has the record as each display last read or wrote it.
+test "whoever else writes the record, a display only saves over what it knows" (seed: u64)
+    with scenarios {
+  var rng = random.new(seed)
+  with_queue(queue_json(), 60, () => {
+    if rng.below(2) == 0 {
+      write_file("loom/changes.csv", "row,bobbin,leftover\r\n\r\n5,N1,7")
+    }
+
+    first = start_display()
+    put_back_a_copy()
+    displays = [first, start_display()]
+    var known = List.filled(2, read_file("loom/changes.csv"))
+    for _ in 0..10 {
+      who = rng.below(2)
+      match rng.below(12) {
+        0 => write_file("loom/changes.csv", "{saved_record()}55,N2,750\n")
+        1 => write_file("loom/changes.csv", saved_record().replace("60,", "59,"))
+        2 => write_file("loom/changes.csv", saved_record().first_bytes(rng.below(30)))
+        3 | 4 => remove_file("loom/changes.csv")
+        5 | 6 => if known[who] is some(text) { write_file("loom/changes.csv", text) }
+        else => {}
+      }
+
+      before = read_file("loom/changes.csv")
+      is_undo = look_at(displays[who]).change_count > 0 and rng.below(3) == 0
+      is_counted = answers(displays[who], if is_undo { "uy" } else { "\ry" })
+      expect is_counted == (before is none or before == known[who])
+      if is_counted {
+        known[who] = saved_record()
+        expect saved_record().lines().size == 1 + look_at(displays[who]).change_count
+      } else {
+        expect read_file("loom/changes.csv") == before
+      }
+    }
+  })
+}
+
+test "of two displays that save at the same time, just one does, and its change is kept"
+    with scenarios {
+  earlier = each("", "5,N1,7\n")
+  operation = each(1..=40)
+  with_queue(queue_json(), 60, () => {
+    if not earlier.is_empty() { write_file("loom/changes.csv", header + earlier) }
+    first = start_display()
+    put_back_a_copy()
+    second = start_display()
+    press(first, "{select_r1}\r", "Replaced with")
+    press(second, "{select_r2}\r", "Replaced with")
+    _ = sim.pause_at_file_operation(
+      operation,
+      1s,
+      () => {
+        first.type_text("y")
+        wait(2s)
+      },
+      _ => {
+        second.type_text("y")
+        wait(50ms)
+      },
+    )
+
+    wait(2s)
+    is_first = not screen(first).contains("Not saved")
+    expect screen(second).contains("Not saved") == is_first
+    expect saved_record()
+      == header + earlier + if is_first { "60,R1,450\n" } else { "60,R2,1880\n" }
   })
 }
