@@ -23,6 +23,7 @@ None.
     old queue, nor any recorded change.
 11. **Reading the job again never ends a walk,** or alters its bobbins, its start or its time.
 12. **A restart never counts a woven row from another carpet or pattern** than the display remembers.
+13. **No save erases a change that the display didn't know of.**
 
 ## Other rules
 - Each column of the pattern has one bobbin of every color. In each row, one shows and the rest lie
@@ -57,8 +58,10 @@ None.
 - A log whose disk hasn't answered for 3 seconds counts as one that can't be read.
 - A save that fails at its last step may still be on the disk, and then counts after a restart.
 - A change mounts a full bobbin of that color. Any bobbin may be changed, due or not.
-- Only one display may use a folder. It reads changes.csv once, so edit that only while it's closed, and
-  job.json at the start and at each `r`. It won't start on a damaged one.
+- Only one display may use a folder. It takes in changes.csv only at the start, and job.json then and at
+  each `r`. It won't start on a damaged one.
+- Any difference in changes.csv's bytes counts as a change made elsewhere, and saves work again if it's
+  undone. One that can't be read isn't saved over.
 - `r` looks at the log after it has read the job, so a row that's logged while it waits counts as woven.
   The row on the loom doesn't. A carpet with a woven row has to keep all of its pattern, and not only
   the rows that are woven.

@@ -53,7 +53,7 @@ pub type App {
   pub readonly walk: Walk? = none,
   pub readonly selected: Bobbin = 0,
   pub readonly question: Question? = none,
-  pub readonly save_failure: Text? = none,
+  pub readonly save_failure: io.Error? = none,
   // The list of what to fetch, while it's open. It's too slow to work out for every frame.
   pub readonly to_fetch: List<Unfinished>? = none,
   pub readonly verdict: Verdict? = none,
@@ -467,7 +467,7 @@ pub fn App.confirm(edit self, save: fn([Change]) fails io.Error) {
   }
 
   save_record(record, save) catch e {
-    @save_failure = "{e}"
+    @save_failure = e
     return
   }
 

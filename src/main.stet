@@ -15,7 +15,8 @@ import ./job { InvalidJob, Job, fits_rack }
 import ./log_file { LogFile }
 import ./log_watch { LatestReading, LogWatch, Reading, poll_interval }
 import ./queue { keeps_row }
-import ./rack { Change, Rack }
+import ./rack { Rack }
+import ./record_file { RecordFile }
 import ./view
 import ./walk_file { WalkFile, write_walk }
 import ./wording { clash_text }
@@ -33,15 +34,15 @@ const time_to_stop = 5s
 type Failure { message: LogLine }
 
 // Nothing else writes a file, so the job and the loom's log are never touched.
-claim never uses files except [files.read, io.lock, save_changes, write_walk, write_carpets]
+claim never uses files except [files.read, io.lock, RecordFile.save, write_walk, write_carpets]
 
 // No record is saved that would bring back a walk on the disk.
-claim before save_changes(_, _, changes) {
+claim before RecordFile.save(_, _, changes) {
   last WalkFile.prepare_for(_, _, record) returned _ and record == changes
 }
 
 // The screen never starts on a job that alters a woven row of the carpets that are remembered.
-claim before run_screen(_, state, _) {
+claim before run_screen(_, state, _, _) {
   last check_past(_, checked) returned _ and checked == state.rack
 }
 
@@ -51,10 +52,10 @@ fn read_job(folder: Path) -> Job {
   Job.parse(io.read("{folder}/job.json"))
 }
 
-fn load(folder: Path) -> Rack {
+fn load(folder: Path) -> (Rack, RecordFile) {
   // The next save would erase any change that's left out.
   claim if succeeds {
-    every changes_file.parse(_, _) returned changes { result.changes == changes }
+    every changes_file.parse(_, _) returned changes { result.0.changes == changes }
   }
 
   job = read_job(folder) catch InvalidJob(invalid) {
@@ -62,13 +63,14 @@ fn load(folder: Path) -> Rack {
   }
 
   var rack = Rack.new(job)
-  saved = io.read_text(changes_path(folder)) catch io.Error { reason: :missing, .. } { return rack }
+  record = RecordFile.open(folder)
+  saved = record.text else return (rack, record)
   changes = changes_file.parse(rack.job, saved) catch line {
     fail Failure { message: "changes.csv: line {line.number} isn't valid for this job" }
   }
 
   for change in changes { rack.record(change) }
-  rack
+  (rack, record)
 }
 
 const to_forget = "remove carpets.json from the folder to have the job believed."
@@ -134,20 +136,6 @@ fn reread_job(folder: Path, edit state: App) {
 
 fn log_path(folder: Path) -> Path { "{folder}/woven.log" }
 
-fn save_changes(folder: Path, job: Job, changes: [Change]) {
-  claim never uses files except [io.save]
-  claim before io.save(path, _, _) { path == changes_path(folder) }
-  claim if succeeds {
-    last io.save(_, text, durable) returned _
-      and durable
-      and text == changes_file.format(job, changes).bytes
-  }
-
-  io.save(changes_path(folder), changes_file.format(job, changes))
-}
-
-fn changes_path(folder: Path) -> Path { "{folder}/changes.csv" }
-
 // The loom won't wait for its log, so a failure is shown and the display carries on.
 fn follow_log(edit state: App, reading: Reading, now: Duration) {
   claim match reading {
@@ -161,9 +149,14 @@ fn follow_log(edit state: App, reading: Reading, now: Duration) {
   }
 }
 
-fn run_screen(folder: Path, edit state: App, edit walks: WalkFile) -> ui.Ending {
+fn run_screen(
+  folder: Path,
+  edit state: App,
+  edit record: RecordFile,
+  edit walks: WalkFile,
+) -> ui.Ending {
   // A disk may hang, and a screen that waits for it can't warn. Only a save and `r` have to wait.
-  claim never uses files except [save_changes, write_walk, write_carpets, reread_job]
+  claim never uses files except [RecordFile.save, write_walk, write_carpets, reread_job]
 
   // This is only for the bobbins' names, which no new queue changes.
   job = copy state.rack.job
@@ -188,7 +181,7 @@ fn run_screen(folder: Path, edit state: App, edit walks: WalkFile) -> ui.Ending 
         },
         changes => {
           walks.prepare_for(job, changes)
-          save_changes(folder, job, changes)
+          record.save(job, changes)
         },
       )
 
@@ -198,12 +191,13 @@ fn run_screen(folder: Path, edit state: App, edit walks: WalkFile) -> ui.Ending 
 }
 
 fn run(folder: Path) -> ui.Ending {
-  // Two displays would each save over the other's changes.
+  // Once either of two displays had saved a change, the other couldn't.
   _lock = io.lock("{folder}/", 0s) catch io.Error { reason: :busy, .. } {
     fail Failure { message: "another display is using that folder" }
   }
 
-  var state = App.new(load(folder)), log = LogFile.new(log_path(folder))
+  var (loaded, record) = load(folder)
+  var state = App.new(loaded), log = LogFile.new(log_path(folder))
   reading = log_watch.take_reading(edit log)
   follow_log(edit state, reading, 0s)
   check_past(folder, state.rack)
@@ -213,7 +207,7 @@ fn run(folder: Path) -> ui.Ending {
   (ending, received) = terminal.full_screen(time_to_stop, screen => with ScreenIo = screen.io() {
     with LogWatch = LatestReading { reading, taken_at: Clock.monotonic() } {
       tasks.cancel_when(
-        () => run_screen(folder, edit state, edit walks),
+        () => run_screen(folder, edit state, edit record, edit walks),
         () => log_watch.keep_reading(log),
       )
     }

@@ -69,13 +69,21 @@ fn confirmation(
   }
 
   ui.dialog("confirm", title, width: :fixed(60), () => {
-    if state.save_failure is some(reason) { ui.text("Not saved: {reason}", style: alarm) }
+    if state.save_failure is some(error) {
+      ui.text("Not saved: {failure_text(error)}", style: alarm)
+    }
+
     if question is :record(entry) { row_choice(edit state, entry.row) }
     change_list(state, changes, room)
     if ui.is_pressed(:char('y'), help: "yes") { state.confirm(save) }
     if ui.is_pressed(:char('n'), help: "no") or ui.is_pressed(:escape) { state.dismiss() }
     ui.key_help()
   })
+}
+
+fn failure_text(error: io.Error) -> Text {
+  if error.reason is not :changed { return "{error}" }
+  "changes.csv was changed elsewhere.\nA restart will read it."
 }
 
 fn row_choice(edit state: App, row: RowCount) {
