@@ -1104,3 +1104,55 @@ test "of two displays that save at the same time, just one does, and its change 
       == header + earlier + if is_first { "60,R1,450\n" } else { "60,R2,1880\n" }
   })
 }
+
+const may_count = "A restart may count the answer that wasn't saved"
+
+fn fail_changes(gaps: [Int]) {
+  scenarios.main_host().edit_disk(disk => disk.failing_changes = copy gaps)
+}
+
+test "a change that fails once to be saved counts just if it's tried again" with scenarios {
+  (step, tries_again) = (each(0..12), each(false, true))
+  with_queue(queue_json(), 60, () => {
+    var display = start_display()
+    fail_changes([step])
+    display.type_text("{select_r1}\ry")
+    wait(200ms)
+    fail_changes([])
+    if not screen(display).contains("Not saved") { return }
+
+    press(display, if tries_again { "y" } else { "n" }, "quit")
+    weave_to(display, 105)
+    for _ in 0..2 {
+      press(display, select_r1, if tries_again { "R1 red · 582 left" } else { "R1 red · 32 left" })
+      expect screen(display).contains("can't be reached in time  R1") == not tries_again
+      expect not screen(display).contains(may_count)
+      expect saved_record() == header + if tries_again { "60,R1,450\n" } else { "" }
+      display = restart()
+    }
+  })
+}
+
+test "a record that can't be put back draws a warning, until a save works" with scenarios {
+  is_undo = each(false, true)
+  with_queue(queue_json(), 60, () => {
+    display = start_display()
+    if is_undo { press(display, "{select_n2}\ry", "1 changed") }
+    record = saved_record()
+
+    // The new file is synced and takes the record's name, and then every sync fails.
+    scenarios.set_disk_fault(:error_after(1))
+    press(display, if is_undo { "uy" } else { "{select_r1}\ry" }, "Not saved")
+    expect shows(display, may_count)
+    press(display, "n", "quit")
+    weave_to(display, 105)
+    press(display, select_r1, "R1 red · 32 left")
+    expect shows(display, may_count)
+
+    scenarios.set_disk_fault(:ok)
+    press(display, "{select_r2}\ry", if is_undo { "2 changed" } else { "1 changed" })
+    expect not screen(display).contains(may_count)
+    scenarios.power_loss()
+    expect saved_record() == "{record}105,R2,1782\n"
+  })
+}
