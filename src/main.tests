@@ -214,10 +214,15 @@ test "wherever a save fails, the record is whole and has all that the screen cou
     display.type_text("\ry")
     is_counted = shows(display, "2 changed")
     expect is_counted or shows(display, "Not saved")
+    is_warned = screen(display).contains(may_count)
 
     scenarios.power_loss()
     saved = read_file("loom/changes.csv")
-    expect saved == "{one_change}3,R2,97\n" or (not is_counted and saved == one_change)
+    expect if saved == one_change {
+      not is_counted
+    } else {
+      saved == "{one_change}3,R2,97\n" and (is_counted or is_warned)
+    }
   })
 }
 
@@ -1154,5 +1159,39 @@ test "a record that can't be put back draws a warning, until a save works" with 
     expect not screen(display).contains(may_count)
     scenarios.power_loss()
     expect saved_record() == "{record}105,R2,1782\n"
+  })
+}
+
+// `counted` is the record as it was when the screen last counted an answer.
+test "whichever writes fail, a restart counts just what the screen did, unless it warned" (
+  seed: u64,
+) with scenarios {
+  var rng = random.new(seed)
+  with_plain_loom("row 60\n", () => {
+    var display = start_display(), counted = copy header
+    for row in 61..73 {
+      weave_to(display, row)
+      was_warned = screen(display).contains(may_count)
+      gaps = List.filled_by(rng.below(5), at => rng.below(if at == 0 { 7 } else { 4 }))
+      fail_changes(gaps)
+      keys = ["\ry", "\ry", "\ryy", " ay", "uy", "xy", "\x1b[Hxy"][rng.below(7)]
+      if answers(display, keys) {
+        counted = saved_record()
+        expect counted.lines().size == 1 + look_at(display).change_count
+        expect not screen(display).contains(may_count)
+      }
+
+      fail_changes([])
+      is_warned = screen(display).contains(may_count)
+      if gaps.size < 2 { expect was_warned or not is_warned }
+      if not is_warned { expect saved_record() == counted }
+      if rng.below(3) > 0 { continue }
+
+      if rng.below(2) == 0 { quit(display) } else { scenarios.power_loss() }
+      if is_warned { counted = saved_record() }
+      display = start_display()
+      expect saved_record() == counted
+      expect counted.lines().size == 1 + look_at(display).change_count
+    }
   })
 }
