@@ -24,6 +24,7 @@ None.
 11. **Reading the job again never ends a walk,** or alters its bobbins, its start or its time.
 12. **A restart never counts a woven row from another carpet or pattern** than the display remembers.
 13. **No save erases a change that the display didn't know of.**
+14. **A change that I declined never counts without my having been warned.** Nor does taking one back.
 
 ## Other rules
 - Each column of the pattern has one bobbin of every color. In each row, one shows and the rest lie
@@ -56,7 +57,8 @@ None.
 - A running loom counts as quiet after three rows' time with no new row, and at least 10 seconds.
   So does a stopped one whose log ends in the middle of a line.
 - A log whose disk hasn't answered for 3 seconds counts as one that can't be read.
-- A save that fails at its last step may still be on the disk, and then counts after a restart.
+- A record that's put back has the very text that was last read or saved, or just its header if there was
+  none. If that fails, it's tried again after each failed save, and the warning also ends when it works.
 - A change mounts a full bobbin of that color. Any bobbin may be changed, due or not.
 - Only one display may use a folder. It takes in changes.csv only at the start, and job.json then and at
   each `r`. It won't start on a damaged one.

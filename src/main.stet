@@ -174,7 +174,7 @@ fn run_screen(
 
       view.show(
         edit state,
-        walks.notices() + memory.notices(),
+        record.notices() + walks.notices() + memory.notices(),
         (edit current) => {
           reread_job(folder, edit current)
           if current.verdict is some(:taken(_)) { memory.remember(current.rack.job.queue) }

@@ -447,12 +447,12 @@ test "wherever the power is cut or a write fails, a restart finds the walk and t
       scenarios.main_host().edit_disk(disk => (disk.failing_changes, disk.denied) = ([], []))
       if fault != 0 and rng.below(3) > 0 { continue }
 
-      // A change that's said not to be saved may be on the disk after all.
+      // If the power went in the middle of a save, its change may be on the disk after all.
       display = restart()
       found = look_at(display)
       expect not screen(display).contains("dropped")
       expect without_changed(walks, record, saved_record()).has(found.bobbins)
-      if is_counted { expect saved_record() == record }
+      if is_counted or fault != 0 { expect saved_record() == record }
       if is_sure and saved_record() == record { expect found == after }
       (walks, record) = ([found.bobbins], saved_record())
     }
@@ -1089,12 +1089,12 @@ test "of two displays that save at the same time, just one does, and its change 
     second = start_display()
     press(first, "{select_r1}\r", "Replaced with")
     press(second, "{select_r2}\r", "Replaced with")
-    _ = sim.pause_at_file_operation(
+    (_, interruption) = sim.pause_at_file_operation(
       operation,
-      1s,
+      100ms,
       () => {
         first.type_text("y")
-        wait(2s)
+        wait(300ms)
       },
       _ => {
         second.type_text("y")
@@ -1102,7 +1102,9 @@ test "of two displays that save at the same time, just one does, and its change 
       },
     )
 
-    wait(2s)
+    // The last operations come after the first display's save is over.
+    if interruption is none { second.type_text("y") }
+    wait(300ms)
     is_first = not screen(first).contains("Not saved")
     expect screen(second).contains("Not saved") == is_first
     expect saved_record()
@@ -1158,7 +1160,7 @@ test "a record that can't be put back draws a warning, until a save works" with 
     press(display, "{select_r2}\ry", if is_undo { "2 changed" } else { "1 changed" })
     expect not screen(display).contains(may_count)
     scenarios.power_loss()
-    expect saved_record() == "{record}105,R2,1782\n"
+    expect saved_record() == "{record}105,R2,1750\n"
   })
 }
 
@@ -1193,5 +1195,14 @@ test "whichever writes fail, a restart counts just what the screen did, unless i
       expect saved_record() == counted
       expect counted.lines().size == 1 + look_at(display).change_count
     }
+  })
+}
+
+test "a record that can't be read isn't saved over, and draws no warning" with scenarios {
+  with_queue(queue_json(), 60, () => {
+    display = start_display()
+    scenarios.main_host().run_function(() => io.make_folders("loom/changes.csv"))
+    press(display, "\ry", "Not saved: \"loom/changes.csv\"")
+    expect not screen(display).contains(may_count)
   })
 }

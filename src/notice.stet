@@ -2,6 +2,7 @@
 import ./saved_walk { Flaw }
 
 pub type Notice =
+  | record_in_doubt
   | walk_dropped(Flaw)
   | walk_not_saved(Text)
   | walk_end_not_saved(Text)

@@ -162,6 +162,7 @@ table warning_text(warning: Warning) -> Text {
 }
 
 table notice_text(notice: Notice) -> Text {
+  :record_in_doubt            => "A restart may count the answer that wasn't saved, even if you declined it."
   :walk_dropped(:damaged)     => "A saved walk was dropped. It's damaged, or can't be read."
   :walk_dropped(:unfit)       => "A saved walk was dropped. It doesn't fit this job."
   :walk_dropped(:too_late)    => "A saved walk was dropped. It began after the rows woven."
