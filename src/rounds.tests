@@ -278,3 +278,35 @@ test "a rack that's too large to search in full still keeps as much in hand as f
   expect least_in_hand(attendant, 0, dues_by_round(made))
     >= least_in_hand(attendant, 0, in_full_loads(attendant, made))
 }
+
+// A row is a second and uses one unit, so each bobbin is given as its column and its length.
+fn plan_for_lengths(walker: Attendant, lengths: [(Size, Int)]) -> Plan {
+  plan_for(walker, lengths.map(((column, length)) => (column, (length - 1) * 1000)))
+}
+
+test "sixteen bobbins that three at a time would save are all saved" {
+  walker = Attendant { step_ms: 1000, change_ms: 10_000, carries: 3, margin_ms: 20_000 }
+  lengths: List<(Size, Int)> = [
+    (3, 34),
+    (10, 51),
+    (5, 66),
+    (17, 98),
+    (9, 116),
+    (4, 131),
+    (22, 167),
+    (23, 178),
+    (20, 191),
+    (12, 233),
+    (14, 245),
+    (6, 263),
+    (21, 300),
+    (7, 324),
+    (2, 339),
+    (8, 359),
+  ]
+
+  too_soon: List<(Size, Int)> = each([], [(1, 5)])
+  made = plan_for_lengths(walker, lengths + too_soon)
+  expect made.flagged.map(due => due.place) == too_soon.map(((column, _)) => column)
+  expect made.rounds.all(round => round.stops.all(stop => stop.due.deadline - stop.done >= 20_000))
+}
