@@ -4,16 +4,19 @@ import ./plan { Plan }
 const attendant = Attendant { step_ms: 1, change_ms: 10, carries: 3, margin_ms: 50, gather_ms: 500 }
 
 // Each bobbin is given as its place and its deadline.
+fn dues_of(bobbins: [(Size, Int)]) -> List<Due> {
+  List.filled_by(bobbins.size, bobbin => {
+    Due { bobbin, place: bobbins[bobbin].0, deadline: bobbins[bobbin].1 }
+  })
+}
+
 fn plan_for(
   walker: Attendant,
   bobbins: [(Size, Int)],
   free_at: Int = 0,
   earlier: [List<Bobbin>] = [],
 ) -> Plan {
-  dues = List.filled_by(bobbins.size, bobbin => {
-    Due { bobbin, place: bobbins[bobbin].0, deadline: bobbins[bobbin].1 }
-  })
-
+  dues = dues_of(bobbins)
   Plan.new(walker, free_at, dues, propose(walker, free_at, dues, earlier))
 }
 
@@ -309,4 +312,48 @@ test "sixteen bobbins that three at a time would save are all saved" {
   made = plan_for_lengths(walker, lengths + too_soon)
   expect made.flagged.map(due => due.place) == too_soon.map(((column, _)) => column)
   expect made.rounds.all(round => round.stops.all(stop => stop.due.deadline - stop.done >= 20_000))
+}
+
+// Returns bobbins that are each due soon after full loads in this order would change them.
+fn tight_rack(
+  edit rng: random.Rng,
+  walker: Attendant,
+  free_at: Int,
+  count: Size,
+) -> List<(Size, Int)> {
+  slack = 1 + rng.below(25)
+  var bobbins = List<(Size, Int)>(), time = free_at, place = 0
+  for at in 0..count {
+    if at % walker.carries == 0 { (time, place) = (time + place * walker.step_ms, 0) }
+    target = 1 + rng.below(30)
+    time += (target - place).abs() * walker.step_ms + walker.change_ms
+    place = target
+    bobbins.push((target, max(time + rng.below(slack), bobbins.last()?.1 else 0)))
+  }
+
+  bobbins
+}
+
+test "no bobbin within reach is flagged if full loads by deadline would save them all" (seed: u64) {
+  var rng = random.new(seed)
+  for count in [16, 30, 60] {
+    walker = Attendant {
+      step_ms: 1,
+      change_ms: 1 + rng.below(20),
+      carries: 1 + rng.below(9),
+      margin_ms: rng.below(2) * rng.below(120),
+      gather_ms: rng.below(3) * rng.below(400),
+    }
+
+    free_at = rng.below(2) * rng.below(40)
+    var bobbins = tight_rack(edit rng, walker, free_at, count)
+    for _ in 0..rng.below(3) { bobbins.push((1 + rng.below(30), rng.below(free_at + 20))) }
+    rng.shuffle(edit bobbins)
+
+    reachable = dues_of(bobbins).filter(due => least_in_hand(walker, free_at, [[due]]) >= 0)
+    loads = reachable.sorted_by(due => (due.deadline, due.place)).chunks(walker.carries)
+    if least_in_hand(walker, free_at, loads.map(load => copy load)) >= 0 {
+      expect plan_for(walker, bobbins, free_at).flagged.all(due => not reachable.has(due))
+    }
+  }
 }
