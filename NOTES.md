@@ -25,6 +25,8 @@ None.
 12. **A restart never counts a woven row from another carpet or pattern** than the display remembers.
 13. **No save erases a change that the display didn't know of.**
 14. **A change that I declined never counts without my having been warned.** Nor does taking one back.
+15. **No bobbin is flagged for not fitting in when full loads by deadline would save all that can be
+    reached.** Those go by deadline and then by column, after any walk.
 
 ## Other rules
 - Each column of the pattern has one bobbin of every color. In each row, one shows and the rest lie

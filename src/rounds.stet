@@ -41,6 +41,12 @@ pub fn propose(
     if kept.bobbin_count() > route.bobbin_count() { route = kept }
   }
 
+  // It can also miss the plainest rounds of all.
+  if route.bobbin_count() < dues.size {
+    full_loads = by_full_loads(attendant, free_at, dues)
+    if full_loads.bobbin_count() == dues.size { route = full_loads }
+  }
+
   // Rounds with more in hand may have room for another bobbin, and saving it comes first.
   while with_more_margin(attendant, free_at, route, earlier) is some(roomier) {
     route = build_on(attendant, free_at, roomier.bobbins(), dues, :most)
@@ -61,6 +67,12 @@ fn build_on(
   goal: Goal,
 ) -> Route {
   draft(attendant, free_at, still_due(rounds, dues), dues, attendant.gather_ms, :nearest, goal)
+}
+
+// Takes the bobbins in their order, a full load at a time.
+fn by_full_loads(attendant: Attendant, free_at: Int, dues: [Due]) -> Route {
+  loads = dues.chunks(attendant.carries).map(load => load.map(due => due.bobbin))
+  build_on(attendant, free_at, loads, dues, :all)
 }
 
 // Returns other rounds for the very same bobbins, if it finds any that keep more of the margin.
@@ -86,8 +98,7 @@ fn with_more_margin(
   if kept.improves_on(best) { best = kept }
 
   // Full loads by deadline set the least that will do, but their walks are long.
-  loads = dues.chunks(attendant.carries).map(load => load.map(due => due.bobbin))
-  full_loads = build_on(attendant, free_at, loads, dues, :all)
+  full_loads = by_full_loads(attendant, free_at, dues)
   if full_loads.improves_on(best) {
     found = search_with_margin(attendant, free_at, dues, full_loads.margin_kept())
     best = if found.bobbin_count() == dues.size { found } else { full_loads }
