@@ -1206,3 +1206,34 @@ test "a record that can't be read isn't saved over, and draws no warning" with s
     expect not screen(display).contains(may_count)
   })
 }
+
+test "an urgent round takes off no bobbin that's due in 11 hours" with scenarios {
+  var lengths = List.filled(64, 60_000)
+  for (column, length) in [(7, 144), (8, 137), (9, 89), (11, 83), (15, 135), (19, 100)] {
+    lengths[column - 1] = length
+  }
+
+  for (column, length) in [(39, 115), (41, 106), (42, 134), (53, 104), (28, 40_000), (50, 45_000)] {
+    lengths[column - 1] = length
+  }
+
+  job = """
+    \{
+      "loom": \{"row_ms": 1000, "shown_use": 1, "hidden_use": 1},
+      "attendant": \{"step_ms": 250, "change_ms": 10000, "carries": 12},
+      "colors": [\{"letter": "R", "name": "red", "rgb": [9, 0, 0], "full": 60000, "lengths": {lengths}}],
+      "pattern": ["{"R".repeat(64)}"],
+      "repeats": 50000
+    }
+    """
+
+  with_queue(job, 0, () => {
+    display = start_display()
+    expect not screen(display).contains("can't be")
+    press(display, " ", "Under way")
+    weave_to(display, 170)
+    press(display, "ay", " changed, with")
+    expect not saved_record().contains("R28") and not saved_record().contains("R50")
+    expect look_at(display).change_count == 10
+  })
+}

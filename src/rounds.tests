@@ -357,3 +357,22 @@ test "no bobbin within reach is flagged if full loads by deadline would save the
     }
   }
 }
+
+test "an urgent round leaves two bobbins that are due in 11 hours for later" {
+  walker = Attendant { step_ms: 250, change_ms: 10_000, carries: 12 }
+  urgent: List<(Size, Int)> = [
+    (7, 144),
+    (8, 137),
+    (9, 89),
+    (11, 83),
+    (15, 135),
+    (19, 100),
+    (39, 115),
+    (41, 106),
+    (42, 134),
+    (53, 104),
+  ]
+  made = plan_for_lengths(walker, urgent + [(28, 40_000), (50, 45_000)])
+  expect made.flagged.is_empty() and places(made)[1..] == [[28], [50]]
+  expect least_in_hand(walker, 0, dues_by_round(made)) >= 15_750
+}
