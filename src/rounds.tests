@@ -376,3 +376,44 @@ test "an urgent round leaves two bobbins that are due in 11 hours for later" {
   expect made.flagged.is_empty() and places(made)[1..] == [[28], [50]]
   expect least_in_hand(walker, 0, dues_by_round(made)) >= 15_750
 }
+
+// As least_in_hand, but for the first bobbin, which no plan could give more.
+fn margin_of(walker: Attendant, free_at: Int, rounds: [List<Due>]) -> Int {
+  var others = copy rounds
+  others[0][0].deadline = Int.max_value()
+  least_in_hand(walker, free_at, others)
+}
+
+test "a bobbin only joins the next round early if any later round of its own would be worse" (
+  seed: u64,
+) {
+  var rng = random.new(seed)
+  for urgent in [3, 9, 12] {
+    walker = Attendant {
+      step_ms: rng.below(3),
+      change_ms: 1 + rng.below(20),
+      carries: 2 + rng.below(15),
+      margin_ms: rng.below(200),
+      gather_ms: rng.below(3) * rng.below(200),
+    }
+
+    (free_at, horizon) = (rng.below(2) * rng.below(40), [400, 2000, 100_000][rng.below(3)])
+    bobbins = List.filled_by(urgent + 1 + rng.below(6), at => {
+      (Size(1 + rng.below(30)), 50 + rng.below(if at < urgent { 200 } else { horizon }))
+    })
+
+    rounds = dues_by_round(plan_for(walker, bobbins, free_at))
+    next = rounds.first() else continue
+    soonest = next.map(due => due.deadline).min() else panic("a round has a stop")
+    for due in next.filter(due => due.deadline - soonest > walker.gather_ms) {
+      for index in 1..=rounds.size {
+        var later = copy rounds
+        later[0].retain(other => other != due)
+        later.insert(index, [due])
+
+        // One that would be late has less than nothing in hand.
+        expect margin_of(walker, free_at, later) < margin_of(walker, free_at, rounds)
+      }
+    }
+  }
+}
