@@ -48,7 +48,9 @@ None.
 - When not all can have the margin, the plan raises the least time in hand. The first bobbin to be changed
   doesn't count, since no plan could give it more. The others may be given no more than that least, and
   on a rack of thousands the search for it is cut short.
-- To keep the margin, a bobbin may join a round though it's due more than `gather_ms` later.
+- A bobbin that's due more than `gather_ms` after the next round's most urgent is only in that round if a
+  round of its own, anywhere among the later ones, would make a change late or lower that least. Later
+  rounds may show such a bobbin until they're next.
 - The rounds are searched for afresh after each row, but those just shown are kept if they save more, or
   keep more of the margin.
 - The count of woven rows never goes back. If the log's does, the screen warns until it catches up.

@@ -47,8 +47,15 @@ pub fn propose(
     if full_loads.bobbin_count() == dues.size { route = full_loads }
   }
 
-  // Rounds with more in hand may have room for another bobbin, and saving it comes first.
-  while with_more_margin(attendant, free_at, route, earlier) is some(roomier) {
+  // This comes before the margin, so that no bobbin is flagged for its sake.
+  while with_more_saved(attendant, free_at, route, dues) is some(fuller) { route = fuller }
+
+  // Rounds with more in hand, or a shorter first one, may have room for another bobbin, and saving
+  // it comes first.
+  loop {
+    var roomier = with_more_margin(attendant, free_at, route, earlier) else copy route
+    roomier.put_off_what_can_wait(attendant.margin_ms)
+    if roomier == route { break }
     route = build_on(attendant, free_at, roomier.bobbins(), dues, :most)
     if route.bobbin_count() == roomier.bobbin_count() { break }
   }
@@ -73,6 +80,17 @@ fn build_on(
 fn by_full_loads(attendant: Attendant, free_at: Int, dues: [Due]) -> Route {
   loads = dues.chunks(attendant.carries).map(load => load.map(due => due.bobbin))
   build_on(attendant, free_at, loads, dues, :all)
+}
+
+// Returns rounds that save more bobbins, if putting off those that can wait makes room for any.
+fn with_more_saved(attendant: Attendant, free_at: Int, route: Route, dues: [Due]) -> Route? {
+  if route.bobbin_count() == dues.size { return none }
+
+  var shorter = copy route
+  shorter.put_off_what_can_wait(margin: 0)
+  if shorter == route { return none }
+  fuller = build_on(attendant, free_at, shorter.bobbins(), dues, :most)
+  if fuller.bobbin_count() > route.bobbin_count() { fuller } else { none }
 }
 
 // Returns other rounds for the very same bobbins, if it finds any that keep more of the margin.

@@ -417,3 +417,26 @@ test "a bobbin only joins the next round early if any later round of its own wou
     }
   }
 }
+
+test "a bobbin joins a round early, if that keeps more of the margin" {
+  made = plan_for(Attendant { ..attendant, gather_ms: 0 }, [(50, 110), (51, 180)])
+  expect places(made) == [[50, 51]]
+}
+
+test "a bobbin that's put off doesn't bring forward a round that's less urgent" {
+  dues = dues_of([(5, 100), (6, 5000), (7, 1000), (8, 9000)])
+  var route = Route.new(attendant, 0)
+  for round in [copy dues[..2], [dues[2]], [dues[3]]] { expect route.add_round(round) }
+  route.put_off_what_can_wait(attendant.margin_ms)
+  expect route.bobbins() == [[0], [2], [1], [3]]
+}
+
+test "the time that's gained by putting a bobbin off saves another, before it goes to the margin" {
+  walker = Attendant { step_ms: 2, change_ms: 17, carries: 6, margin_ms: 172, gather_ms: 0 }
+  columns: List<Size> = [26, 11, 20, 26, 12, 12, 26, 17, 16, 1, 1, 9, 11, 14, 16, 14, 16, 23]
+  deadlines = [154, 139, 153, 181, 54, 109, 24, 29, 40, 154, 187, 60, 48, 216, 42, 148, 139, 28]
+  bobbins =
+    List.filled_by(18, at => (columns[at], deadlines[at])) + [(18, 1997), (16, 1767), (10, 1825)]
+  without_margin = plan_for(Attendant { ..walker, margin_ms: 0 }, bobbins, free_at: 4)
+  expect plan_for(walker, bobbins, free_at: 4).flagged.all(due => without_margin.flagged.has(due))
+}

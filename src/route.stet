@@ -105,6 +105,48 @@ pub fn Route.squeeze_in(edit self, due: Due) -> Bool {
   true
 }
 
+// A search with a wide window fills a round with whatever fits. This takes out of the first round
+// each bobbin that's due too long after its most urgent, unless that would leave less of `margin`.
+pub fn Route.put_off_what_can_wait(edit self, margin: Int) {
+  // Putting one off may leave time to put off another.
+  while @tours.first() is some(first) {
+    dues = first.dues.sorted_by(due => due.deadline)
+    for _, due in reverse dues {
+      if due.deadline - dues[0].deadline > @attendant.gather_ms {
+        @put_off(due, min(margin, @margin_kept()))
+      }
+    }
+
+    if @tours[0].dues.size == dues.size { break }
+  }
+}
+
+// Moves a bobbin from the first round to a later trip of its own, if that leaves so much in hand.
+// Where there's a choice, the trip goes ahead of the rounds that are less urgent.
+fn Route.put_off(edit self, due: Due, in_hand: Int) {
+  rest = Tour.new(@attendant, @tours[0].dues.filter(other => other != due))
+  trip = Tour.new(@attendant, [due])
+  ends = @ends - @tours[0].duration + rest.duration
+
+  // This goes backward from the end, for as long as the rounds that it passes can wait for the
+  // trip.
+  var best: Size? = none, leaves = ends
+  for at in reverse 1..=@tours.size {
+    if @tours.get(at) is some(next) {
+      leaves -= next.duration
+      if leaves + trip.duration + in_hand > next.latest { break }
+    }
+
+    is_in_time = leaves + in_hand <= trip.latest
+    if is_in_time and (best is none or trip.latest < @tours[at].latest) { best = at }
+  }
+
+  position = best else return
+  @ends = ends + trip.duration
+  @tours[0] = rest
+  @tours.insert(position, trip)
+}
+
 pub fn Route.bobbin_count(self) -> Int { @tours.sum(tour => tour.dues.size) }
 
 pub fn Route.dues(self) -> List<Due> { @tours.flat_map(tour => copy tour.dues) }
