@@ -3,7 +3,8 @@
 
 It's tried with an attendant who keeps up and with one who can't, since the search for rounds works
 hardest then. The leftover that it records is compared with a plain sum. Then it's tried with a queue
-of 50 carpets, on the demo's size of rack and on the large one.
+of 50 carpets, on the demo's size of rack and on the large one, which a restart won't take
+in another order.
 """
 import contextlib
 import fcntl
@@ -167,6 +168,11 @@ def run_queue(folder, letters, columns, height, size):
         os.write(keyboard, b"r")
         wait_for(keyboard, "(1 of 48)", "reading it during a walk")
         wait_for(keyboard, "Under way", "the walk")
+
+    carpets.reverse()
+    write_job()
+    restart = subprocess.run([os.environ["PROGRAM"], folder], capture_output=True, text=True)
+    assert restart.returncode == 1 and "carpet 1 has woven rows" in restart.stderr
 
 
 run("keeping-up", most_left=2_000_000)
