@@ -18,6 +18,11 @@ pub type RecordFile {
 fn record_path(folder: Path) -> Path { "{folder}/changes.csv" }
 
 pub fn RecordFile.open(take folder: Path) -> RecordFile {
+  claim if succeeds {
+    result.doubtful.is_empty()
+      and if result.text is some(text) { last io.read_text(_, _) returned found and found == text }
+  }
+
   text = io.read_text(record_path(folder)) catch io.Error { reason: :missing, .. } {
     return RecordFile { folder, text: none }
   }
@@ -39,6 +44,8 @@ pub fn RecordFile.save(edit self, job: Job, changes: [Change]) {
   claim never uses files except [files.read, RecordFile.write]
   claim if succeeds {
     last RecordFile.write(_, saved) returned _ and saved == changes_file.format(job, changes)
+  } else {
+    @text == old @text or (old @text is none and @text == changes_file.format(job, []))
   }
 
   was_sure = @doubtful.is_empty()

@@ -128,8 +128,7 @@ fn Route.put_off(edit self, due: Due, in_hand: Int) {
   trip = Tour.new(@attendant, [due])
   ends = @ends - @tours[0].duration + rest.duration
 
-  // This goes backward from the end, for as long as the rounds that it passes can wait for the
-  // trip.
+  // This goes backward from the end, until it meets a round that can't wait for the trip.
   var best: Size? = none, leaves = ends
   for at in reverse 1..=@tours.size {
     if @tours.get(at) is some(next) {
