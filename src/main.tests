@@ -7,6 +7,7 @@ import server/scenarios {
   CommandResult, HostProcess, becomes_true, read_file, remove_file, run_command, start_command,
   wait, write_file,
 }
+import ./keyboard { ctrl_c, down, end, enter, escape, home, left, page_down, right, up }
 import ./queue { Carpet }
 import ./samples { plain_json, plain_row, porch, queue_json, random_carpets, sample_json, stair }
 
@@ -71,7 +72,7 @@ test "a disk that hangs is warned of, and doesn't freeze the screen" with scenar
     scenarios.set_disk_fault(:stalled("loom"))
     wait(3s)
     expect shows(display, "Can't read the log")
-    display.type_text("\x1b[F")
+    display.type_text(end)
     expect shows(display, "◆ R3")
 
     if recovers {
@@ -88,7 +89,7 @@ test "a disk that hangs is warned of, and doesn't freeze the screen" with scenar
 test "the log is still followed while a question is open" with scenarios {
   with_loom(() => {
     display = start_display()
-    display.type_text("\r")
+    display.type_text(enter)
     expect shows(display, "Replaced with a full bobbin?")
     loom_writes("row 29\n")
     expect shows(display, "1 can't be reached in time  R1")
@@ -100,7 +101,7 @@ test "the log is still followed while a question is open" with scenarios {
 test "Ctrl-C isn't a success" with scenarios {
   with_loom(() => {
     display = start_display()
-    display.type_text("\x03")
+    display.type_text(ctrl_c)
     expect display.wait_for_exit(1s) == 130
   })
 }
@@ -124,14 +125,14 @@ const one_change = "row,bobbin,leftover\n3,R1,189\n"
 test "an acknowledged change survives a power cut" with scenarios {
   with_loom(() => {
     display = start_display()
-    display.type_text("\ry")
+    display.type_text("{enter}y")
     expect shows(display, "1 changed")
     scenarios.power_loss()
     expect read_file("loom/changes.csv") == one_change
 
     loom_writes("row 4\n")
     again = start_display()
-    again.type_text("\x1b[H")
+    again.type_text(home)
     expect shows(again, "1 changed, with 189 left over") and shows(again, "R1 red · 8,990 left")
   })
 }
@@ -140,13 +141,13 @@ test "a change that can't be saved isn't counted, and can be tried again" with s
   with_loom(() => {
     display = start_display()
     scenarios.set_disk_fault(:full)
-    display.type_text("\ry")
+    display.type_text("{enter}y")
     expect shows(display, "Not saved")
     display.type_text("n")
     expect shows(display, "R1 red · 189 left ·") and read_file("loom/changes.csv") is none
 
     scenarios.set_disk_fault(:ok)
-    display.type_text("\ry")
+    display.type_text("{enter}y")
     expect shows(display, "1 changed") and read_file("loom/changes.csv") == one_change
   })
 }
@@ -184,7 +185,7 @@ test "a long record is kept whole and in order, through a change, a restart and 
   with_loom(() => {
     write_file("loom/changes.csv", earlier)
     display = start_display()
-    display.type_text("\ry")
+    display.type_text("{enter}y")
     expect shows(display, "1,202 changed, with 7,486 left over")
     scenarios.power_loss()
     expect read_file("loom/changes.csv") == "{earlier}3,R2,97\n"
@@ -211,7 +212,7 @@ test "wherever a save fails, the record is whole and has all that the screen cou
     write_file("loom/changes.csv", one_change)
     display = start_display()
     scenarios.set_disk_fault(:error_after(operations), optional: true)
-    display.type_text("\ry")
+    display.type_text("{enter}y")
     is_counted = shows(display, "2 changed")
     expect is_counted or shows(display, "Not saved")
     is_warned = screen(display).contains(may_count)
@@ -255,15 +256,15 @@ test "one bobbin's change is taken back, and a later one keeps its row" with sce
     weave_to(display, 85)
     press(display, "ay", "2 changed")
     weave_to(display, 95)
-    press(display, "\x1b[Fx", "◆ R3")
+    press(display, "{end}x", "◆ R3")
     expect not screen(display).contains("Take back")
-    press(display, "\x1b[Hx", "R1 red · 400 left over at row 60")
+    press(display, "{home}x", "R1 red · 400 left over at row 60")
     press(display, "y", "1 changed")
     for _ in 0..2 {
       expect read_file("loom/changes.csv") == "{header}60,R2,600\n"
       expect shows(display, "◆ R1 red · 50 left")
       expect shows(display, "1 can't be reached in time  R1")
-      press(display, "\x1b[C", "◆ R2 red · 8,650 left")
+      press(display, right, "◆ R2 red · 8,650 left")
       display = restart()
     }
   })
@@ -275,12 +276,12 @@ test "a walk goes on through restarts, until it's called off" with scenarios {
     loom_writes("row 70\n")
     var display = restart()
     expect shows(display, "Under way, back in 14s  R1 R2")
-    press(display, "\ry", "1 changed")
+    press(display, "{enter}y", "1 changed")
     expect read_file("loom/changes.csv") == "{header}60,R1,400\n"
 
     display = restart()
     expect look_at(display).walk == "Under way, back in 14s  R2"
-    press(display, "\x1b", "set off")
+    press(display, escape, "set off")
 
     display = restart()
     expect shows(display, "1       17s     14s  R2") and not screen(display).contains("Under way")
@@ -323,11 +324,11 @@ test "a walk starts and is called off on a full disk, and the screen says that i
     expect shows(display, "wasn't saved")
 
     scenarios.set_disk_fault(:ok)
-    press(display, "\ry", "1 changed")
+    press(display, "{enter}y", "1 changed")
     expect not screen(display).contains("wasn't saved")
 
     scenarios.set_disk_fault(:error)
-    press(display, "\x1b", "The end of the walk wasn't saved")
+    press(display, escape, "The end of the walk wasn't saved")
     expect not screen(display).contains("Under way")
   })
 }
@@ -374,7 +375,7 @@ test "while the walk's file is stuck, changes are saved unless they'd bring the 
       expect look_at(display).walk.is_empty() and not screen(display).contains("dropped")
     } else {
       expect read_file("loom/walk.json") == saved_walk
-      press(display, "\x1b[F\ry", "3 changed")
+      press(display, "{end}{enter}y", "3 changed")
       press(display, "uy", "2 changed")
       press(display, "uy", "Not saved")
       expect saved_record() == "{header}60,R1,400\n60,R2,600\n"
@@ -408,7 +409,18 @@ fn without_changed(walks: [List<Text>], before: Str, after: Str) -> List<List<Te
 
 fn saved_record() -> Text { read_file("loom/changes.csv") else header }
 
-const errands: List<Text> = [" ", " ", "\x1b", "\ry", "\ry", "ay", "uy", "xy", "\x1b[Hxy", "\x1b[C"]
+const errands: List<Text> = [
+  " ",
+  " ",
+  escape,
+  "{enter}y",
+  "{enter}y",
+  "ay",
+  "uy",
+  "xy",
+  "{home}xy",
+  right,
+]
 
 // `walks` has each that a restart may find. There's only more than one if the screen has said that
 // a start or a calling off wasn't saved.
@@ -464,9 +476,9 @@ fn with_queue(job: Str, row: Int, scene: fn()) {
   scenarios.run(main, autostart: false, files: files, scene)
 }
 
-const select_r1 = "\x1b[A\x1b[H"
-const select_r2 = "\x1b[A\x1b[F"
-const select_n2 = "\x1b[B\x1b[F"
+const select_r1 = "{up}{home}"
+const select_r2 = "{up}{end}"
+const select_n2 = "{down}{end}"
 
 test "a walk spans a join, and its change is counted through the queue" with scenarios {
   with_queue(queue_json(), 90, () => {
@@ -475,7 +487,7 @@ test "a walk spans a join, and its change is counted through the queue" with sce
     expect look_at(display).bobbins.has("R1")
     loom_writes("row 106\n")
     expect shows(display, "106 of 400") and shows(display, "Under way")
-    press(display, "\r" + "\x1b[C".repeat(5) + "y", "1 changed")
+    press(display, enter + right.repeat(5) + "y", "1 changed")
     for _ in 0..2 {
       expect saved_record() == "{header}95,R1,100\n"
       press(display, select_r1, "R1 red · 922 left · 269 rows · due in 4m28s, in Porch")
@@ -510,7 +522,7 @@ test "carpets with no row woven can be swapped, which takes effect at r" with sc
     expect screen(display) == before
 
     // Nor does r do anything during a question.
-    press(display, "\rr", "Replaced with a full bobbin?")
+    press(display, "{enter}r", "Replaced with a full bobbin?")
     press(display, "n", "quit")
     expect screen(display) == before
 
@@ -544,12 +556,12 @@ test "a job that can't be taken is refused with its reason, until the next r" wi
     if text.is_empty() { remove_file("loom/job.json") } else { write_file("loom/job.json", text) }
     press(display, "r", "The job was refused: {reason}")
     write_file("loom/job.json", good.replace(`"repeats": 50`, `"repeats": 2`))
-    display.type_text("c \x1b[C{select_r1}")
+    display.type_text("c {right}{select_r1}")
     wait(1m)
     expect shows(display, reason) and shows(display, "106 of 400 rows woven · Stair (2 of 3)")
     expect shows(display, "R1 red · 22 left · 5 rows")
 
-    press(display, "\x1b", "set off")
+    press(display, escape, "set off")
     press(display, "r", "106 of 256 rows woven · Porch (3 of 3)")
     expect shows(display, "R1 red · 22 left · 11 rows") and not screen(display).contains("refused")
   })
@@ -563,7 +575,7 @@ test "a queue can be put in after the loom has woven past the end" with scenario
     loom_writes("row 106\n")
     expect shows(display, "past the end")
     press(display, select_n2, "N2 navy · 240 left")
-    press(display, "{select_r1}\ry", "1 changed")
+    press(display, "{select_r1}{enter}y", "1 changed")
 
     write_file("loom/job.json", queue_json())
     press(display, "r", "Stair (2 of 3) · repeat 3")
@@ -646,7 +658,7 @@ test "a carpet that's added during a walk is planned for at once, and the walk g
       expect look_at(display).walk == whole_walk
       expect shows(display, "Rounds (1)") and shows(display, "14s  R2")
       press(display, select_r2, "R2 red · 1,870 left · 335 rows · due in 5m34s, in Landing")
-      press(display, "c\x1b[6~", "7m15s  Landing · 3 red, 4 navy")
+      press(display, "c{page_down}", "7m15s  Landing · 3 red, 4 navy")
       display = restart()
       expect not screen(display).contains("The job was")
     }
@@ -672,7 +684,7 @@ test "a walk's changes are counted through the queue that was taken during it" w
 
 test "what's left of a walk goes on with another queue, and the record stays" with scenarios {
   with_walk(72, display => {
-    press(display, "{select_r1}\r\x1b[A\x1b[Cy", "1 changed")
+    press(display, "{select_r1}{enter}{up}{right}y", "1 changed")
     expect saved_record() == "{header}71,R1,340\n"
     write_file("loom/job.json", queue_json([porch, stair]))
     press(display, "r", "The job was taken at row 72.")
@@ -688,13 +700,13 @@ test "bobbins that now last stay on the walk, until it's called off" with scenar
     write_file("loom/job.json", queue_json([]))
     press(first, "r", "The job was taken at row 65.")
     display = if has_restarted { restart() } else { first }
-    for (keys, name) in [(select_r1, "R1"), ("\x1b[C", "R2"), ("\x1b[B", "N2"), ("\x1b[D", "N1")] {
+    for (keys, name) in [(select_r1, "R1"), (right, "R2"), (down, "N2"), (left, "N1")] {
       press(display, keys, "◆ {name}")
       expect screen(display).contains("lasts to the end")
     }
 
     expect look_at(display).walk == whole_walk
-    press(display, "\x1b", "set off")
+    press(display, escape, "set off")
     expect look_at(display).walk.is_empty() and shows(display, "There's no round to walk.")
   })
 }
@@ -738,7 +750,7 @@ test "a bobbin is flagged just if a new queue uses it up before its own time on 
     with scenarios {
   // N1's time is 21 seconds. With Porch from row 62, it's due 20 or 21 seconds after setting off.
   (length, is_late) = each(("320", true), ("330", false))
-  keys_to_acknowledge = each("", "{select_r1}\ry", "{select_n2}\ry")
+  keys_to_acknowledge = each("", "{select_r1}{enter}y", "{select_n2}{enter}y")
   job = queue_json([stair, porch]).replace("1500", length)
   rush =
     queue_json([porch, stair]).replace("1500", length).replace(`"repeats": 100`, `"repeats": 62`)
@@ -890,7 +902,7 @@ test "however a job is offered, it's taken just if the woven rows are as they we
         expect shows(display, if is_right { "was taken at row {woven}." } else { "was refused" })
       }
 
-      press(display, "\x1b[A\x1b[F", "◆ R3 red · {real_left.with_commas()} left")
+      press(display, "{up}{end}", "◆ R3 red · {real_left.with_commas()} left")
     }
   })
 }
@@ -929,7 +941,7 @@ test "with no log, the rows woven at the start are those of the changes" with sc
   has_change = each(false, true)
   with_queue(queue_json(), 106, () => {
     display = start_display()
-    if has_change { press(display, "\ry", "1 changed") }
+    if has_change { press(display, "{enter}y", "1 changed") }
     quit(display)
     remove_file("loom/woven.log")
     write_file("loom/job.json", queue_json([porch, stair]))
@@ -995,8 +1007,8 @@ test "a display doesn't save over another's change in a copy of its folder" with
   with_queue(queue_json(), 60, () => {
     first = start_display()
     put_back_a_copy()
-    press(start_display(), "\x1b[C\ry", "1 changed")
-    press(first, "{select_r1}\ry", "Not saved")
+    press(start_display(), "{right}{enter}y", "1 changed")
+    press(first, "{select_r1}{enter}y", "Not saved")
     expect saved_record() == "{header}60,R2,1880\n"
     expect shows(first, changed_elsewhere) and shows(first, "A restart will read it.")
     press(first, "n", "◆ R1 red · 450 left")
@@ -1006,17 +1018,17 @@ test "a display doesn't save over another's change in a copy of its folder" with
 test "a line that's added to the record by hand is kept, and a restart reads it" with scenarios {
   with_queue(queue_json(), 60, () => {
     var display = start_display()
-    press(display, "{select_r1}\ry", "1 changed")
+    press(display, "{select_r1}{enter}y", "1 changed")
     edited = "{saved_record()}55,N2,750\n"
     write_file("loom/changes.csv", edited)
-    press(display, "{select_r2}\ry", "Not saved")
+    press(display, "{select_r2}{enter}y", "Not saved")
     expect saved_record() == edited and edited == "{header}60,R1,450\n55,N2,750\n"
     press(display, "n", "◆ R2 red · 1,880 left")
     quit(display)
 
     display = start_display()
     press(display, select_n2, "N2 navy · 950 left")
-    press(display, "{select_r2}\ry", "3 changed")
+    press(display, "{select_r2}{enter}y", "3 changed")
     expect saved_record() == "{edited}60,R2,1880\n"
   })
 }
@@ -1024,9 +1036,9 @@ test "a line that's added to the record by hand is kept, and a restart reads it"
 test "a record that's removed is written afresh" with scenarios {
   with_queue(queue_json(), 60, () => {
     display = start_display()
-    press(display, "{select_r1}\ry", "1 changed")
+    press(display, "{select_r1}{enter}y", "1 changed")
     remove_file("loom/changes.csv")
-    press(display, "{select_r2}\ry", "2 changed")
+    press(display, "{select_r2}{enter}y", "2 changed")
     expect saved_record() == "{header}60,R1,450\n60,R2,1880\n"
   })
 }
@@ -1066,7 +1078,7 @@ test "whoever else writes the record, a display only saves over what it knows" (
 
       before = read_file("loom/changes.csv")
       is_undo = look_at(displays[who]).change_count > 0 and rng.below(3) == 0
-      is_counted = answers(displays[who], if is_undo { "uy" } else { "\ry" })
+      is_counted = answers(displays[who], if is_undo { "uy" } else { "{enter}y" })
       expect is_counted == (before is none or before == known[who])
       if is_counted {
         known[who] = saved_record()
@@ -1087,8 +1099,8 @@ test "of two displays that save at the same time, just one does, and its change 
     first = start_display()
     put_back_a_copy()
     second = start_display()
-    press(first, "{select_r1}\r", "Replaced with")
-    press(second, "{select_r2}\r", "Replaced with")
+    press(first, "{select_r1}{enter}", "Replaced with")
+    press(second, "{select_r2}{enter}", "Replaced with")
     (_, interruption) = sim.pause_at_file_operation(
       operation,
       100ms,
@@ -1123,7 +1135,7 @@ test "a change that fails once to be saved counts just if it's tried again" with
   with_queue(queue_json(), 60, () => {
     var display = start_display()
     fail_changes([step])
-    display.type_text("{select_r1}\ry")
+    display.type_text("{select_r1}{enter}y")
     wait(200ms)
     fail_changes([])
     if not screen(display).contains("Not saved") { return }
@@ -1144,12 +1156,12 @@ test "a record that can't be put back draws a warning, until a save works" with 
   is_undo = each(false, true)
   with_queue(queue_json(), 60, () => {
     display = start_display()
-    if is_undo { press(display, "{select_n2}\ry", "1 changed") }
+    if is_undo { press(display, "{select_n2}{enter}y", "1 changed") }
     record = saved_record()
 
     // The new file is synced and takes the record's name, and then every sync fails.
     scenarios.set_disk_fault(:error_after(1))
-    press(display, if is_undo { "uy" } else { "{select_r1}\ry" }, "Not saved")
+    press(display, if is_undo { "uy" } else { "{select_r1}{enter}y" }, "Not saved")
     expect shows(display, may_count)
     press(display, "n", "quit")
     weave_to(display, 105)
@@ -1157,7 +1169,7 @@ test "a record that can't be put back draws a warning, until a save works" with 
     expect shows(display, may_count)
 
     scenarios.set_disk_fault(:ok)
-    press(display, "{select_r2}\ry", if is_undo { "2 changed" } else { "1 changed" })
+    press(display, "{select_r2}{enter}y", if is_undo { "2 changed" } else { "1 changed" })
     expect not screen(display).contains(may_count)
     scenarios.power_loss()
     expect saved_record() == "{record}105,R2,1750\n"
@@ -1176,7 +1188,7 @@ test "whichever writes fail, a restart counts just what the screen did, unless i
       was_warned = screen(display).contains(may_count)
       gaps = List.filled_by(rng.below(5), at => rng.below(if at == 0 { 7 } else { 4 }))
       fail_changes(gaps)
-      keys = ["\ry", "\ry", "\ryy", " ay", "uy", "xy", "\x1b[Hxy"][rng.below(7)]
+      keys = ["{enter}y", "{enter}y", "{enter}yy", " ay", "uy", "xy", "{home}xy"][rng.below(7)]
       if answers(display, keys) {
         counted = saved_record()
         expect counted.lines().size == 1 + look_at(display).change_count
@@ -1202,7 +1214,7 @@ test "a record that can't be read isn't saved over, and draws no warning" with s
   with_queue(queue_json(), 60, () => {
     display = start_display()
     scenarios.main_host().run_function(() => io.make_folders("loom/changes.csv"))
-    press(display, "\ry", "Not saved: \"loom/changes.csv\"")
+    press(display, "{enter}y", "Not saved: \"loom/changes.csv\"")
     expect not screen(display).contains(may_count)
   })
 }

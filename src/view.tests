@@ -2,19 +2,12 @@
 import random
 import ./forecast
 import ./job { Attendant, Color, Job }
+import ./keyboard { down, end, enter, escape, left, page_down, page_up, right, up }
 import ./queue { Carpet, Queue }
 import ./rack { Rack }
 import ./samples { one_carpet, plain_job, queue_job, queue_json, sample_job, stair }
 
 const demo_json: [u8] = embed "../demo/job.json"
-
-const up = "\x1b[A"
-const down = "\x1b[B"
-const right = "\x1b[C"
-const left = "\x1b[D"
-const page_up = "\x1b[5~"
-const page_down = "\x1b[6~"
-const end = "\x1b[F"
 
 data Display { state: App, session: ui.Session, saved: List<Change> = [] }
 
@@ -64,7 +57,7 @@ test "each worry about the log is put on the screen" {
   )
 
   var display = Display.new(sample_job(repeats: 2), log)
-  expect display.press().contains(warning) and display.press("\r").contains(warning)
+  expect display.press().contains(warning) and display.press(enter).contains(warning)
 }
 
 test "the map marks each bobbin by the time that it has left" {
@@ -298,23 +291,23 @@ test "Page Down scrolls a long list of rounds, and the arrows stay on the map" {
 
 test "a change is recorded with its leftover, and the forecast moves on" {
   var display = Display.new(sample_job(), "row 27\n")
-  expect display.press("\r").contains("R1 red · 21 left over at row 27")
+  expect display.press(enter).contains("R1 red · 21 left over at row 27")
     and display.saved.is_empty()
   screen = display.press("y")
   expect display.saved == [Change { row: 27, bobbin: 0, leftover: 21 }]
   expect screen.contains("1 changed, with 21 left over") and screen.contains("◆ R2")
-  expect display.press("\x1b[D").contains("R1 red · 9,000 left")
+  expect display.press(left).contains("R1 red · 9,000 left")
 }
 
 test "nothing is recorded without a yes" {
   var display = Display.new(sample_job())
-  _ = display.press(each("\r\r\r", "\rny", "y", "\r\x1b"))
+  _ = display.press(each("{enter}{enter}{enter}", "{enter}ny", "y", "{enter}{escape}"))
   expect display.saved.is_empty() and display.state.rack.changes.is_empty()
 }
 
 test "rows woven while the question is open come off the new bobbin" {
   var display = Display.new(sample_job(), "row 27\n")
-  _ = display.press("\r")
+  _ = display.press(enter)
   display.hear("row 28\n")
   _ = display.press("y")
   expect display.saved == [Change { row: 27, bobbin: 0, leftover: 21 }]
@@ -323,7 +316,7 @@ test "rows woven while the question is open come off the new bobbin" {
 
 test "a round that's under way stays put, and its changes date from setting off" {
   var display = Display.new(sample_job(), "row 27\n")
-  _ = display.press("\ry")
+  _ = display.press("{enter}y")
   expect display.press(" ").contains("Under way, back in 14s  R2 B1")
   display.hear("row 30\n")
   expect display.press(" ").contains("Under way, overdue by 16s  R2 B1")
@@ -336,14 +329,14 @@ test "a bobbin that isn't on the walk dates from the row at which it's acknowled
   var display = Display.new(sample_job(), "row 3\n")
   expect display.press(" ").contains("Under way, back in 7s  R1")
   display.hear("row 6\n")
-  _ = display.press(right + "\ry")
+  _ = display.press(right + "{enter}y")
   expect display.saved == [Change { row: 6, bobbin: 1, leftover: 94 }]
   expect display.state.walk?.bobbins() == [0]
 }
 
 test "a change that's entered late can be dated back, as far as the one before it" {
   var display = Display.new(plain_job(), "row 95\n")
-  expect display.press("\r").contains("R1 red · 50 left over at row 95")
+  expect display.press(enter).contains("R1 red · 50 left over at row 95")
   expect display.press(right).contains("R1 red · 50 left over at row 95")
   question = display.press(down.repeat(2) + left.repeat(5))
   expect question.contains("R1 red · 300 left over at row 70") and question.contains("25s ago")
@@ -351,7 +344,7 @@ test "a change that's entered late can be dated back, as far as the one before i
   expect display.saved == [Change { row: 70, bobbin: 0, leftover: 300 }]
   expect display.press(left).contains("◆ R1 red · 8,750 left")
 
-  expect display.press("\r" + page_down).contains("R1 red · 9,000 left over at row 70")
+  expect display.press(enter + page_down).contains("R1 red · 9,000 left over at row 70")
   _ = display.press("n")
   expect display.saved == [Change { row: 70, bobbin: 0, leftover: 300 }]
 }
@@ -360,7 +353,7 @@ test "a change on a forgotten walk can be dated forward, as far as when the ques
   var display = Display.new(plain_job(), "row 60\n")
   expect display.press(" ").contains("Under way, back in 24s  R1 R2")
   display.hear("row 100\n")
-  expect display.press("\r").contains("R1 red · 400 left over at row 60")
+  expect display.press(enter).contains("R1 red · 400 left over at row 60")
   display.hear("row 105\n")
   question = display.press(page_up)
   expect question.contains("R1 red · 0 left over at row 100") and question.contains(" 5s ago")
@@ -448,7 +441,7 @@ test "however late a change is entered, the record and the rack can be made the 
     walk: List<Bobbin> = display.state.walk?.bobbins() else []
     is_whole_walk = not walk.is_empty() and rng.below(2) == 0
     bobbins: List<Bobbin> = if is_whole_walk { walk } else { [display.state.selected] }
-    _ = display.press(if is_whole_walk { "a" } else { "\r" })
+    _ = display.press(if is_whole_walk { "a" } else { enter })
     first = changed.filter(((bobbin, _)) => bobbins.has(bobbin)).map(((_, at)) => at).max() else 0
     last = woven
     var row = if walk.has(bobbins[0]) { set_off_at } else { woven }
@@ -480,16 +473,16 @@ test "however late a change is entered, the record and the rack can be made the 
 
 test "what's left of a round that's called off goes back in the plan" {
   var display = Display.new(sample_job(repeats: 100))
-  expect display.press("\ry \ry").contains("Under way, back in 14s  B1")
+  expect display.press("{enter}y {enter}y").contains("Under way, back in 14s  B1")
   expect display.press().contains("There's no round to walk.")
-  screen = display.press("\x1b")
+  screen = display.press(escape)
   expect not screen.contains("Under way") and screen.contains("7s  B1")
 }
 
 test "a change that was acknowledged by mistake can be taken back" {
   var display = Display.new(sample_job(), "row 27\n")
   expect not display.press("u").contains("Take back")
-  _ = display.press("\ry")
+  _ = display.press("{enter}y")
   display.hear("row 28\n")
   expect display.press("u").contains("Take back this change?")
   expect display.press("y").contains("◆ R1 red · 11 left") and display.saved.is_empty()
@@ -507,7 +500,7 @@ test "taking back any bobbin's change leaves all else as if it had never been en
     _ = display.press(up + left.repeat(2) + down.repeat(bobbin / 3) + right.repeat(bobbin % 3))
     match [Correction.enter, :enter, :take_back, :undo][rng.below(4)] {
       :enter => {
-        _ = display.press("\ry")
+        _ = display.press("{enter}y")
         record.push(Change { row, bobbin, leftover: real_yarn(job, changed, bobbin, row) })
       }
       :take_back => {
