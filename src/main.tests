@@ -2,7 +2,6 @@
 import json
 import random
 import sim
-import extra/tui
 import server/scenarios {
   CommandResult, HostProcess, becomes_true, read_file, remove_file, run_command, start_command,
   wait, write_file,
@@ -10,48 +9,28 @@ import server/scenarios {
 import ./keyboard { ctrl_c, down, end, enter, escape, home, left, page_down, right, up }
 import ./queue { Carpet }
 import ./samples { plain_json, plain_row, porch, queue_json, random_carpets, sample_json, stair }
-
-fn with_loom(scene: fn()) {
-  files = [("loom/job.json", sample_json.bytes), ("loom/woven.log", "row 1\nrow 2\nrow 3\n".bytes)]
-  scenarios.run(main, autostart: false, files: files, scene)
+import ./scenes/display {
+  Seen, answers, look_at, press, quit, refused_start, restart, screen, select_n2, select_r1,
+  select_r2, shows, start_display, weave_to, with_walk,
 }
-
-fn screen(display: HostProcess) -> Text {
-  var pane = tui.Pane.new(80, 24, 0)
-  _ = pane.push(display.terminal_output().bytes)
-  pane.frame(0).text()
-}
-
-fn shows(display: HostProcess, text: Str) -> Bool {
-  becomes_true(2s, () => screen(display).contains(text))
-}
-
-fn start_display() -> HostProcess {
-  display = start_command("loom", has_terminal: true)
-  expect shows(display, "rows woven")
-  display
-}
-
-fn loom_writes(text: Str) {
-  scenarios.main_host()
-    .edit_disk(disk => disk.files.get_or_insert("loom/woven.log", []).extend(text))
+import ./scenes/folder {
+  deny, fail_changes, folder_contents, header, loom_writes, saved_record, three_rows, with_loom,
 }
 
 test "the screen follows the log as it grows" with scenarios {
-  with_loom(() => {
+  with_loom(sample_json, three_rows, () => {
     display = start_display()
     expect shows(display, "WEAVING  3 rows woven")
     loom_writes("row 4\nrow 1")
     expect shows(display, " 4 rows woven")
     loom_writes("2\nstop\n")
     expect shows(display, "STOPPED  12 rows woven")
-    display.type_text("q")
-    expect display.wait_for_exit(1s) == 0
+    quit(display)
   })
 }
 
 test "a log that's removed, replaced or silent is noticed" with scenarios {
-  with_loom(() => {
+  with_loom(sample_json, three_rows, () => {
     display = start_display()
     remove_file("loom/woven.log")
     expect shows(display, "Can't read the log")
@@ -66,7 +45,7 @@ test "a log that's removed, replaced or silent is noticed" with scenarios {
 
 test "a disk that hangs is warned of, and doesn't freeze the screen" with scenarios {
   (last_line, recovers) = each(("", true), ("stop\n", true), ("", false))
-  with_loom(() => {
+  with_loom(sample_json, three_rows, () => {
     loom_writes(last_line)
     display = start_display()
     scenarios.set_disk_fault(:stalled("loom"))
@@ -81,13 +60,12 @@ test "a disk that hangs is warned of, and doesn't freeze the screen" with scenar
       expect shows(display, " 9 rows woven") and not screen(display).contains("The forecast may")
     }
 
-    display.type_text("q")
-    expect display.wait_for_exit(1s) == 0
+    quit(display)
   })
 }
 
 test "the log is still followed while a question is open" with scenarios {
-  with_loom(() => {
+  with_loom(sample_json, three_rows, () => {
     display = start_display()
     display.type_text(enter)
     expect shows(display, "Replaced with a full bobbin?")
@@ -99,7 +77,7 @@ test "the log is still followed while a question is open" with scenarios {
 }
 
 test "Ctrl-C isn't a success" with scenarios {
-  with_loom(() => {
+  with_loom(sample_json, three_rows, () => {
     display = start_display()
     display.type_text(ctrl_c)
     expect display.wait_for_exit(1s) == 130
@@ -107,7 +85,7 @@ test "Ctrl-C isn't a success" with scenarios {
 }
 
 test "it says why it can't start" with scenarios {
-  with_loom(() => {
+  with_loom(sample_json, three_rows, () => {
     no_terminal = run_command("loom")
     expect no_terminal.exit_code == 1 and no_terminal.stderr.contains("can't use the terminal")
     expect run_command("").exit_code == 2
@@ -120,10 +98,10 @@ test "it says why it can't start" with scenarios {
   })
 }
 
-const one_change = "row,bobbin,leftover\n3,R1,189\n"
+const one_change = "{header}3,R1,189\n"
 
 test "an acknowledged change survives a power cut" with scenarios {
-  with_loom(() => {
+  with_loom(sample_json, three_rows, () => {
     display = start_display()
     display.type_text("{enter}y")
     expect shows(display, "1 changed")
@@ -138,7 +116,7 @@ test "an acknowledged change survives a power cut" with scenarios {
 }
 
 test "a change that can't be saved isn't counted, and can be tried again" with scenarios {
-  with_loom(() => {
+  with_loom(sample_json, three_rows, () => {
     display = start_display()
     scenarios.set_disk_fault(:full)
     display.type_text("{enter}y")
@@ -153,7 +131,7 @@ test "a change that can't be saved isn't counted, and can be tried again" with s
 }
 
 test "a second display is kept out of the folder" with scenarios {
-  with_loom(() => {
+  with_loom(sample_json, three_rows, () => {
     _ = start_display()
     second = start_command("loom", has_terminal: true)
     expect second.wait_for_exit(1s) == 1
@@ -162,7 +140,7 @@ test "a second display is kept out of the folder" with scenarios {
 }
 
 test "a damaged record of changes is left alone" with scenarios {
-  with_loom(() => {
+  with_loom(sample_json, three_rows, () => {
     write_file("loom/changes.csv", "{one_change}4,Z9,0\n")
     stderr = "bobbins: changes.csv: line 3 isn't valid for this job\n"
     expect run_command("loom") == CommandResult { exit_code: 1, stderr }
@@ -171,7 +149,7 @@ test "a damaged record of changes is left alone" with scenarios {
 }
 
 test "a record that can't be read isn't taken for an empty one" with scenarios {
-  with_loom(() => {
+  with_loom(sample_json, three_rows, () => {
     write_file("loom/changes.csv", concat([one_change, [0xff]]))
     result = run_command("loom")
     expect result.exit_code == 1 and result.stderr.contains("changes.csv")
@@ -182,7 +160,7 @@ test "a long record is kept whole and in order, through a change, a restart and 
     with scenarios {
   // A change on a walk is dated back, so the rows needn't rise.
   earlier = one_change + "2,B2,5\n1,B3,7\n".repeat(600)
-  with_loom(() => {
+  with_loom(sample_json, three_rows, () => {
     write_file("loom/changes.csv", earlier)
     display = start_display()
     display.type_text("{enter}y")
@@ -199,8 +177,8 @@ test "a long record is kept whole and in order, through a change, a restart and 
 }
 
 test "changes from a longer log than this one draw a warning" with scenarios {
-  with_loom(() => {
-    write_file("loom/changes.csv", "row,bobbin,leftover\n500,R1,0\n")
+  with_loom(sample_json, three_rows, () => {
+    write_file("loom/changes.csv", "{header}500,R1,0\n")
     expect shows(start_display(), "gone back to row 3")
   })
 }
@@ -208,7 +186,7 @@ test "changes from a longer log than this one draw a warning" with scenarios {
 test "wherever a save fails, the record is whole and has all that the screen counted"
     with scenarios {
   operations = each(0..12)
-  with_loom(() => {
+  with_loom(sample_json, three_rows, () => {
     write_file("loom/changes.csv", one_change)
     display = start_display()
     scenarios.set_disk_fault(:error_after(operations), optional: true)
@@ -227,30 +205,8 @@ test "wherever a save fails, the record is whole and has all that the screen cou
   })
 }
 
-const header = "row,bobbin,leftover\n"
-
-fn with_plain_loom(log: Str, scene: fn()) {
-  files = [("loom/job.json", plain_json.bytes), ("loom/woven.log", log.bytes)]
-  scenarios.run(main, autostart: false, files: files, scene)
-}
-
-fn press(display: HostProcess, keys: Str, expected: Str) {
-  display.type_text(keys)
-  expect shows(display, expected)
-}
-
-fn weave_to(display: HostProcess, row: Int) {
-  loom_writes("row {row}\n")
-  expect becomes_true(2s, () => screen(display).words().get(1) == "{row}")
-}
-
-fn restart() -> HostProcess {
-  scenarios.power_loss()
-  start_display()
-}
-
 test "one bobbin's change is taken back, and a later one keeps its row" with scenarios {
-  with_plain_loom("row 60\n", () => {
+  with_loom(plain_json, "row 60\n", () => {
     var display = start_display()
     press(display, " ", "Under way")
     weave_to(display, 85)
@@ -271,7 +227,7 @@ test "one bobbin's change is taken back, and a later one keeps its row" with sce
 }
 
 test "a walk goes on through restarts, until it's called off" with scenarios {
-  with_plain_loom("row 60\n", () => {
+  with_loom(plain_json, "row 60\n", () => {
     press(start_display(), " ", "Under way")
     loom_writes("row 70\n")
     var display = restart()
@@ -290,7 +246,7 @@ test "a walk goes on through restarts, until it's called off" with scenarios {
 
 test "a walk that an older version saved goes on" with scenarios {
   bobbins = `[{"name":"R1","changes":0},{"name":"R2","changes":0}]`
-  with_plain_loom("row 70\n", () => {
+  with_loom(plain_json, "row 70\n", () => {
     write_file("loom/walk.json", `{"row":60,"duration_ms":24000,"bobbins":` + bobbins + "}")
     expect look_at(start_display()).walk == "Under way, back in 14s  R1 R2"
     expect look_at(restart()).walk == "Under way, back in 14s  R1 R2"
@@ -298,11 +254,10 @@ test "a walk that an older version saved goes on" with scenarios {
 }
 
 test "a walk that began after the rows woven is dropped for good" with scenarios {
-  with_plain_loom("row 60\n", () => {
+  with_loom(plain_json, "row 60\n", () => {
     var display = start_display()
     press(display, " ", "Under way")
-    display.type_text("q")
-    expect display.wait_for_exit(1s) == 0
+    quit(display)
 
     write_file("loom/woven.log", "row 5\n")
     display = start_display()
@@ -317,7 +272,7 @@ test "a walk that began after the rows woven is dropped for good" with scenarios
 
 test "a walk starts and is called off on a full disk, and the screen says that it wasn't saved"
     with scenarios {
-  with_plain_loom("row 60\n", () => {
+  with_loom(plain_json, "row 60\n", () => {
     display = start_display()
     scenarios.set_disk_fault(:full)
     press(display, " ", "Under way")
@@ -342,7 +297,7 @@ test "a saved walk that's damaged or doesn't fit is dropped, with a notice until
     (`{"row":60,"duration_ms":24000,"bobbins":[{"name":"R4","changes":0}]}`, "doesn't fit"),
   )
 
-  with_plain_loom("row 70\n", () => {
+  with_loom(plain_json, "row 70\n", () => {
     write_file("loom/walk.json", text)
 
     // A run that can't show the notice leaves the file.
@@ -356,14 +311,10 @@ test "a saved walk that's damaged or doesn't fit is dropped, with a notice until
   })
 }
 
-fn deny(paths: [Text]) {
-  scenarios.main_host().edit_disk(disk => disk.denied = copy paths)
-}
-
 test "while the walk's file is stuck, changes are saved unless they'd bring the walk back"
     with scenarios {
   has_restarted = each(false, true)
-  with_plain_loom("row 60\n", () => {
+  with_loom(plain_json, "row 60\n", () => {
     var display = start_display()
     press(display, " ", "Under way")
     saved_walk = read_file("loom/walk.json") else panic("the walk is saved")
@@ -388,26 +339,10 @@ test "while the walk's file is stuck, changes are saved unless they'd bring the 
   })
 }
 
-// What the screen says of the walk, and of the record.
-data Seen { walk: Text, bobbins: List<Text>, change_count: Int }
-
-fn look_at(display: HostProcess) -> Seen {
-  text = screen(display)
-  walk = text.lines().first_where(line => line.contains("Under way")) else ""
-  count = text.cut_text("Rack · ").1?.cut(' ').0 else "0"
-  Seen {
-    walk: walk.trim(),
-    bobbins: walk.words().filter(word => word.starts_with("R")).map(word => copy word),
-    change_count: count.to_int() else panic("the title begins with a count"),
-  }
-}
-
 // Takes each bobbin whose changes differ between the two records off each walk.
 fn without_changed(walks: [List<Text>], before: Str, after: Str) -> List<List<Text>> {
   walks.map(walk => walk.filter(name => before.count(name) == after.count(name)))
 }
-
-fn saved_record() -> Text { read_file("loom/changes.csv") else header }
 
 const errands: List<Text> = [
   " ",
@@ -428,7 +363,7 @@ test "wherever the power is cut or a write fails, a restart finds the walk and t
   seed: u64,
 ) with scenarios {
   var rng = random.new(seed)
-  with_plain_loom("row 60\n", () => {
+  with_loom(plain_json, "row 60\n", () => {
     // A replacement is soon due, so that it goes on a walk too.
     write_file("loom/job.json", plain_json.replace("9000", "900"))
     var display = start_display(), walks: List<List<Text>> = [[]], record = copy header
@@ -443,11 +378,8 @@ test "wherever the power is cut or a write fails, a restart finds the walk and t
         else => {}
       })
 
-      display.type_text(keys)
-      wait(200ms)
-      if screen(display).contains("Not saved") { press(display, "n", "quit") }
+      is_counted = answers(display, keys)
       after = look_at(display)
-      is_counted = after.change_count != before.change_count
       if is_counted {
         walks = without_changed(walks, record, saved_record())
         record = saved_record()
@@ -456,7 +388,8 @@ test "wherever the power is cut or a write fails, a restart finds the walk and t
       is_sure = not screen(display).contains("wasn't saved")
       if is_sure { walks.clear() }
       if is_sure or (not is_counted and after.walk != before.walk) { walks.push(after.bobbins) }
-      scenarios.main_host().edit_disk(disk => (disk.failing_changes, disk.denied) = ([], []))
+      fail_changes([])
+      deny([])
       if fault != 0 and rng.below(3) > 0 { continue }
 
       // If the power went in the middle of a save, its change may be on the disk after all.
@@ -471,17 +404,8 @@ test "wherever the power is cut or a write fails, a restart finds the walk and t
   })
 }
 
-fn with_queue(job: Str, row: Int, scene: fn()) {
-  files = [("loom/job.json", job.bytes), ("loom/woven.log", "row {row}\n".bytes)]
-  scenarios.run(main, autostart: false, files: files, scene)
-}
-
-const select_r1 = "{up}{home}"
-const select_r2 = "{up}{end}"
-const select_n2 = "{down}{end}"
-
 test "a walk spans a join, and its change is counted through the queue" with scenarios {
-  with_queue(queue_json(), 90, () => {
+  with_loom(queue_json(), "row 90\n", () => {
     var display = start_display()
     press(display, " ", "Under way")
     expect look_at(display).bobbins.has("R1")
@@ -506,14 +430,14 @@ test "the display won't start with a bad carpet, and names it" with scenarios {
     stair.replace(`"RR"`, `"NX"`),
   )
 
-  with_queue(queue_json([bad_stair, `{"pattern": ["NN"]}`]), 0, () => {
+  with_loom(queue_json([bad_stair, `{"pattern": ["NN"]}`]), "row 0\n", () => {
     result = run_command("loom")
     expect result.exit_code == 1 and result.stderr.starts_with("bobbins: job.json: carpet 2: ")
   })
 }
 
 test "carpets with no row woven can be swapped, which takes effect at r" with scenarios {
-  with_queue(queue_json(), 100, () => {
+  with_loom(queue_json(), "row 100\n", () => {
     display = start_display()
     press(display, "{select_r1}c", "To fetch")
     before = screen(display)
@@ -551,7 +475,7 @@ test "a job that can't be taken is refused with its reason, until the next r" wi
     ("", "\"loom/job.json\": no such file"),
   )
 
-  with_queue(good, 106, () => {
+  with_loom(good, "row 106\n", () => {
     display = start_display()
     if text.is_empty() { remove_file("loom/job.json") } else { write_file("loom/job.json", text) }
     press(display, "r", "The job was refused: {reason}")
@@ -568,7 +492,7 @@ test "a job that can't be taken is refused with its reason, until the next r" wi
 }
 
 test "a queue can be put in after the loom has woven past the end" with scenarios {
-  with_queue(queue_json([]), 100, () => {
+  with_loom(queue_json([]), "row 100\n", () => {
     display = start_display()
     expect shows(display, "FINISHED") and shows(display, "■ N · ·") and shows(display, "■ R ◆ ·")
     expect shows(display, "R1 red · 50 left · lasts")
@@ -587,7 +511,7 @@ test "a queue can be put in after the loom has woven past the end" with scenario
 }
 
 test "rows that are woven while r waits for its disk count as woven" with scenarios {
-  with_queue(queue_json(), 100, () => {
+  with_loom(queue_json(), "row 100\n", () => {
     display = start_display()
     write_file("loom/job.json", queue_json([porch, stair]))
     scenarios.set_disk_fault(:stalled("loom"))
@@ -601,7 +525,7 @@ test "rows that are woven while r waits for its disk count as woven" with scenar
 }
 
 test "a job is refused while the log is away, and taken once it's back" with scenarios {
-  with_queue(queue_json(), 95, () => {
+  with_loom(queue_json(), "row 95\n", () => {
     display = start_display()
     remove_file("loom/woven.log")
     write_file("loom/job.json", queue_json([porch, stair]))
@@ -616,7 +540,7 @@ test "a job is refused while the log is away, and taken once it's back" with sce
 
 test "a carpet that's begun while the log can't be read isn't moved" with scenarios {
   keys = each("", " ")
-  with_queue(queue_json(), 95, () => {
+  with_loom(queue_json(), "row 95\n", () => {
     display = start_display()
     press(display, keys, "quit")
     wait(200ms)
@@ -630,17 +554,6 @@ test "a carpet that's begun while the log can't be read isn't moved" with scenar
     deny([])
     press(display, "r", "refused: carpet 2 has woven rows")
     expect shows(display, "106 of 400 rows woven · Stair (2 of 3)")
-  })
-}
-
-// The attendant set off at row 60, and the loom has woven on to `row`.
-fn with_walk(row: Int, scene: fn(HostProcess)) {
-  with_queue(queue_json(), 60, () => {
-    display = start_display()
-    press(display, " ", "Under way, back in 34s  R1 N2 N1")
-    loom_writes("row {row}\n")
-    expect shows(display, "{row} of 400 rows woven")
-    scene(display)
   })
 }
 
@@ -754,7 +667,7 @@ test "a bobbin is flagged just if a new queue uses it up before its own time on 
   job = queue_json([stair, porch]).replace("1500", length)
   rush =
     queue_json([porch, stair]).replace("1500", length).replace(`"repeats": 100`, `"repeats": 62`)
-  with_queue(job, 60, () => {
+  with_loom(job, "row 60\n", () => {
     var display = start_display()
     press(display, " ", "Under way, back in 34s  R1 N1 N2")
     loom_writes("row 62\n")
@@ -779,31 +692,12 @@ test "a bobbin is flagged just if a new queue uses it up before its own time on 
 const put_back =
   "Put the edit back, or remove carpets.json from the folder to have the job believed."
 
-fn quit(display: HostProcess) {
-  display.type_text("q")
-  expect display.wait_for_exit(1s) == 0
-}
-
-fn folder_contents() -> List<(Text, List<u8>)> {
-  scenarios.main_host()
-    .edit_disk(disk => disk.files.map((path, bytes) => (copy path, copy bytes)))
-    .filter(((path, _)) => path.starts_with("loom/"))
-}
-
-// Returns what the display says as it refuses to start.
-fn refused_start() -> Text {
-  before = folder_contents()
-  display = start_command("loom", has_terminal: true)
-  expect display.wait_for_exit(1s) == 1 and folder_contents() == before
-  display.stderr().trim()
-}
-
 const swap_refusal =
   "bobbins: job.json: carpet 2 has woven rows, so its pattern can't change. {put_back}"
 
 test "a restart refuses a job that r refused, until it's put back or the memory is cleared"
     with scenarios {
-  with_queue(queue_json(), 106, () => {
+  with_loom(queue_json(), "row 106\n", () => {
     var display = start_display()
     write_file("loom/job.json", queue_json([porch, stair]))
     press(display, "r", "The job was refused: carpet 2 has woven rows")
@@ -823,7 +717,7 @@ test "a restart refuses a job that r refused, until it's put back or the memory 
 }
 
 test "the carpets that r took are remembered through a power cut" with scenarios {
-  with_queue(queue_json(), 95, () => {
+  with_loom(queue_json(), "row 95\n", () => {
     display = start_display()
     write_file("loom/job.json", queue_json([porch, stair]))
     press(display, "r", "The job was taken at row 95.")
@@ -838,7 +732,7 @@ test "the carpets that r took are remembered through a power cut" with scenarios
 }
 
 test "edits that alter no woven row are believed at the start" with scenarios {
-  with_queue(queue_json(), 95, () => {
+  with_loom(queue_json(), "row 95\n", () => {
     quit(start_display())
     write_file("loom/job.json", queue_json([porch, stair]).replace(`"carries": 3`, `"carries": 2`))
     display = start_display()
@@ -873,7 +767,7 @@ test "however a job is offered, it's taken just if the woven rows are as they we
   seed: u64,
 ) with scenarios {
   var rng = random.new(seed), taken = random_carpets(edit rng, columns: 3)
-  with_queue(sample_json_with(taken), 0, () => {
+  with_loom(sample_json_with(taken), "row 0\n", () => {
     var display = start_display(), woven = 0, real_left = 8000
     for _ in 0..8 {
       var carpets = copy taken[..rng.below(taken.size + 1)]
@@ -916,7 +810,7 @@ test "a damaged memory stops the display, unless no row is woven" with scenarios
     `{"carpets":[{"pattern":["RN"]},{"pattern":["NN"]}]}`,
   )
 
-  with_queue(queue_json(), 1, () => {
+  with_loom(queue_json(), "row 1\n", () => {
     write_file("loom/carpets.json", text)
     message = refused_start()
     expect message.starts_with("bobbins: carpets.json is damaged")
@@ -930,7 +824,7 @@ test "a damaged memory stops the display, unless no row is woven" with scenarios
 }
 
 test "a memory that can't be read isn't taken for none" with scenarios {
-  with_queue(queue_json(), 106, () => {
+  with_loom(queue_json(), "row 106\n", () => {
     quit(start_display())
     deny(["loom/carpets.json"])
     expect refused_start().contains("access is denied, so the job can't be checked")
@@ -939,7 +833,7 @@ test "a memory that can't be read isn't taken for none" with scenarios {
 
 test "with no log, the rows woven at the start are those of the changes" with scenarios {
   has_change = each(false, true)
-  with_queue(queue_json(), 106, () => {
+  with_loom(queue_json(), "row 106\n", () => {
     display = start_display()
     if has_change { press(display, "{enter}y", "1 changed") }
     quit(display)
@@ -968,7 +862,7 @@ test "a refused start leaves a saved walk, and a run with no terminal takes no j
 test "a job whose carpets can't be saved is still taken, with a notice until they are"
     with scenarios {
   is_restart = each(false, true)
-  with_queue(queue_json(), 95, () => {
+  with_loom(queue_json(), "row 95\n", () => {
     var display = start_display()
     write_file("loom/job.json", queue_json([porch, stair]))
     scenarios.set_disk_fault(:full)
@@ -1004,7 +898,7 @@ fn put_back_a_copy() {
 }
 
 test "a display doesn't save over another's change in a copy of its folder" with scenarios {
-  with_queue(queue_json(), 60, () => {
+  with_loom(queue_json(), "row 60\n", () => {
     first = start_display()
     put_back_a_copy()
     press(start_display(), "{right}{enter}y", "1 changed")
@@ -1016,7 +910,7 @@ test "a display doesn't save over another's change in a copy of its folder" with
 }
 
 test "a line that's added to the record by hand is kept, and a restart reads it" with scenarios {
-  with_queue(queue_json(), 60, () => {
+  with_loom(queue_json(), "row 60\n", () => {
     var display = start_display()
     press(display, "{select_r1}{enter}y", "1 changed")
     edited = "{saved_record()}55,N2,750\n"
@@ -1034,7 +928,7 @@ test "a line that's added to the record by hand is kept, and a restart reads it"
 }
 
 test "a record that's removed is written afresh" with scenarios {
-  with_queue(queue_json(), 60, () => {
+  with_loom(queue_json(), "row 60\n", () => {
     display = start_display()
     press(display, "{select_r1}{enter}y", "1 changed")
     remove_file("loom/changes.csv")
@@ -1043,20 +937,11 @@ test "a record that's removed is written afresh" with scenarios {
   })
 }
 
-// Returns whether the screen counted the answer. If it didn't, the question is declined.
-fn answers(display: HostProcess, keys: Str) -> Bool {
-  before = look_at(display).change_count
-  display.type_text(keys)
-  wait(200ms)
-  if screen(display).contains("Not saved") { press(display, "n", "quit") }
-  look_at(display).change_count != before
-}
-
 // `known` has the record as each display last read or wrote it.
 test "whoever else writes the record, a display only saves over what it knows" (seed: u64)
     with scenarios {
   var rng = random.new(seed)
-  with_queue(queue_json(), 60, () => {
+  with_loom(queue_json(), "row 60\n", () => {
     if rng.below(2) == 0 {
       write_file("loom/changes.csv", "row,bobbin,leftover\r\n\r\n5,N1,7")
     }
@@ -1094,7 +979,7 @@ test "of two displays that save at the same time, just one does, and its change 
     with scenarios {
   earlier = each("", "5,N1,7\n")
   operation = each(1..=40)
-  with_queue(queue_json(), 60, () => {
+  with_loom(queue_json(), "row 60\n", () => {
     if not earlier.is_empty() { write_file("loom/changes.csv", header + earlier) }
     first = start_display()
     put_back_a_copy()
@@ -1126,13 +1011,9 @@ test "of two displays that save at the same time, just one does, and its change 
 
 const may_count = "A restart may count the answer that wasn't saved"
 
-fn fail_changes(gaps: [Int]) {
-  scenarios.main_host().edit_disk(disk => disk.failing_changes = copy gaps)
-}
-
 test "a change that fails once to be saved counts just if it's tried again" with scenarios {
   (step, tries_again) = (each(0..12), each(false, true))
-  with_queue(queue_json(), 60, () => {
+  with_loom(queue_json(), "row 60\n", () => {
     var display = start_display()
     fail_changes([step])
     display.type_text("{select_r1}{enter}y")
@@ -1154,7 +1035,7 @@ test "a change that fails once to be saved counts just if it's tried again" with
 
 test "a record that can't be put back draws a warning, until a save works" with scenarios {
   is_undo = each(false, true)
-  with_queue(queue_json(), 60, () => {
+  with_loom(queue_json(), "row 60\n", () => {
     display = start_display()
     if is_undo { press(display, "{select_n2}{enter}y", "1 changed") }
     record = saved_record()
@@ -1181,7 +1062,7 @@ test "whichever writes fail, a restart counts just what the screen did, unless i
   seed: u64,
 ) with scenarios {
   var rng = random.new(seed)
-  with_plain_loom("row 60\n", () => {
+  with_loom(plain_json, "row 60\n", () => {
     var display = start_display(), counted = copy header
     for row in 61..73 {
       weave_to(display, row)
@@ -1211,7 +1092,7 @@ test "whichever writes fail, a restart counts just what the screen did, unless i
 }
 
 test "a record that can't be read isn't saved over, and draws no warning" with scenarios {
-  with_queue(queue_json(), 60, () => {
+  with_loom(queue_json(), "row 60\n", () => {
     display = start_display()
     scenarios.main_host().run_function(() => io.make_folders("loom/changes.csv"))
     press(display, "{enter}y", "Not saved: \"loom/changes.csv\"")
@@ -1239,7 +1120,7 @@ test "an urgent round takes off no bobbin that's due in 11 hours" with scenarios
     }
     """
 
-  with_queue(job, 0, () => {
+  with_loom(job, "row 0\n", () => {
     display = start_display()
     expect not screen(display).contains("can't be")
     press(display, " ", "Under way")
