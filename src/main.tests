@@ -1,10 +1,10 @@
-// These tests run the real main on a simulated machine, where waiting takes no time.
+// Starting and quitting. The other tests that run the real main are in scenes/, by subject.
+import io
 import json
 import random
 import sim
 import server/scenarios {
-  CommandResult, HostProcess, becomes_true, read_file, remove_file, run_command, start_command,
-  wait, write_file,
+  CommandResult, read_file, remove_file, run_command, start_command, wait, write_file,
 }
 import ./keyboard { ctrl_c, down, end, enter, escape, home, left, page_down, right, up }
 import ./queue { Carpet }
@@ -14,66 +14,8 @@ import ./scenes/display {
   select_r2, shows, start_display, weave_to, with_walk,
 }
 import ./scenes/folder {
-  deny, fail_changes, folder_contents, header, loom_writes, saved_record, three_rows, with_loom,
-}
-
-test "the screen follows the log as it grows" with scenarios {
-  with_loom(sample_json, three_rows, () => {
-    display = start_display()
-    expect shows(display, "WEAVING  3 rows woven")
-    loom_writes("row 4\nrow 1")
-    expect shows(display, " 4 rows woven")
-    loom_writes("2\nstop\n")
-    expect shows(display, "STOPPED  12 rows woven")
-    quit(display)
-  })
-}
-
-test "a log that's removed, replaced or silent is noticed" with scenarios {
-  with_loom(sample_json, three_rows, () => {
-    display = start_display()
-    remove_file("loom/woven.log")
-    expect shows(display, "Can't read the log")
-    write_file("loom/woven.log", "row 2\n")
-    expect shows(display, "gone back to row 2") and shows(display, " 3 rows woven")
-    loom_writes("row 9\n")
-    expect shows(display, " 9 rows woven") and not screen(display).contains("The forecast may")
-    wait(31s)
-    expect shows(display, "No row has been logged for 3")
-  })
-}
-
-test "a disk that hangs is warned of, and doesn't freeze the screen" with scenarios {
-  (last_line, recovers) = each(("", true), ("stop\n", true), ("", false))
-  with_loom(sample_json, three_rows, () => {
-    loom_writes(last_line)
-    display = start_display()
-    scenarios.set_disk_fault(:stalled("loom"))
-    wait(3s)
-    expect shows(display, "Can't read the log")
-    display.type_text(end)
-    expect shows(display, "◆ R3")
-
-    if recovers {
-      scenarios.set_disk_fault(:ok)
-      loom_writes("row 9\n")
-      expect shows(display, " 9 rows woven") and not screen(display).contains("The forecast may")
-    }
-
-    quit(display)
-  })
-}
-
-test "the log is still followed while a question is open" with scenarios {
-  with_loom(sample_json, three_rows, () => {
-    display = start_display()
-    display.type_text(enter)
-    expect shows(display, "Replaced with a full bobbin?")
-    loom_writes("row 29\n")
-    expect shows(display, "1 can't be reached in time  R1")
-    display.type_text("y")
-    expect shows(display, "1 changed") and read_file("loom/changes.csv") == one_change
-  })
+  deny, fail_changes, folder_contents, header, loom_writes, one_change, saved_record, three_rows,
+  with_loom,
 }
 
 test "Ctrl-C isn't a success" with scenarios {
@@ -97,8 +39,6 @@ test "it says why it can't start" with scenarios {
     expect run_command("loom").stderr == "bobbins: \"loom/job.json\": no such file or folder\n"
   })
 }
-
-const one_change = "{header}3,R1,189\n"
 
 test "an acknowledged change survives a power cut" with scenarios {
   with_loom(sample_json, three_rows, () => {
@@ -173,13 +113,6 @@ test "a long record is kept whole and in order, through a change, a restart and 
     expect shows(again, "1,201 changed") and shows(again, "◆ R2 red · 97 left")
     scenarios.power_loss()
     expect read_file("loom/changes.csv") == earlier
-  })
-}
-
-test "changes from a longer log than this one draw a warning" with scenarios {
-  with_loom(sample_json, three_rows, () => {
-    write_file("loom/changes.csv", "{header}500,R1,0\n")
-    expect shows(start_display(), "gone back to row 3")
   })
 }
 
@@ -400,24 +333,6 @@ test "wherever the power is cut or a write fails, a restart finds the walk and t
       if is_counted or fault != 0 { expect saved_record() == record }
       if is_sure and saved_record() == record { expect found == after }
       (walks, record) = ([found.bobbins], saved_record())
-    }
-  })
-}
-
-test "a walk spans a join, and its change is counted through the queue" with scenarios {
-  with_loom(queue_json(), "row 90\n", () => {
-    var display = start_display()
-    press(display, " ", "Under way")
-    expect look_at(display).bobbins.has("R1")
-    loom_writes("row 106\n")
-    expect shows(display, "106 of 400") and shows(display, "Under way")
-    press(display, enter + right.repeat(5) + "y", "1 changed")
-    for _ in 0..2 {
-      expect saved_record() == "{header}95,R1,100\n"
-      press(display, select_r1, "R1 red · 922 left · 269 rows · due in 4m28s, in Porch")
-      press(display, "c", "2m24s  Stair · no bobbins")
-      expect shows(display, "4m54s  Porch · 1 red, 4 navy")
-      display = restart()
     }
   })
 }
@@ -1097,36 +1012,5 @@ test "a record that can't be read isn't saved over, and draws no warning" with s
     scenarios.main_host().run_function(() => io.make_folders("loom/changes.csv"))
     press(display, "{enter}y", "Not saved: \"loom/changes.csv\"")
     expect not screen(display).contains(may_count)
-  })
-}
-
-test "an urgent round takes off no bobbin that's due in 11 hours" with scenarios {
-  var lengths = List.filled(64, 60_000)
-  for (column, length) in [(7, 144), (8, 137), (9, 89), (11, 83), (15, 135), (19, 100)] {
-    lengths[column - 1] = length
-  }
-
-  for (column, length) in [(39, 115), (41, 106), (42, 134), (53, 104), (28, 40_000), (50, 45_000)] {
-    lengths[column - 1] = length
-  }
-
-  job = """
-    \{
-      "loom": \{"row_ms": 1000, "shown_use": 1, "hidden_use": 1},
-      "attendant": \{"step_ms": 250, "change_ms": 10000, "carries": 12},
-      "colors": [\{"letter": "R", "name": "red", "rgb": [9, 0, 0], "full": 60000, "lengths": {lengths}}],
-      "pattern": ["{"R".repeat(64)}"],
-      "repeats": 50000
-    }
-    """
-
-  with_loom(job, "row 0\n", () => {
-    display = start_display()
-    expect not screen(display).contains("can't be")
-    press(display, " ", "Under way")
-    weave_to(display, 170)
-    press(display, "ay", " changed, with")
-    expect not saved_record().contains("R28") and not saved_record().contains("R50")
-    expect look_at(display).change_count == 10
   })
 }

@@ -2,7 +2,11 @@
 import server/scenarios { read_file }
 import ../main
 
+pub const header = "row,bobbin,leftover\n"
+
+// A log for the sample job, and the record once its R1 has been changed at that row.
 pub const three_rows = "row 1\nrow 2\nrow 3\n"
+pub const one_change = "{header}3,R1,189\n"
 
 pub fn with_loom(job: Str, log: Str, scene: fn()) {
   files = [("loom/job.json", job.bytes), ("loom/woven.log", log.bytes)]
@@ -13,8 +17,6 @@ pub fn loom_writes(text: Str) {
   scenarios.main_host()
     .edit_disk(disk => disk.files.get_or_insert("loom/woven.log", []).extend(text))
 }
-
-pub const header = "row,bobbin,leftover\n"
 
 pub fn saved_record() -> Text { read_file("loom/changes.csv") else header }
 
