@@ -1,11 +1,7 @@
 // Starting and quitting. The other tests that run the real main are in scenes/, by subject.
-import io
 import json
 import random
-import sim
-import server/scenarios {
-  CommandResult, read_file, remove_file, run_command, start_command, wait, write_file,
-}
+import server/scenarios { CommandResult, read_file, remove_file, run_command, wait, write_file }
 import ./keyboard { ctrl_c, down, end, enter, escape, home, left, page_down, right, up }
 import ./queue { Carpet }
 import ./samples { plain_json, plain_row, porch, queue_json, random_carpets, sample_json, stair }
@@ -14,8 +10,7 @@ import ./scenes/display {
   select_r2, shows, start_display, weave_to, with_walk,
 }
 import ./scenes/folder {
-  deny, fail_changes, folder_contents, header, loom_writes, one_change, saved_record, three_rows,
-  with_loom,
+  deny, fail_changes, header, loom_writes, saved_record, three_rows, with_loom,
 }
 
 test "Ctrl-C isn't a success" with scenarios {
@@ -37,125 +32,6 @@ test "it says why it can't start" with scenarios {
     expect run_command("loom") == CommandResult { exit_code: 1, stderr }
     remove_file("loom/job.json")
     expect run_command("loom").stderr == "bobbins: \"loom/job.json\": no such file or folder\n"
-  })
-}
-
-test "an acknowledged change survives a power cut" with scenarios {
-  with_loom(sample_json, three_rows, () => {
-    display = start_display()
-    display.type_text("{enter}y")
-    expect shows(display, "1 changed")
-    scenarios.power_loss()
-    expect read_file("loom/changes.csv") == one_change
-
-    loom_writes("row 4\n")
-    again = start_display()
-    again.type_text(home)
-    expect shows(again, "1 changed, with 189 left over") and shows(again, "R1 red · 8,990 left")
-  })
-}
-
-test "a change that can't be saved isn't counted, and can be tried again" with scenarios {
-  with_loom(sample_json, three_rows, () => {
-    display = start_display()
-    scenarios.set_disk_fault(:full)
-    display.type_text("{enter}y")
-    expect shows(display, "Not saved")
-    display.type_text("n")
-    expect shows(display, "R1 red · 189 left ·") and read_file("loom/changes.csv") is none
-
-    scenarios.set_disk_fault(:ok)
-    display.type_text("{enter}y")
-    expect shows(display, "1 changed") and read_file("loom/changes.csv") == one_change
-  })
-}
-
-test "a second display is kept out of the folder" with scenarios {
-  with_loom(sample_json, three_rows, () => {
-    _ = start_display()
-    second = start_command("loom", has_terminal: true)
-    expect second.wait_for_exit(1s) == 1
-    expect (second.stderr() + second.terminal_output()).contains("another display")
-  })
-}
-
-test "a damaged record of changes is left alone" with scenarios {
-  with_loom(sample_json, three_rows, () => {
-    write_file("loom/changes.csv", "{one_change}4,Z9,0\n")
-    stderr = "bobbins: changes.csv: line 3 isn't valid for this job\n"
-    expect run_command("loom") == CommandResult { exit_code: 1, stderr }
-    expect read_file("loom/changes.csv") == "{one_change}4,Z9,0\n"
-  })
-}
-
-test "a record that can't be read isn't taken for an empty one" with scenarios {
-  with_loom(sample_json, three_rows, () => {
-    write_file("loom/changes.csv", concat([one_change, [0xff]]))
-    result = run_command("loom")
-    expect result.exit_code == 1 and result.stderr.contains("changes.csv")
-  })
-}
-
-test "a long record is kept whole and in order, through a change, a restart and an undo"
-    with scenarios {
-  // A change on a walk is dated back, so the rows needn't rise.
-  earlier = one_change + "2,B2,5\n1,B3,7\n".repeat(600)
-  with_loom(sample_json, three_rows, () => {
-    write_file("loom/changes.csv", earlier)
-    display = start_display()
-    display.type_text("{enter}y")
-    expect shows(display, "1,202 changed, with 7,486 left over")
-    scenarios.power_loss()
-    expect read_file("loom/changes.csv") == "{earlier}3,R2,97\n"
-
-    again = start_display()
-    again.type_text("uy")
-    expect shows(again, "1,201 changed") and shows(again, "◆ R2 red · 97 left")
-    scenarios.power_loss()
-    expect read_file("loom/changes.csv") == earlier
-  })
-}
-
-test "wherever a save fails, the record is whole and has all that the screen counted"
-    with scenarios {
-  operations = each(0..12)
-  with_loom(sample_json, three_rows, () => {
-    write_file("loom/changes.csv", one_change)
-    display = start_display()
-    scenarios.set_disk_fault(:error_after(operations), optional: true)
-    display.type_text("{enter}y")
-    is_counted = shows(display, "2 changed")
-    expect is_counted or shows(display, "Not saved")
-    is_warned = screen(display).contains(may_count)
-
-    scenarios.power_loss()
-    saved = read_file("loom/changes.csv")
-    expect if saved == one_change {
-      not is_counted
-    } else {
-      saved == "{one_change}3,R2,97\n" and (is_counted or is_warned)
-    }
-  })
-}
-
-test "one bobbin's change is taken back, and a later one keeps its row" with scenarios {
-  with_loom(plain_json, "row 60\n", () => {
-    var display = start_display()
-    press(display, " ", "Under way")
-    weave_to(display, 85)
-    press(display, "ay", "2 changed")
-    weave_to(display, 95)
-    press(display, "{end}x", "◆ R3")
-    expect not screen(display).contains("Take back")
-    press(display, "{home}x", "R1 red · 400 left over at row 60")
-    press(display, "y", "1 changed")
-    for _ in 0..2 {
-      expect read_file("loom/changes.csv") == "{header}60,R2,600\n"
-      expect shows(display, "◆ R1 red · 50 left")
-      expect shows(display, "1 can't be reached in time  R1")
-      press(display, right, "◆ R2 red · 8,650 left")
-      display = restart()
-    }
   })
 }
 
@@ -800,217 +676,5 @@ test "a job whose carpets can't be saved is still taken, with a notice until the
     // They needn't be written again, so a full disk is no worry.
     scenarios.set_disk_fault(:full, optional: true)
     expect not screen(restart()).contains("saved")
-  })
-}
-
-const changed_elsewhere = "Not saved: changes.csv was changed elsewhere."
-
-// The first display's lock stays with the folder that's moved away.
-fn put_back_a_copy() {
-  files = folder_contents()
-  scenarios.main_host().run_function(() => io.rename("loom", "old"))
-  for (path, bytes) in files { write_file(path, bytes) }
-}
-
-test "a display doesn't save over another's change in a copy of its folder" with scenarios {
-  with_loom(queue_json(), "row 60\n", () => {
-    first = start_display()
-    put_back_a_copy()
-    press(start_display(), "{right}{enter}y", "1 changed")
-    press(first, "{select_r1}{enter}y", "Not saved")
-    expect saved_record() == "{header}60,R2,1880\n"
-    expect shows(first, changed_elsewhere) and shows(first, "A restart will read it.")
-    press(first, "n", "◆ R1 red · 450 left")
-  })
-}
-
-test "a line that's added to the record by hand is kept, and a restart reads it" with scenarios {
-  with_loom(queue_json(), "row 60\n", () => {
-    var display = start_display()
-    press(display, "{select_r1}{enter}y", "1 changed")
-    edited = "{saved_record()}55,N2,750\n"
-    write_file("loom/changes.csv", edited)
-    press(display, "{select_r2}{enter}y", "Not saved")
-    expect saved_record() == edited and edited == "{header}60,R1,450\n55,N2,750\n"
-    press(display, "n", "◆ R2 red · 1,880 left")
-    quit(display)
-
-    display = start_display()
-    press(display, select_n2, "N2 navy · 950 left")
-    press(display, "{select_r2}{enter}y", "3 changed")
-    expect saved_record() == "{edited}60,R2,1880\n"
-  })
-}
-
-test "a record that's removed is written afresh" with scenarios {
-  with_loom(queue_json(), "row 60\n", () => {
-    display = start_display()
-    press(display, "{select_r1}{enter}y", "1 changed")
-    remove_file("loom/changes.csv")
-    press(display, "{select_r2}{enter}y", "2 changed")
-    expect saved_record() == "{header}60,R1,450\n60,R2,1880\n"
-  })
-}
-
-// `known` has the record as each display last read or wrote it.
-test "whoever else writes the record, a display only saves over what it knows" (seed: u64)
-    with scenarios {
-  var rng = random.new(seed)
-  with_loom(queue_json(), "row 60\n", () => {
-    if rng.below(2) == 0 {
-      write_file("loom/changes.csv", "row,bobbin,leftover\r\n\r\n5,N1,7")
-    }
-
-    first = start_display()
-    put_back_a_copy()
-    displays = [first, start_display()]
-    var known = List.filled(2, read_file("loom/changes.csv"))
-    for _ in 0..10 {
-      who = rng.below(2)
-      match rng.below(12) {
-        0 => write_file("loom/changes.csv", "{saved_record()}55,N2,750\n")
-        1 => write_file("loom/changes.csv", saved_record().replace("60,", "59,"))
-        2 => write_file("loom/changes.csv", saved_record().first_bytes(rng.below(30)))
-        3 | 4 => remove_file("loom/changes.csv")
-        5 | 6 => if known[who] is some(text) { write_file("loom/changes.csv", text) }
-        else => {}
-      }
-
-      before = read_file("loom/changes.csv")
-      is_undo = look_at(displays[who]).change_count > 0 and rng.below(3) == 0
-      is_counted = answers(displays[who], if is_undo { "uy" } else { "{enter}y" })
-      expect is_counted == (before is none or before == known[who])
-      if is_counted {
-        known[who] = saved_record()
-        expect saved_record().lines().size == 1 + look_at(displays[who]).change_count
-      } else {
-        expect read_file("loom/changes.csv") == before
-      }
-    }
-  })
-}
-
-test "of two displays that save at the same time, just one does, and its change is kept"
-    with scenarios {
-  earlier = each("", "5,N1,7\n")
-  operation = each(1..=40)
-  with_loom(queue_json(), "row 60\n", () => {
-    if not earlier.is_empty() { write_file("loom/changes.csv", header + earlier) }
-    first = start_display()
-    put_back_a_copy()
-    second = start_display()
-    press(first, "{select_r1}{enter}", "Replaced with")
-    press(second, "{select_r2}{enter}", "Replaced with")
-    (_, interruption) = sim.pause_at_file_operation(
-      operation,
-      100ms,
-      () => {
-        first.type_text("y")
-        wait(300ms)
-      },
-      _ => {
-        second.type_text("y")
-        wait(50ms)
-      },
-    )
-
-    // The last operations come after the first display's save is over.
-    if interruption is none { second.type_text("y") }
-    wait(300ms)
-    is_first = not screen(first).contains("Not saved")
-    expect screen(second).contains("Not saved") == is_first
-    expect saved_record()
-      == header + earlier + if is_first { "60,R1,450\n" } else { "60,R2,1880\n" }
-  })
-}
-
-const may_count = "A restart may count the answer that wasn't saved"
-
-test "a change that fails once to be saved counts just if it's tried again" with scenarios {
-  (step, tries_again) = (each(0..12), each(false, true))
-  with_loom(queue_json(), "row 60\n", () => {
-    var display = start_display()
-    fail_changes([step])
-    display.type_text("{select_r1}{enter}y")
-    wait(200ms)
-    fail_changes([])
-    if not screen(display).contains("Not saved") { return }
-
-    press(display, if tries_again { "y" } else { "n" }, "quit")
-    weave_to(display, 105)
-    for _ in 0..2 {
-      press(display, select_r1, if tries_again { "R1 red · 582 left" } else { "R1 red · 32 left" })
-      expect screen(display).contains("can't be reached in time  R1") == not tries_again
-      expect not screen(display).contains(may_count)
-      expect saved_record() == header + if tries_again { "60,R1,450\n" } else { "" }
-      display = restart()
-    }
-  })
-}
-
-test "a record that can't be put back draws a warning, until a save works" with scenarios {
-  is_undo = each(false, true)
-  with_loom(queue_json(), "row 60\n", () => {
-    display = start_display()
-    if is_undo { press(display, "{select_n2}{enter}y", "1 changed") }
-    record = saved_record()
-
-    // The new file is synced and takes the record's name, and then every sync fails.
-    scenarios.set_disk_fault(:error_after(1))
-    press(display, if is_undo { "uy" } else { "{select_r1}{enter}y" }, "Not saved")
-    expect shows(display, may_count)
-    press(display, "n", "quit")
-    weave_to(display, 105)
-    press(display, select_r1, "R1 red · 32 left")
-    expect shows(display, may_count)
-
-    scenarios.set_disk_fault(:ok)
-    press(display, "{select_r2}{enter}y", if is_undo { "2 changed" } else { "1 changed" })
-    expect not screen(display).contains(may_count)
-    scenarios.power_loss()
-    expect saved_record() == "{record}105,R2,1750\n"
-  })
-}
-
-// `counted` is the record as it was when the screen last counted an answer.
-test "whichever writes fail, a restart counts just what the screen did, unless it warned" (
-  seed: u64,
-) with scenarios {
-  var rng = random.new(seed)
-  with_loom(plain_json, "row 60\n", () => {
-    var display = start_display(), counted = copy header
-    for row in 61..73 {
-      weave_to(display, row)
-      was_warned = screen(display).contains(may_count)
-      gaps = List.filled_by(rng.below(5), at => rng.below(if at == 0 { 7 } else { 4 }))
-      fail_changes(gaps)
-      keys = ["{enter}y", "{enter}y", "{enter}yy", " ay", "uy", "xy", "{home}xy"][rng.below(7)]
-      if answers(display, keys) {
-        counted = saved_record()
-        expect counted.lines().size == 1 + look_at(display).change_count
-        expect not screen(display).contains(may_count)
-      }
-
-      fail_changes([])
-      is_warned = screen(display).contains(may_count)
-      if gaps.size < 2 { expect was_warned or not is_warned }
-      if not is_warned { expect saved_record() == counted }
-      if rng.below(3) > 0 { continue }
-
-      if rng.below(2) == 0 { quit(display) } else { scenarios.power_loss() }
-      if is_warned { counted = saved_record() }
-      display = start_display()
-      expect saved_record() == counted
-      expect counted.lines().size == 1 + look_at(display).change_count
-    }
-  })
-}
-
-test "a record that can't be read isn't saved over, and draws no warning" with scenarios {
-  with_loom(queue_json(), "row 60\n", () => {
-    display = start_display()
-    scenarios.main_host().run_function(() => io.make_folders("loom/changes.csv"))
-    press(display, "{enter}y", "Not saved: \"loom/changes.csv\"")
-    expect not screen(display).contains(may_count)
   })
 }
