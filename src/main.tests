@@ -1,17 +1,11 @@
 // Starting and quitting. The other tests that run the real main are in scenes/, by subject.
-import json
-import random
 import server/scenarios { CommandResult, read_file, remove_file, run_command, wait, write_file }
-import ./keyboard { ctrl_c, down, end, enter, escape, home, left, page_down, right, up }
-import ./queue { Carpet }
-import ./samples { plain_json, plain_row, porch, queue_json, random_carpets, sample_json, stair }
+import ./keyboard { ctrl_c, down, enter, escape, left, page_down, right, up }
+import ./samples { porch, queue_json, sample_json, stair }
 import ./scenes/display {
-  Seen, answers, look_at, press, quit, refused_start, restart, screen, select_n2, select_r1,
-  select_r2, shows, start_display, weave_to, with_walk,
+  look_at, press, restart, screen, select_n2, select_r1, select_r2, shows, start_display, with_walk,
 }
-import ./scenes/folder {
-  deny, fail_changes, header, loom_writes, saved_record, three_rows, with_loom,
-}
+import ./scenes/folder { deny, header, loom_writes, saved_record, three_rows, with_loom }
 
 test "Ctrl-C isn't a success" with scenarios {
   with_loom(sample_json, three_rows, () => {
@@ -32,184 +26,6 @@ test "it says why it can't start" with scenarios {
     expect run_command("loom") == CommandResult { exit_code: 1, stderr }
     remove_file("loom/job.json")
     expect run_command("loom").stderr == "bobbins: \"loom/job.json\": no such file or folder\n"
-  })
-}
-
-test "a walk goes on through restarts, until it's called off" with scenarios {
-  with_loom(plain_json, "row 60\n", () => {
-    press(start_display(), " ", "Under way")
-    loom_writes("row 70\n")
-    var display = restart()
-    expect shows(display, "Under way, back in 14s  R1 R2")
-    press(display, "{enter}y", "1 changed")
-    expect read_file("loom/changes.csv") == "{header}60,R1,400\n"
-
-    display = restart()
-    expect look_at(display).walk == "Under way, back in 14s  R2"
-    press(display, escape, "set off")
-
-    display = restart()
-    expect shows(display, "1       17s     14s  R2") and not screen(display).contains("Under way")
-  })
-}
-
-test "a walk that an older version saved goes on" with scenarios {
-  bobbins = `[{"name":"R1","changes":0},{"name":"R2","changes":0}]`
-  with_loom(plain_json, "row 70\n", () => {
-    write_file("loom/walk.json", `{"row":60,"duration_ms":24000,"bobbins":` + bobbins + "}")
-    expect look_at(start_display()).walk == "Under way, back in 14s  R1 R2"
-    expect look_at(restart()).walk == "Under way, back in 14s  R1 R2"
-  })
-}
-
-test "a walk that began after the rows woven is dropped for good" with scenarios {
-  with_loom(plain_json, "row 60\n", () => {
-    var display = start_display()
-    press(display, " ", "Under way")
-    quit(display)
-
-    write_file("loom/woven.log", "row 5\n")
-    display = start_display()
-    expect shows(display, " 5 rows woven") and shows(display, "A saved walk was dropped")
-    expect shows(display, "24s  R1 R2") and not screen(display).contains("Under way")
-
-    weave_to(display, 61)
-    display = restart()
-    expect not screen(display).contains("Under way") and not screen(display).contains("dropped")
-  })
-}
-
-test "a walk starts and is called off on a full disk, and the screen says that it wasn't saved"
-    with scenarios {
-  with_loom(plain_json, "row 60\n", () => {
-    display = start_display()
-    scenarios.set_disk_fault(:full)
-    press(display, " ", "Under way")
-    expect shows(display, "wasn't saved")
-
-    scenarios.set_disk_fault(:ok)
-    press(display, "{enter}y", "1 changed")
-    expect not screen(display).contains("wasn't saved")
-
-    scenarios.set_disk_fault(:error)
-    press(display, escape, "The end of the walk wasn't saved")
-    expect not screen(display).contains("Under way")
-  })
-}
-
-test "a saved walk that's damaged or doesn't fit is dropped, with a notice until the next one"
-    with scenarios {
-  (text, reason) = each(
-    ("", "damaged"),
-    (`{"row":60,"duration_ms":24000,"bobbins":[{"name":"R1","cha`, "damaged"),
-    (`{"row":60,"duration_ms":24000,"bobbins":[]}`, "damaged"),
-    (`{"row":60,"duration_ms":24000,"bobbins":[{"name":"R4","changes":0}]}`, "doesn't fit"),
-  )
-
-  with_loom(plain_json, "row 70\n", () => {
-    write_file("loom/walk.json", text)
-
-    // A run that can't show the notice leaves the file.
-    expect run_command("loom").exit_code == 1
-    display = start_display()
-    expect shows(display, "A saved walk was dropped") and shows(display, reason)
-    expect shows(display, "24s  R1 R2") and look_at(display).walk.is_empty()
-    expect read_file("loom/walk.json") is none
-    press(display, " ", "Under way")
-    expect not screen(display).contains("dropped")
-  })
-}
-
-test "while the walk's file is stuck, changes are saved unless they'd bring the walk back"
-    with scenarios {
-  has_restarted = each(false, true)
-  with_loom(plain_json, "row 60\n", () => {
-    var display = start_display()
-    press(display, " ", "Under way")
-    saved_walk = read_file("loom/walk.json") else panic("the walk is saved")
-    deny(["loom/walk.json"])
-    press(display, "ay", "2 changed")
-    if has_restarted {
-      deny([])
-      display = restart()
-      expect look_at(display).walk.is_empty() and not screen(display).contains("dropped")
-    } else {
-      expect read_file("loom/walk.json") == saved_walk
-      press(display, "{end}{enter}y", "3 changed")
-      press(display, "uy", "2 changed")
-      press(display, "uy", "Not saved")
-      expect saved_record() == "{header}60,R1,400\n60,R2,600\n"
-      deny([])
-      press(display, "n", "quit")
-    }
-
-    press(display, "uy", "1 changed")
-    expect look_at(restart()) == Seen { walk: "", bobbins: [], change_count: 1 }
-  })
-}
-
-// Takes each bobbin whose changes differ between the two records off each walk.
-fn without_changed(walks: [List<Text>], before: Str, after: Str) -> List<List<Text>> {
-  walks.map(walk => walk.filter(name => before.count(name) == after.count(name)))
-}
-
-const errands: List<Text> = [
-  " ",
-  " ",
-  escape,
-  "{enter}y",
-  "{enter}y",
-  "ay",
-  "uy",
-  "xy",
-  "{home}xy",
-  right,
-]
-
-// `walks` has each that a restart may find. There's only more than one if the screen has said that
-// a start or a calling off wasn't saved.
-test "wherever the power is cut or a write fails, a restart finds the walk and the record in step" (
-  seed: u64,
-) with scenarios {
-  var rng = random.new(seed)
-  with_loom(plain_json, "row 60\n", () => {
-    // A replacement is soon due, so that it goes on a walk too.
-    write_file("loom/job.json", plain_json.replace("9000", "900"))
-    var display = start_display(), walks: List<List<Text>> = [[]], record = copy header
-    for row in 61..75 {
-      weave_to(display, row)
-      before = look_at(display)
-      (keys, fault, writes) = (errands[rng.below(errands.size)], rng.below(5), rng.below(12))
-      scenarios.main_host().edit_disk(disk => match fault {
-        0 => disk.power_loss_after = writes
-        1 => disk.failing_changes = [writes]
-        2 => disk.denied = ["loom/walk.json"]
-        else => {}
-      })
-
-      is_counted = answers(display, keys)
-      after = look_at(display)
-      if is_counted {
-        walks = without_changed(walks, record, saved_record())
-        record = saved_record()
-      }
-
-      is_sure = not screen(display).contains("wasn't saved")
-      if is_sure { walks.clear() }
-      if is_sure or (not is_counted and after.walk != before.walk) { walks.push(after.bobbins) }
-      fail_changes([])
-      deny([])
-      if fault != 0 and rng.below(3) > 0 { continue }
-
-      // If the power went in the middle of a save, its change may be on the disk after all.
-      display = restart()
-      found = look_at(display)
-      expect not screen(display).contains("dropped")
-      expect without_changed(walks, record, saved_record()).has(found.bobbins)
-      if is_counted or fault != 0 { expect saved_record() == record }
-      if is_sure and saved_record() == record { expect found == after }
-      (walks, record) = ([found.bobbins], saved_record())
-    }
   })
 }
 
@@ -477,204 +293,5 @@ test "a bobbin is flagged just if a new queue uses it up before its own time on 
     write_file("loom/job.json", job)
     press(display, "r", "62 of 400")
     expect not screen(display).contains("can't be") and look_at(display).walk == walk
-  })
-}
-
-const put_back =
-  "Put the edit back, or remove carpets.json from the folder to have the job believed."
-
-const swap_refusal =
-  "bobbins: job.json: carpet 2 has woven rows, so its pattern can't change. {put_back}"
-
-test "a restart refuses a job that r refused, until it's put back or the memory is cleared"
-    with scenarios {
-  with_loom(queue_json(), "row 106\n", () => {
-    var display = start_display()
-    write_file("loom/job.json", queue_json([porch, stair]))
-    press(display, "r", "The job was refused: carpet 2 has woven rows")
-    quit(display)
-    for _ in 0..2 { expect refused_start() == swap_refusal }
-
-    write_file("loom/job.json", queue_json())
-    display = start_display()
-    press(display, select_r1, "R1 red · 22 left · 5 rows")
-    expect shows(display, "can't be reached in time  R1")
-    quit(display)
-
-    write_file("loom/job.json", queue_json([porch, stair]))
-    remove_file("loom/carpets.json")
-    press(start_display(), select_r1, "R1 red · 38 left · 19 rows · due in 18s, in Porch")
-  })
-}
-
-test "the carpets that r took are remembered through a power cut" with scenarios {
-  with_loom(queue_json(), "row 95\n", () => {
-    display = start_display()
-    write_file("loom/job.json", queue_json([porch, stair]))
-    press(display, "r", "The job was taken at row 95.")
-    loom_writes("row 106\n")
-    scenarios.power_loss()
-
-    write_file("loom/job.json", queue_json())
-    expect refused_start() == swap_refusal
-    write_file("loom/job.json", queue_json([porch, stair]))
-    press(start_display(), select_r1, "R1 red · 38 left · 19 rows · due in 18s, in Porch")
-  })
-}
-
-test "edits that alter no woven row are believed at the start" with scenarios {
-  with_loom(queue_json(), "row 95\n", () => {
-    quit(start_display())
-    write_file("loom/job.json", queue_json([porch, stair]).replace(`"carries": 3`, `"carries": 2`))
-    display = start_display()
-    press(display, select_r1, "R1 red · 100 left · 30 rows · due in 29s, in Porch")
-    rounds = screen(display).cut_text("in walking order").1 else panic("the rounds are shown")
-    sizes = rounds.lines().map(line => line.count(" R") + line.count(" N"))
-    expect sizes.sum() == 3 and sizes.max() == 2
-  })
-}
-
-fn sample_json_with(carpets: [Carpet]) -> Text {
-  first = json.encode(carpets[0])
-  sample_json.replace(
-    `"pattern": ["RBR", "RBB", "BBR"]`,
-    "{first[1..first.size - 1]}, \"queue\": {json.encode(copy carpets[1..])}",
-  )
-}
-
-// Returns the place and the pattern of each row's carpet, for as many of these rows as there are.
-fn origins(carpets: [Carpet], rows: Size) -> List<(Size, List<Text>)> {
-  var found = List<(Size, List<Text>)>()
-  for place, carpet in carpets {
-    length = (carpet.repeats else rows) * carpet.pattern.size
-    found.append(List.filled(min(length, rows - found.size), (place, copy carpet.pattern)))
-  }
-
-  found
-}
-
-// The real loom weaves from the carpets that were last taken, even while the display is closed.
-test "however a job is offered, it's taken just if the woven rows are as they were really woven" (
-  seed: u64,
-) with scenarios {
-  var rng = random.new(seed), taken = random_carpets(edit rng, columns: 3)
-  with_loom(sample_json_with(taken), "row 0\n", () => {
-    var display = start_display(), woven = 0, real_left = 8000
-    for _ in 0..8 {
-      var carpets = copy taken[..rng.below(taken.size + 1)]
-      if edit carpets.last() is some(last) { last.repeats = 1 + rng.below(8) }
-      if carpets.is_empty() or rng.below(2) == 0 { carpets.append(random_carpets(edit rng, 3)) }
-      write_file("loom/job.json", sample_json_with(carpets))
-
-      is_restart = rng.below(3) > 0
-      if is_restart { scenarios.power_loss() }
-      past = origins(taken, woven + rng.below(10))
-      for row in woven..past.size {
-        real_left -= if plain_row(taken, row).1[2] == 'R' { 10 } else { 1 }
-      }
-
-      woven = past.size
-      loom_writes("row {woven}\n")
-      is_right = origins(carpets, woven) == past
-      if is_right { taken = carpets }
-      if is_restart {
-        if not is_right { expect refused_start().ends_with(put_back) }
-        write_file("loom/job.json", sample_json_with(taken))
-        display = start_display()
-      } else {
-        display.type_text("r")
-        wait(200ms)
-        expect shows(display, if is_right { "was taken at row {woven}." } else { "was refused" })
-      }
-
-      press(display, "{up}{end}", "◆ R3 red · {real_left.with_commas()} left")
-    }
-  })
-}
-
-test "a damaged memory stops the display, unless no row is woven" with scenarios {
-  text = each(
-    "",
-    `{"carpets":[{"pattern":["RN"],"repea`,
-    `{"carpets":[]}`,
-    `{"carpets":[{"pattern":[]}]}`,
-    `{"carpets":[{"pattern":["RN"]},{"pattern":["NN"]}]}`,
-  )
-
-  with_loom(queue_json(), "row 1\n", () => {
-    write_file("loom/carpets.json", text)
-    message = refused_start()
-    expect message.starts_with("bobbins: carpets.json is damaged")
-    expect message.contains("remove carpets.json")
-
-    write_file("loom/woven.log", "")
-    quit(start_display())
-    loom_writes("row 106\n")
-    quit(start_display())
-  })
-}
-
-test "a memory that can't be read isn't taken for none" with scenarios {
-  with_loom(queue_json(), "row 106\n", () => {
-    quit(start_display())
-    deny(["loom/carpets.json"])
-    expect refused_start().contains("access is denied, so the job can't be checked")
-  })
-}
-
-test "with no log, the rows woven at the start are those of the changes" with scenarios {
-  has_change = each(false, true)
-  with_loom(queue_json(), "row 106\n", () => {
-    display = start_display()
-    if has_change { press(display, "{enter}y", "1 changed") }
-    quit(display)
-    remove_file("loom/woven.log")
-    write_file("loom/job.json", queue_json([porch, stair]))
-    if has_change {
-      expect refused_start() == swap_refusal
-    } else {
-      expect shows(start_display(), "Can't read the log")
-    }
-  })
-}
-
-test "a refused start leaves a saved walk, and a run with no terminal takes no job" with scenarios {
-  with_walk(65, display => {
-    quit(display)
-    write_file("loom/job.json", queue_json([porch, stair]))
-    expect run_command("loom").stderr.contains("can't use the terminal")
-    loom_writes("row 101\n")
-    expect refused_start() == swap_refusal
-    write_file("loom/job.json", queue_json())
-    expect look_at(start_display()).bobbins.has("R1")
-  })
-}
-
-test "a job whose carpets can't be saved is still taken, with a notice until they are"
-    with scenarios {
-  is_restart = each(false, true)
-  with_loom(queue_json(), "row 95\n", () => {
-    var display = start_display()
-    write_file("loom/job.json", queue_json([porch, stair]))
-    scenarios.set_disk_fault(:full)
-    if is_restart {
-      quit(display)
-      display = start_display()
-    } else {
-      press(display, "r", "The job was taken at row 95.")
-    }
-
-    press(display, select_r1, "R1 red · 100 left · 30 rows")
-    weave_to(display, 106)
-    expect shows(display, "The job's carpets weren't saved")
-
-    scenarios.set_disk_fault(:ok)
-    press(display, "r", "The job was taken at row 106.")
-    expect not screen(display).contains("saved")
-    quit(display)
-
-    // They needn't be written again, so a full disk is no worry.
-    scenarios.set_disk_fault(:full, optional: true)
-    expect not screen(restart()).contains("saved")
   })
 }
