@@ -1,7 +1,8 @@
 // Remembering the carpets, and checking a restart's job against them.
+import io
 import json
 import random
-import server/scenarios { remove_file, run_command, wait, write_file }
+import server/scenarios { becomes_true, remove_file, run_command, wait, write_file }
 import ../keyboard { end, enter, up }
 import ../queue { Carpet }
 import ../samples { plain_row, porch, queue_json, random_carpets, sample_json, stair }
@@ -9,7 +10,7 @@ import ./display {
   look_at, press, quit, refused_start, restart, screen, select_r1, shows, start_display, weave_to,
   with_walk,
 }
-import ./folder { deny, loom_writes, with_loom }
+import ./folder { deny, header, loom_writes, with_loom }
 
 const put_back =
   "Put the edit back, or remove carpets.json from the folder to have the job believed."
@@ -153,6 +154,17 @@ test "a memory that can't be read isn't taken for none" with scenarios {
   })
 }
 
+test "a damaged record is reported before a job that alters woven rows" with scenarios {
+  with_loom(queue_json(), "row 106\n", () => {
+    quit(start_display())
+    write_file("loom/job.json", queue_json([porch, stair]))
+    write_file("loom/changes.csv", "{header}4,Z9,0\n")
+    expect refused_start() == "bobbins: changes.csv: line 2 isn't valid for this job"
+    remove_file("loom/changes.csv")
+    expect refused_start() == swap_refusal
+  })
+}
+
 test "with no log, the rows woven at the start are those of the changes" with scenarios {
   has_change = each(false, true)
   with_loom(queue_json(), "row 106\n", () => {
@@ -207,5 +219,24 @@ test "a job whose carpets can't be saved is still taken, with a notice until the
     // They needn't be written again, so a full disk is no worry.
     scenarios.set_disk_fault(:full, optional: true)
     expect not screen(restart()).contains("saved")
+  })
+}
+
+test "the carpets' notice comes between the walk's and what r said, and is cleared by itself"
+    with scenarios {
+  with_loom(queue_json(), "", () => {
+    write_file("loom/walk.json", "\{")
+    scenarios.main_host().run_function(() => io.make_folders("loom/carpets.json"))
+    display = start_display()
+    press(display, "r", "The job was taken at row 0.")
+    below_top = screen(display).cut('\n').1 else panic("there's a top line")
+    expect below_top.starts_with("A saved walk was dropped")
+    expect below_top.lines()[1].starts_with("The job's carpets weren't saved")
+    expect below_top.cut_text("\n╭ Rack").0.ends_with("The job was taken at row 0.")
+
+    scenarios.main_host().run_function(() => io.remove("loom/carpets.json"))
+    display.type_text("r")
+    expect becomes_true(2s, () => not screen(display).contains("carpets weren't saved"))
+    expect shows(display, "A saved walk was dropped")
   })
 }

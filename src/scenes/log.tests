@@ -1,7 +1,7 @@
 // Following the loom's log, and warning when it can't be trusted.
 import server/scenarios { read_file, remove_file, wait, write_file }
 import ../keyboard { end, enter }
-import ../samples { sample_json }
+import ../samples { queue_json, sample_json }
 import ./display { quit, screen, shows, start_display }
 import ./folder { header, loom_writes, one_change, three_rows, with_loom }
 
@@ -28,6 +28,17 @@ test "a log that's removed, replaced or silent is noticed" with scenarios {
     expect shows(display, " 9 rows woven") and not screen(display).contains("The forecast may")
     wait(31s)
     expect shows(display, "No row has been logged for 3")
+  })
+}
+
+test "a stopped loom's silence is only a worry if its log has begun another line" with scenarios {
+  (ending, is_worry) = each(("  ", false), ("sta", true))
+  with_loom(queue_json(), "row 60\nstop\n{ending}", () => {
+    display = start_display()
+    wait(14s)
+    expect shows(display, "STOPPED  60 of 400")
+    expect screen(display).contains("The forecast may") == is_worry
+    expect screen(display).contains("No row has been logged") == is_worry
   })
 }
 

@@ -60,6 +60,29 @@ test "a job that can't be taken is refused with its reason, until the next r" wi
   })
 }
 
+test "a job with several faults is refused for the first of them" with scenarios {
+  swapped = queue_json([porch, stair])
+  other_colors = swapped.replace(`1000, "lengths": [1050`, `900, "lengths": [1050`)
+  other_attendant = other_colors.replace(`"carries": 3`, `"carries": 2`)
+  other_loom = other_attendant.replace(`"hidden_use": 2`, `"hidden_use": 3`)
+  with_loom(queue_json(), "row 106\n", () => {
+    display = start_display()
+    for (text, reason) in [
+      (other_loom, "`loom` differs"),
+      (other_attendant, "`attendant` differs"),
+      (other_colors, "`colors` differs"),
+      (swapped, "carpet 2 has woven rows"),
+    ] {
+      write_file("loom/job.json", text)
+      press(display, "r", "The job was refused: {reason}")
+    }
+
+    remove_file("loom/woven.log")
+    write_file("loom/job.json", queue_json().replace(`"RN"`, `"RX"`))
+    press(display, "r", "The job was refused: carpet 1: pattern row 1, column 2")
+  })
+}
+
 test "a queue can be put in after the loom has woven past the end" with scenarios {
   with_loom(queue_json([]), "row 100\n", () => {
     display = start_display()
@@ -104,6 +127,16 @@ test "a job is refused while the log is away, and taken once it's back" with sce
     write_file("loom/woven.log", "row 95\n")
     press(display, "r", "The job was taken at row 95.")
     expect shows(display, "R1 red · 100 left · 30 rows · due in 29s, in Porch")
+  })
+}
+
+test "a job is taken though the log has a bad line, and the warning stays" with scenarios {
+  with_loom(queue_json(), "row 95\nrow: 96\n", () => {
+    display = start_display()
+    write_file("loom/job.json", queue_json([porch, stair]))
+    press(display, "r", "The job was taken at row 95.")
+    expect shows(display, "Line 2 of the log makes no sense.")
+    press(display, select_r1, "R1 red · 100 left · 30 rows · due in 29s, in Porch")
   })
 }
 

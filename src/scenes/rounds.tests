@@ -1,8 +1,10 @@
 // Rounds that are walked and acknowledged, from the screen to changes.csv.
-import server/scenarios
-import ../keyboard { enter, right }
+import server/scenarios { read_file }
+import ../keyboard { enter, escape, right }
 import ../samples { queue_json }
-import ./display { look_at, press, restart, screen, select_r1, shows, start_display, weave_to }
+import ./display {
+  look_at, press, restart, screen, select_r1, shows, start_display, weave_to, with_walk,
+}
 import ./folder { header, loom_writes, saved_record, with_loom }
 
 test "a walk spans a join, and its change is counted through the queue" with scenarios {
@@ -20,6 +22,18 @@ test "a walk spans a join, and its change is counted through the queue" with sce
       expect shows(display, "4m54s  Porch · 1 red, 4 navy")
       display = restart()
     }
+  })
+}
+
+test "Esc closes a question, and a second Esc calls off the walk without one" with scenarios {
+  with_walk(94, display => {
+    press(display, "a", "At row 60, 34s ago")
+    press(display, escape, "call off")
+    expect look_at(display).bobbins.has("R1") and not screen(display).contains("At row")
+    press(display, escape, "set off")
+    expect look_at(display).walk.is_empty()
+    press(display, select_r1 + enter, "R1 red · 110 left over at row 94")
+    expect read_file("loom/changes.csv") is none
   })
 }
 

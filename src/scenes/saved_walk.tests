@@ -1,10 +1,10 @@
 // Keeping a walk through restarts, in step with changes.csv.
 import random
-import server/scenarios { read_file, run_command, write_file }
+import server/scenarios { read_file, remove_file, run_command, write_file }
 import ../keyboard { end, enter, escape, home, right }
 import ../samples { plain_json }
 import ./display {
-  Seen, answers, look_at, press, quit, restart, screen, shows, start_display, weave_to,
+  Seen, answers, look_at, press, quit, restart, screen, shows, start_display, weave_to, with_walk,
 }
 import ./folder { deny, fail_changes, header, loom_writes, saved_record, with_loom }
 
@@ -67,6 +67,23 @@ test "a walk that began after the rows woven is dropped for good" with scenarios
     weave_to(display, 61)
     display = restart()
     expect not screen(display).contains("Under way") and not screen(display).contains("dropped")
+  })
+}
+
+test "a walk that's dropped while the log is away doesn't come back with it" with scenarios {
+  with_walk(65, first => {
+    quit(first)
+    log = read_file("loom/woven.log") else panic("there's a log")
+    remove_file("loom/woven.log")
+    notice = "A saved walk was dropped. It began after the rows woven."
+    display = start_display()
+    expect shows(display, " 0 of 400") and shows(display, "Can't read the log")
+    expect shows(display, notice)
+
+    write_file("loom/woven.log", log)
+    expect shows(display, " 65 of 400") and shows(display, notice)
+    expect look_at(display).walk.is_empty() and read_file("loom/walk.json") is none
+    expect shows(display, "Rounds (1)") and shows(display, "34s  R1 N2 N1")
   })
 }
 
