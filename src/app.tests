@@ -1,7 +1,8 @@
 import random
 import ./job { Attendant, Job, Loom, Positive, Units }
 import ./queue { Queue }
-import ./samples { one_carpet, plain_row, random_carpets, sample_job }
+import ./samples { one_carpet, random_carpets, sample_job }
+import ./stand_ins { plain_row }
 
 fn App.hear(edit self, lines: Str, now: Duration = 0s) {
   var log = copy @log

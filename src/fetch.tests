@@ -1,7 +1,8 @@
 import random
 import ./job { Job }
 import ./queue { Queue }
-import ./samples { plain_row, queue_job, random_carpets, sample_job }
+import ./samples { queue_job, random_carpets, sample_job }
+import ./stand_ins { PlainLoom }
 
 fn bobbins_by_shelf(rack: Rack, end: Int) -> List<i128> { needs_until(rack, end).bobbins }
 
@@ -37,12 +38,12 @@ test "the count is that of a loom which uses each bobbin to its last unit" (seed
   var rack = Rack.new(job)
   rack.weave_to(rng.below(40))
   rack.record(rack.change_at(rng.below(6), rng.below(rack.woven + 1)))
+  loom = PlainLoom.new(job)
   var left = List.filled_by(6, bobbin => Int(rack.outlook(bobbin).left))
   var fetched: List<i128> = [0, 0]
   for row in rack.woven..100 {
-    letters = plain_row(carpets, row).1
     for bobbin in 0..6 {
-      left[bobbin] -= if letters[bobbin % 3] == "RB"[bobbin / 3] { 10 } else { 1 }
+      left[bobbin] -= loom.use(bobbin, row)
       while left[bobbin] < 0 {
         left[bobbin] += job.colors[bobbin / 3].full
         fetched[bobbin / 3] += 1

@@ -1,5 +1,6 @@
 import random
-import ./samples { plain_row, random_carpets }
+import ./samples { random_carpets }
+import ./stand_ins { plain_row }
 
 fn three_carpets(last_repeats: Positive?) -> Queue {
   Queue.new([

@@ -1,6 +1,7 @@
 import ./job { Color, Loom }
 import ./queue { Carpet, Queue }
-import ./samples { plain_row, queue_job, queue_json, sample_job }
+import ./samples { queue_job, queue_json, sample_job }
+import ./stand_ins { PlainLoom }
 
 test "a bobbin's outlook comes from its own column and color" {
   var rack = Rack.new(sample_job())
@@ -54,29 +55,6 @@ test "undoing a change leaves the rack as if it had never been made" (
 type Small = Int where 0 <= it <= 5
 type Step = weave(Small) | change(Small)
 
-// A loom of three columns and two colors, which takes its yarn one row at a time.
-data PlainLoom { job: Job, woven: Size = 0, left: List<Int> }
-
-fn PlainLoom.use(self, bobbin: Size, row: Size) -> Int {
-  shows = plain_row(@job.queue.carpets, row).1[bobbin % 3] == "RB"[bobbin / 3]
-  if shows { @job.loom.shown_use } else { @job.loom.hidden_use }
-}
-
-fn PlainLoom.weave_row(edit self) {
-  for bobbin in 0..6 { @left[bobbin] = max(@left[bobbin] - @use(bobbin, @woven), 0) }
-  @woven += 1
-}
-
-fn PlainLoom.rows_left(self, bobbin: Size) -> Int {
-  var left = @left[bobbin], rows = 0
-  while left >= @use(bobbin, @woven + rows) {
-    left -= @use(bobbin, @woven + rows)
-    rows += 1
-  }
-
-  rows
-}
-
 data Design { first_row: [Bool; 3], more_rows: List<[Bool; 3]>, repeats: Small }
 
 fn Design.carpet(self, repeats: Positive?) -> Carpet {
@@ -103,17 +81,17 @@ test "the rack agrees with a loom that weaves one row at a time" (
     }
   }
 
-  var rack = Rack.new(job), plain = PlainLoom { job, left: lengths.map(length => Int(length)) }
+  var rack = Rack.new(job), plain = PlainLoom.new(job)
   for step in steps {
     match step {
       :weave(rows) => {
-        for _ in 0..rows { plain.weave_row() }
+        plain.weave_to(plain.woven + rows)
         rack.weave_to(plain.woven)
       }
       :change(bobbin) => {
         rack.record(rack.change_at(bobbin, rack.woven))
         expect rack.changes.last()?.leftover == plain.left[bobbin]
-        plain.left[bobbin] = 40 + bobbin / 3
+        plain.mount_full(bobbin)
       }
     }
 

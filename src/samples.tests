@@ -74,16 +74,3 @@ pub fn random_carpets(edit rng: random.Rng, columns: Size) -> List<Carpet> {
   if rng.below(3) == 0 { carpets[carpets.size - 1].repeats = none }
   carpets
 }
-
-// Returns the place of a row's carpet and the row's letters, by going through the carpets in turn.
-pub fn plain_row(carpets: [Carpet], row: Size) -> (Size, Text) {
-  var place = 0, within: Int = row
-  while place < carpets.size - 1
-      and carpets[place].repeats is some(repeats)
-      and within >= repeats * carpets[place].pattern.size {
-    within -= repeats * carpets[place].pattern.size
-    place += 1
-  }
-
-  (place, carpets[place].pattern[within % carpets[place].pattern.size])
-}

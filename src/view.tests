@@ -6,6 +6,7 @@ import ./keyboard { down, end, enter, escape, left, page_down, page_up, right, u
 import ./queue { Carpet, Queue }
 import ./rack { Rack }
 import ./samples { one_carpet, plain_job, queue_job, queue_json, sample_job, stair }
+import ./stand_ins { PlainLoom }
 
 const demo_json: [u8] = embed "../demo/job.json"
 
@@ -410,19 +411,15 @@ fn keys_to_move(rows: Int) -> Text {
   hundred.repeat(rows.abs() / 100) + ten.repeat(rows.abs() / 10 % 10) + one.repeat(rows.abs() % 10)
 }
 
-// The sample job's yarn, taken one row at a time. Each change is given as its bobbin and its row.
+// Returns a bobbin's yarn after so many rows. Each change is given as its bobbin and its row.
 fn real_yarn(job: Job, changed: [(Bobbin, Int)], bobbin: Bobbin, rows: Int) -> Int {
-  color = job.colors[bobbin / 3]
-  var yarn: Int = color.lengths[bobbin % 3]
+  var loom = PlainLoom.new(job)
   for row in 0..=rows {
-    if changed.has((bobbin, row)) { yarn = color.full }
-    shows = job.queue.carpets[0].pattern[row % 3][bobbin % 3] == color.letter[0]
-    if row < rows {
-      yarn = max(yarn - if shows { 10 } else { 1 }, 0)
-    }
+    loom.weave_to(row)
+    if changed.has((bobbin, row)) { loom.mount_full(bobbin) }
   }
 
-  yarn
+  loom.left[bobbin]
 }
 
 // The attendant fumbles with the keys first, and the loom may weave on while the question is open.

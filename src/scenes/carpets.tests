@@ -4,8 +4,9 @@ import json
 import random
 import server/scenarios { becomes_true, remove_file, run_command, wait, write_file }
 import ../keyboard { end, enter, up }
-import ../queue { Carpet }
-import ../samples { plain_row, porch, queue_json, random_carpets, sample_json, stair }
+import ../queue { Carpet, Queue }
+import ../samples { porch, queue_json, random_carpets, sample_job, sample_json, stair }
+import ../stand_ins { PlainLoom }
 import ./display {
   look_at, press, quit, refused_start, restart, screen, select_r1, shows, start_display, weave_to,
   with_walk,
@@ -91,7 +92,7 @@ test "however a job is offered, it's taken just if the woven rows are as they we
 ) with scenarios {
   var rng = random.new(seed), taken = random_carpets(edit rng, columns: 3)
   with_loom(sample_json_with(taken), "row 0\n", () => {
-    var display = start_display(), woven = 0, real_left = 8000
+    var display = start_display(), loom = PlainLoom.new(sample_job())
     for _ in 0..8 {
       var carpets = copy taken[..rng.below(taken.size + 1)]
       if edit carpets.last() is some(last) { last.repeats = 1 + rng.below(8) }
@@ -100,12 +101,10 @@ test "however a job is offered, it's taken just if the woven rows are as they we
 
       is_restart = rng.below(3) > 0
       if is_restart { scenarios.power_loss() }
-      past = origins(taken, woven + rng.below(10))
-      for row in woven..past.size {
-        real_left -= if plain_row(taken, row).1[2] == 'R' { 10 } else { 1 }
-      }
-
+      past = origins(taken, loom.woven + rng.below(10))
       woven = past.size
+      loom.job.queue = Queue.new(taken)
+      loom.weave_to(woven)
       loom_writes("row {woven}\n")
       is_right = origins(carpets, woven) == past
       if is_right { taken = carpets }
@@ -119,7 +118,7 @@ test "however a job is offered, it's taken just if the woven rows are as they we
         expect shows(display, if is_right { "was taken at row {woven}." } else { "was refused" })
       }
 
-      press(display, "{up}{end}", "◆ R3 red · {real_left.with_commas()} left")
+      press(display, "{up}{end}", "◆ R3 red · {loom.left[2].with_commas()} left")
     }
   })
 }
