@@ -2,7 +2,7 @@ import random
 import ./job { Attendant, Job, Loom, Positive, Units }
 import ./queue { Queue }
 import ./samples { one_carpet, random_carpets, sample_job }
-import ./stand_ins { plain_row }
+import ./stand_ins { PlainAttendant, PlainLoom }
 
 fn App.hear(edit self, lines: Str, now: Duration = 0s) {
   var log = copy @log
@@ -13,6 +13,11 @@ fn App.hear(edit self, lines: Str, now: Duration = 0s) {
 fn App.acknowledge(edit self, bobbin: Bobbin) {
   @selected = bobbin
   @ask_about_selected()
+  @confirm(_ => {})
+}
+
+fn App.acknowledge_walk(edit self) {
+  @ask_about_walk()
   @confirm(_ => {})
 }
 
@@ -155,31 +160,17 @@ test "the largest numbers that a job allows don't overflow" {
 // An attendant obeys the screen for a whole carpet, beside a real rack that the app can't see.
 test "an attendant who follows the rounds never lets a bobbin run out" {
   job = Job.parse(small_carpet)
-  var app = App.new(Rack.new(job)), errands = List<(Int, Bobbin)>(), back_at = 0
-  var real_left = job.colors.flat_map(color => color.lengths.map(length => Int(length)))
+  var app = App.new(Rack.new(job)), loom = PlainLoom.new(job), attendant = PlainAttendant {}
   for row in 0..1500 {
-    now = row * job.loom.row_ms
-    if app.walk is not none and now >= back_at {
-      app.ask_about_walk()
-      app.confirm(_ => {})
-    }
-
+    attendant.do_errands(edit loom)
+    if app.walk is not none and loom.now() >= attendant.back_at { app.acknowledge_walk() }
     if app.walk is none and app.forecast.plan.rounds.first() is some(round) and round.leaves <= 0 {
-      errands = round.stops.map(stop => (now + stop.done, stop.due.bobbin))
-      back_at = now + round.returns
+      attendant.set_off(round, loom.now())
       app.set_off()
     }
 
-    for (done, bobbin) in errands {
-      if now - job.loom.row_ms < done <= now { real_left[bobbin] = job.color_of(bobbin).full }
-    }
-
-    for bobbin, _ in copy real_left {
-      shows = job.queue.carpets[0].pattern[row % 3][bobbin % 6] == "RB"[bobbin / 6]
-      real_left[bobbin] -= if shows { 10 } else { 1 }
-      expect real_left[bobbin] >= 0
-    }
-
+    for bobbin in 0..loom.left.size { expect loom.can_finish_row(bobbin) }
+    loom.weave_to(row + 1)
     app.hear("row {row + 1}\n")
     expect app.forecast.plan.flagged.is_empty()
   }
@@ -227,8 +218,7 @@ test "an attendant who keeps to the rounds never sees more flags than before" (s
       app.set_off()
       if rng.below(2) == 0 { app.call_off() }
     } else {
-      app.ask_about_walk()
-      app.confirm(_ => {})
+      app.acknowledge_walk()
     }
 
     expect app.forecast.plan.flagged.size <= flags
@@ -270,46 +260,32 @@ fn random_job(edit rng: random.Rng) -> Job {
 test "a bobbin that really runs out was flagged, and none has less yarn than is shown" (seed: u64) {
   var rng = random.new(seed)
   job = random_job(edit rng)
-  var app = App.new(Rack.new(job)), errands = List<(Int, Bobbin)>(), back_at = 0
-  var real_left = job.colors.flat_map(color => color.lengths.map(length => Int(length)))
+  var app = App.new(Rack.new(job)), loom = PlainLoom.new(job), attendant = PlainAttendant {}
   for row in 0..60 {
-    now = row * job.loom.row_ms
-    for (done, bobbin) in errands {
-      if done <= now { real_left[bobbin] = job.color_of(bobbin).full }
+    attendant.do_errands(edit loom)
+    if app.walk is not none and loom.now() >= attendant.back_at and rng.below(3) > 0 {
+      app.acknowledge_walk()
     }
 
-    errands.retain(((done, _)) => done > now)
-    if app.walk is not none and now >= back_at and rng.below(3) > 0 {
-      app.ask_about_walk()
-      app.confirm(_ => {})
-    }
-
-    for bobbin, left in copy real_left {
+    for bobbin, left in copy loom.left {
       expect left >= app.forecast.outlooks[bobbin].left
-      shows = plain_row(job.queue.carpets, row).1[bobbin % 6] == "RB"[bobbin / 6]
-      use = if shows { job.loom.shown_use } else { job.loom.hidden_use }
-      if left < use {
-        // Nothing is due on a finished loom, which only warns once it has woven on.
-        expect app.flags().out_of_reach.any(due => due.bobbin == bobbin)
-          == (row != job.queue.total_rows())
-        expect errands.all(((_, other)) => other != bobbin)
-        app.selected = bobbin
-        app.ask_about_selected()
-        app.confirm(_ => {})
-        expect app.rack.changes.last() == Change { row, bobbin, leftover: left }
-        real_left[bobbin] = job.color_of(bobbin).full
-      }
+      if loom.can_finish_row(bobbin) { continue }
 
-      real_left[bobbin] -= use
+      // Nothing is due on a finished loom, which only warns once it has woven on.
+      expect app.flags().out_of_reach.any(due => due.bobbin == bobbin)
+        == (row != job.queue.total_rows())
+      expect not attendant.has_errand(bobbin)
+      app.acknowledge(bobbin)
+      expect app.rack.changes.last() == Change { row, bobbin, leftover: left }
+      loom.mount_full(bobbin)
     }
 
     if app.walk is none and app.forecast.plan.rounds.first() is some(round) and rng.below(4) == 0 {
-      shift = now + rng.below(job.loom.row_ms) + 1 - round.leaves
-      errands = round.stops.map(stop => (stop.done + shift, stop.due.bobbin))
-      back_at = round.returns + shift
+      attendant.set_off(round, loom.now() + rng.below(job.loom.row_ms) + 1)
       app.set_off()
     }
 
+    loom.weave_to(row + 1)
     app.hear("row {row + 1}\n")
   }
 }
@@ -318,29 +294,22 @@ test "a bobbin that really runs out was flagged, and none has less yarn than is 
 test "however the orders change, a bobbin has the yarn that the rows really woven left it" (
   seed: u64,
 ) {
-  var rng = random.new(seed), job = random_job(edit rng)
-  var app = App.new(Rack.new(job))
-  var real_left = job.colors.flat_map(color => color.lengths.map(length => Int(length)))
+  var rng = random.new(seed), loom = PlainLoom.new(random_job(edit rng))
+  var app = App.new(Rack.new(loom.job))
   for _ in 0..40 {
     var carpets = copy app.rack.job.queue.carpets
     carpets.truncate(rng.below(carpets.size + 1))
     if edit carpets.last() is some(last) { last.repeats = 1 + rng.below(8) }
     if carpets.is_empty() or rng.below(2) == 0 { carpets.append(random_carpets(edit rng, 6)) }
-    app.offer_job(Job { ..job, queue: Queue.new(carpets) }, logged: 0)
-    if app.verdict is some(:taken(_)) { job.queue = Queue.new(carpets) }
+    app.offer_job(Job { ..loom.job, queue: Queue.new(carpets) }, logged: 0)
+    if app.verdict is some(:taken(_)) { loom.job.queue = Queue.new(carpets) }
 
-    expect app.rack.job == job
-    expect app.forecast.outlooks.map(outlook => Int(outlook.left)) == real_left
+    expect app.rack.job == loom.job
+    expect app.forecast.outlooks.map(outlook => Int(outlook.left)) == loom.left
     if app.is_finished() { continue }
 
-    letters = plain_row(job.queue.carpets, app.rack.woven).1
-    for bobbin in 0..12 {
-      shows = letters[bobbin % 6] == "RB"[bobbin / 6]
-      use = if shows { job.loom.shown_use } else { job.loom.hidden_use }
-      real_left[bobbin] = max(real_left[bobbin] - use, 0)
-    }
-
-    app.hear("row {app.rack.woven + 1}\n")
+    loom.weave_to(loom.woven + 1)
+    app.hear("row {loom.woven}\n")
   }
 }
 
@@ -360,51 +329,36 @@ test "however the orders change during a walk, a bobbin that really runs out was
 ) {
   var rng = random.new(seed), job = random_job(edit rng)
   job.loom = Loom { row_ms: 100 + rng.below(400), shown_use: 10, hidden_use: 1 }
-  var app = App.new(Rack.new(job)), errands = List<(Int, Bobbin)>()
-  var real_left = job.colors.flat_map(color => color.lengths.map(length => Int(length)))
+  var app = App.new(Rack.new(job)), loom = PlainLoom.new(job), attendant = PlainAttendant {}
   for row in 0..60 {
-    now = row * job.loom.row_ms
-    for (done, bobbin) in errands {
-      if done <= now { real_left[bobbin] = job.color_of(bobbin).full }
-    }
-
-    errands.retain(((done, _)) => done > now)
+    attendant.do_errands(edit loom)
     for bobbin in app.walk?.bobbins() else [] {
-      if errands.all(((_, other)) => other != bobbin) and rng.below(3) == 0 {
-        app.acknowledge(bobbin)
-      }
+      if not attendant.has_errand(bobbin) and rng.below(3) == 0 { app.acknowledge(bobbin) }
     }
 
     if app.is_finished() or rng.below(4) == 0 {
       before = copy app
-      job.queue = with_new_orders(edit rng, app.rack)
-      app.offer_job(job, logged: row)
+      loom.job.queue = with_new_orders(edit rng, app.rack)
+      app.offer_job(loom.job, logged: row)
       expect app.verdict == :taken(row) and app.walk == before.walk
       expect app.forecast.free_at == before.forecast.free_at
     }
 
-    for bobbin, left in copy real_left {
-      shows = plain_row(job.queue.carpets, row).1[bobbin % 6] == "RB"[bobbin / 6]
-      use = if shows { 10 } else { 1 }
-      if left < use {
-        expect app.flags().out_of_reach.any(due => due.bobbin == bobbin)
-        errands.retain(((_, other)) => other != bobbin)
-        app.acknowledge(bobbin)
-        real_left[bobbin] = job.color_of(bobbin).full
-      }
-
-      real_left[bobbin] -= use
+    for bobbin in 0..loom.left.size {
+      if loom.can_finish_row(bobbin) { continue }
+      expect app.flags().out_of_reach.any(due => due.bobbin == bobbin)
+      attendant.drop_errand(bobbin)
+      app.acknowledge(bobbin)
+      loom.mount_full(bobbin)
     }
 
     if app.walk is none and app.forecast.plan.rounds.first() is some(round) {
-      shift = now + rng.below(job.loom.row_ms) + 1 - round.leaves
-      errands = round.stops.map(stop => (stop.done + shift, stop.due.bobbin))
+      attendant.set_off(round, loom.now() + rng.below(job.loom.row_ms) + 1)
       app.set_off()
-      expect errands.all(
-        ((_, bobbin)) => app.forecast.plan.flagged.all(due => due.bobbin != bobbin)
-      )
+      expect app.forecast.plan.flagged.all(due => not attendant.has_errand(due.bobbin))
     }
 
+    loom.weave_to(row + 1)
     app.hear("row {row + 1}\n")
   }
 }

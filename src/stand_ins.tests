@@ -1,6 +1,7 @@
 // Slow, plain models of the real loom and its attendant, which the display can't see. They do their
 // own sums, so that a slip in the code that they check can't change them too.
 import ./job { Bobbin, Job }
+import ./plan { Round }
 import ./queue { Carpet }
 
 // Returns the place of a row's carpet and the row's letters, by going through the carpets in turn.
@@ -52,4 +53,37 @@ pub fn PlainLoom.rows_left(self, bobbin: Bobbin) -> Int {
   }
 
   rows
+}
+
+pub fn PlainLoom.can_finish_row(self, bobbin: Bobbin) -> Bool {
+  @left[bobbin] >= @use(bobbin, @woven)
+}
+
+// Returns the time at which the present row began, in milliseconds of weaving.
+pub fn PlainLoom.now(self) -> Int { @woven * @job.loom.row_ms }
+
+// Keeps to the times of the round that was shown. Each errand is a time, and the bobbin to change.
+pub data PlainAttendant { errands: List<(Int, Bobbin)> = [], back_at: Int = 0 }
+
+// This needn't be when the round was to leave.
+pub fn PlainAttendant.set_off(edit self, round: Round, time: Int) {
+  @errands = round.stops.map(stop => (time + stop.done - round.leaves, stop.due.bobbin))
+  @back_at = time + round.returns - round.leaves
+}
+
+// Makes the changes whose time has come.
+pub fn PlainAttendant.do_errands(edit self, edit loom: PlainLoom) {
+  for (time, bobbin) in @errands {
+    if time <= loom.now() { loom.mount_full(bobbin) }
+  }
+
+  @errands.retain(((time, _)) => time > loom.now())
+}
+
+pub fn PlainAttendant.has_errand(self, bobbin: Bobbin) -> Bool {
+  @errands.any(((_, other)) => other == bobbin)
+}
+
+pub fn PlainAttendant.drop_errand(edit self, bobbin: Bobbin) {
+  @errands.retain(((_, other)) => other != bobbin)
 }
