@@ -4,10 +4,11 @@ import ./queue { Queue }
 import ./samples { one_carpet, random_carpets, sample_job }
 import ./stand_ins { PlainAttendant, PlainLoom }
 
-fn App.hear(edit self, lines: Str, now: Duration = 0s) {
-  var log = copy @log
+// The loom adds these lines to its log.
+pub fn hear(edit app: App, lines: Str, now: Duration = 0s) {
+  var log = copy app.log
   log.push(lines)
-  @follow(log, now)
+  app.follow(log, now)
 }
 
 fn App.acknowledge(edit self, bobbin: Bobbin) {
@@ -25,21 +26,21 @@ fn sample_app() -> App { App.new(Rack.new(sample_job())) }
 
 test "a stopped loom uses no yarn, and its silence is no worry" {
   var app = sample_app()
-  app.hear("row 3\nstop\n")
+  hear(edit app, "row 3\nstop\n")
   before = app.forecast
-  app.hear("", 9h)
+  hear(edit app, "", 9h)
   expect app.forecast == before and before.outlooks[0].left == 189
   expect app.warning(9h) is none
-  app.hear("start\n", 10h)
+  hear(edit app, "start\n", 10h)
   expect app.forecast == before and app.warning(10h + 30s) is none
 }
 
 test "a running loom that logs nothing for three rows is a worry" {
   var app = sample_app()
-  app.hear("row 3\n", 5s)
-  app.hear("row 3\n", 20s)
+  hear(edit app, "row 3\n", 5s)
+  hear(edit app, "row 3\n", 20s)
   expect app.warning(35s) is none and app.warning(36s) == :quiet_for(31s)
-  app.hear("row 4\n", 40s)
+  hear(edit app, "row 4\n", 40s)
   expect app.warning(40s) is none
 }
 
@@ -47,16 +48,16 @@ test "a fast loom is given 10 seconds before its silence is a worry" {
   var job = sample_job()
   job.loom.row_ms = each(1, 1000, 3333)
   var app = App.new(Rack.new(job))
-  app.hear("row 3\n", 5s)
+  hear(edit app, "row 3\n", 5s)
   expect app.warning(15s) is none and app.warning(15_001ms) == :quiet_for(10_001ms)
 }
 
 test "a log whose lines never end isn't taken for a stopped loom's" {
   var app = sample_app()
-  app.hear(each("row 1\rrow 2\rrow 29\r", "row 29", "row 3\nstop\nsta"), 5s)
-  app.hear("", 35s)
+  hear(edit app, each("row 1\rrow 2\rrow 29\r", "row 29", "row 3\nstop\nsta"), 5s)
+  hear(edit app, "", 35s)
   expect app.warning(35s) is none
-  app.hear("", 36s)
+  hear(edit app, "", 36s)
   expect app.warning(36s) == :quiet_for(31s)
 }
 
@@ -78,8 +79,8 @@ test "whatever the log holds, a long silence is only trusted if it last said tha
 ) {
   text = scraps.map(scrap => scrap.text).join("")
   var app = sample_app()
-  app.hear(text)
-  app.hear("", 1h)
+  hear(edit app, text)
+  hear(edit app, "", 1h)
 
   ending = text.cut_last('\n').1 else text
   whole_lines = text[..text.size - ending.size].lines().map(line => line.trim())
@@ -90,21 +91,21 @@ test "whatever the log holds, a long silence is only trusted if it last said tha
 
 test "a log that goes back, is garbled or can't be read is a worry until it recovers" {
   var app = sample_app()
-  app.hear("row 5\nrow 2\n")
+  hear(edit app, "row 5\nrow 2\n")
   expect app.warning(0s) == :log_behind(2) and app.rack.woven == 5
-  app.hear("rwo 6\n")
+  hear(edit app, "rwo 6\n")
   expect app.warning(0s) == :bad_line(3)
   app.lose_log("gone")
   expect app.warning(0s) == :unreadable_log("gone")
-  app.hear("row 7\n")
+  hear(edit app, "row 7\n")
   expect app.warning(0s) is none
 }
 
 test "a finished carpet is no worry, unless the loom weaves on" {
   var app = App.new(Rack.new(sample_job(repeats: 2)))
-  app.hear("row 6\n")
+  hear(edit app, "row 6\n")
   expect app.is_finished() and app.warning(1h) is none
-  app.hear("row 7\n", 1h)
+  hear(edit app, "row 7\n", 1h)
   expect app.warning(1h) == :past_the_end
 }
 
@@ -113,7 +114,7 @@ test "a walk can't hide a bobbin that an undo has brought back" {
   var job = sample_job()
   job.colors[0].full = 210
   var app = App.new(Rack.new(job))
-  app.hear("row 29\n")
+  hear(edit app, "row 29\n")
   app.ask_about_selected()
   app.confirm(_ => {})
   app.set_off()
@@ -151,7 +152,7 @@ test "the largest numbers that a job allows don't overflow" {
   job.colors[0].lengths = [most, most, 2]
   var app = App.new(Rack.new(job))
   app.set_off()
-  app.hear("row {most}\n")
+  hear(edit app, "row {most}\n")
   app.ask_about_selected()
   app.confirm(_ => {})
   expect app.rack.changes.size == 1 and app.warning(0s) is none
@@ -171,7 +172,7 @@ test "an attendant who follows the rounds never lets a bobbin run out" {
 
     for bobbin in 0..loom.left.size { expect loom.can_finish_row(bobbin) }
     loom.weave_to(row + 1)
-    app.hear("row {row + 1}\n")
+    hear(edit app, "row {row + 1}\n")
     expect app.forecast.plan.flagged.is_empty()
   }
 
@@ -213,7 +214,7 @@ test "an attendant who keeps to the rounds never sees more flags than before" (s
   while app.walk is not none or not app.forecast.plan.rounds.is_empty() {
     wait = app.walk?.time_left(app.rack) else app.forecast.plan.rounds[0].leaves
     if wait > 0 {
-      app.hear("row {app.rack.woven + min(wait / 1000, 1 + rng.below(60))}\n")
+      hear(edit app, "row {app.rack.woven + min(wait / 1000, 1 + rng.below(60))}\n")
     } else if app.walk is none {
       app.set_off()
       if rng.below(2) == 0 { app.call_off() }
@@ -286,7 +287,7 @@ test "a bobbin that really runs out was flagged, and none has less yarn than is 
     }
 
     loom.weave_to(row + 1)
-    app.hear("row {row + 1}\n")
+    hear(edit app, "row {row + 1}\n")
   }
 }
 
@@ -309,7 +310,7 @@ test "however the orders change, a bobbin has the yarn that the rows really wove
     if app.is_finished() { continue }
 
     loom.weave_to(loom.woven + 1)
-    app.hear("row {loom.woven}\n")
+    hear(edit app, "row {loom.woven}\n")
   }
 }
 
@@ -359,7 +360,7 @@ test "however the orders change during a walk, a bobbin that really runs out was
     }
 
     loom.weave_to(row + 1)
-    app.hear("row {row + 1}\n")
+    hear(edit app, "row {row + 1}\n")
   }
 }
 

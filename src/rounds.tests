@@ -127,56 +127,6 @@ test "among a few bobbins, no plan at all flags fewer" (
     == count - most_saved(walker, bobbins, free_at, 0, 0)
 }
 
-fn is_on_time(walker: Attendant, rounds: [List<Due>]) -> Bool {
-  var time = 0
-  for round in rounds {
-    if round.size > walker.carries { return false }
-    var place = 0
-    for due in round {
-      time += (due.place - place).abs() * walker.step_ms + walker.change_ms
-      if time > due.deadline { return false }
-      place = due.place
-    }
-
-    time += place * walker.step_ms
-  }
-
-  true
-}
-
-test "among many bobbins, none that's flagged would fit anywhere in the rounds" (
-  seed: u64,
-  carries: Few,
-  is_replanned: Bool,
-) {
-  var rng = random.new(seed)
-  walker = Attendant { ..attendant, carries, gather_ms: rng.below(200) }
-  bobbins = List.filled_by(30, _ => (Size(1 + rng.below(30)), Int(rng.below(700))))
-  var made = plan_for(walker, bobbins)
-  if is_replanned {
-    earlier = made.rounds.map(round => round.stops.map(stop => stop.due.bobbin))
-    later = bobbins.map(((place, deadline)) => (place, deadline - rng.below(3)))
-    made = plan_for(walker, later, earlier: earlier)
-  }
-
-  rounds = made.rounds.map(round => round.stops.map(stop => stop.due))
-  for due in made.flagged {
-    for index in 0..=rounds.size {
-      var with_trip = copy rounds
-      with_trip.insert(index, [due])
-      expect not is_on_time(walker, with_trip)
-    }
-
-    for index, round in rounds {
-      for at in 0..=round.size {
-        var with_stop = copy rounds
-        with_stop[index].insert(at, due)
-        expect not is_on_time(walker, with_stop)
-      }
-    }
-  }
-}
-
 // Counts up to the margin, with every round leaving as soon as it can.
 fn least_in_hand(walker: Attendant, free_at: Int, rounds: [List<Due>]) -> Int {
   var time = free_at, least: Int = walker.margin_ms
@@ -196,6 +146,43 @@ fn least_in_hand(walker: Attendant, free_at: Int, rounds: [List<Due>]) -> Int {
 
 fn dues_by_round(made: Plan) -> List<List<Due>> {
   made.rounds.map(round => round.stops.map(stop => stop.due))
+}
+
+fn is_on_time(walker: Attendant, rounds: [List<Due>]) -> Bool {
+  rounds.all(round => round.size <= walker.carries) and least_in_hand(walker, 0, rounds) >= 0
+}
+
+test "among many bobbins, none that's flagged would fit anywhere in the rounds" (
+  seed: u64,
+  carries: Few,
+  is_replanned: Bool,
+) {
+  var rng = random.new(seed)
+  walker = Attendant { ..attendant, carries, gather_ms: rng.below(200) }
+  bobbins = List.filled_by(30, _ => (Size(1 + rng.below(30)), Int(rng.below(700))))
+  var made = plan_for(walker, bobbins)
+  if is_replanned {
+    earlier = made.rounds.map(round => round.stops.map(stop => stop.due.bobbin))
+    later = bobbins.map(((place, deadline)) => (place, deadline - rng.below(3)))
+    made = plan_for(walker, later, earlier: earlier)
+  }
+
+  rounds = dues_by_round(made)
+  for due in made.flagged {
+    for index in 0..=rounds.size {
+      var with_trip = copy rounds
+      with_trip.insert(index, [due])
+      expect not is_on_time(walker, with_trip)
+    }
+
+    for index, round in rounds {
+      for at in 0..=round.size {
+        var with_stop = copy rounds
+        with_stop[index].insert(at, due)
+        expect not is_on_time(walker, with_stop)
+      }
+    }
+  }
 }
 
 fn in_full_loads(walker: Attendant, made: Plan) -> List<List<Due>> {

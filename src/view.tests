@@ -1,5 +1,6 @@
 // A Session runs the view with no terminal.
 import random
+import ./app { hear }
 import ./forecast
 import ./job { Attendant, Color, Job }
 import ./keyboard { down, end, enter, escape, left, page_down, page_up, right, up }
@@ -14,14 +15,8 @@ data Display { state: App, session: ui.Session, saved: List<Change> = [] }
 
 fn Display.new(take job: Job, log: Str = "", size: (Int, Int) = (80, 24)) -> Display {
   var display = Display { state: App.new(Rack.new(job)), session: ui.Session.new(size) }
-  display.hear(log)
+  hear(edit display.state, log)
   display
-}
-
-fn Display.hear(edit self, lines: Str) {
-  var log = copy @state.log
-  log.push(lines)
-  @state.follow(log, 0s)
 }
 
 // Returns the screen after these keys are typed.
@@ -44,9 +39,9 @@ fn styles_of(frame: tui.Frame, line: Size, glyphs: Str) -> List<Style> {
 test "the top line says what the loom is doing" {
   var display = Display.new(sample_job(repeats: 400), "row 7\n")
   expect display.press().starts_with(" WEAVING  7 of 1,200 rows woven · repeat 3")
-  display.hear("stop\n")
+  hear(edit display.state, "stop\n")
   expect display.press().contains("STOPPED  7 of 1,200 rows woven · repeat 3 · times count from")
-  display.hear("row 1200\n")
+  hear(edit display.state, "row 1200\n")
   expect display.press().starts_with(" FINISHED  1,200 of 1,200 rows woven")
 }
 
@@ -65,7 +60,7 @@ test "the map marks each bobbin by the time that it has left" {
   var display = Display.new(sample_job(repeats: 400))
   screen = display.press(down + end)
   expect screen.contains("■ R ● ▒ ░") and screen.contains("■ B ▒ ░ ◆")
-  display.hear("row 80\n")
+  hear(edit display.state, "row 80\n")
   screen_later = display.press(down + end)
   expect screen_later.contains("■ R ! ● ░") and screen_later.contains("■ B ● ░ ◆")
   expect display.press(up).contains("■ B ● ░ ·")
@@ -87,7 +82,7 @@ test "the map colors each bobbin by the time that it has left" {
 test "a flag isn't hidden on the map by an overdue walk" {
   var display = Display.new(sample_job())
   _ = display.press(down + " ")
-  display.hear("row 29\n")
+  hear(edit display.state, "row 29\n")
   expect display.press().contains("■ R ! ")
 }
 
@@ -135,7 +130,7 @@ test "the coming rows begin with the next to be woven, and go on into the repeat
 test "the coming rows are drawn up to the end of the carpet" {
   var display = Display.new(sample_job(repeats: 2), "row 4\n")
   expect display.press().count("▀▀▀▀▀▀") == 1
-  display.hear("row 6\n")
+  hear(edit display.state, "row 6\n")
   expect not display.press().contains("▀")
 }
 
@@ -159,7 +154,7 @@ test "the rounds are listed with when to leave" {
   expect screen.contains("Rounds (2) · next: 4m24s")
   expect screen.contains("1     4m24s      7s  R1")
     and screen.contains("2    16m03s     14s  R2 B1")
-  display.hear("row 27\n")
+  hear(edit display.state, "row 27\n")
   expect display.press().contains("1       now      7s  R1")
 }
 
@@ -173,10 +168,10 @@ test "a round is listed, walked and confirmed whole, in the order that it was ti
   var display = Display.new(job)
   expect display.press().contains("now   1m00s  R5 R4 R3 R2 R1")
   expect display.press(" ").contains("Under way, back in 1m00s  R5 R4 R3 R2 R1")
-  display.hear("row 6\n")
+  hear(edit display.state, "row 6\n")
   expect display.press().contains("Under way, back in 0s")
     and not display.press().contains("reached")
-  display.hear("row 7\n")
+  hear(edit display.state, "row 7\n")
   expect display.press().contains("overdue by 10s")
     and display.press().contains("5 can't be reached")
 
@@ -191,7 +186,7 @@ test "a round is listed, walked and confirmed whole, in the order that it was ti
 test "a bobbin can finish the row that takes its last unit" {
   var display = Display.new(sample_job(), "row 29\n")
   expect display.press().contains("R1 red · 1 left · 1 row · due in 0s")
-  display.hear("row 30\n")
+  hear(edit display.state, "row 30\n")
   expect display.press().contains("R1 red · 0 left · can't finish this row")
 }
 
@@ -265,7 +260,7 @@ test "on any loom, waiting until the screen says to leave costs no bobbin" (seed
   var display = Display.new(job)
   flags_at_first = display.state.forecast.plan.flagged.size
   while not display.press().contains("next: now") and not display.press().contains("no round") {
-    display.hear("row {display.state.rack.woven + 1}\n")
+    hear(edit display.state, "row {display.state.rack.woven + 1}\n")
     expect display.state.forecast.plan.flagged.size == flags_at_first
   }
 }
@@ -309,7 +304,7 @@ test "nothing is recorded without a yes" {
 test "rows woven while the question is open come off the new bobbin" {
   var display = Display.new(sample_job(), "row 27\n")
   _ = display.press(enter)
-  display.hear("row 28\n")
+  hear(edit display.state, "row 28\n")
   _ = display.press("y")
   expect display.saved == [Change { row: 27, bobbin: 0, leftover: 21 }]
   expect display.state.forecast.outlooks[0].left == 8990
@@ -319,7 +314,7 @@ test "a round that's under way stays put, and its changes date from setting off"
   var display = Display.new(sample_job(), "row 27\n")
   _ = display.press("{enter}y")
   expect display.press(" ").contains("Under way, back in 14s  R2 B1")
-  display.hear("row 30\n")
+  hear(edit display.state, "row 30\n")
   expect display.press(" ").contains("Under way, overdue by 16s  R2 B1")
   expect not display.press("ay").contains("Under way")
   expect display.saved[1..]
@@ -329,7 +324,7 @@ test "a round that's under way stays put, and its changes date from setting off"
 test "a bobbin that isn't on the walk dates from the row at which it's acknowledged" {
   var display = Display.new(sample_job(), "row 3\n")
   expect display.press(" ").contains("Under way, back in 7s  R1")
-  display.hear("row 6\n")
+  hear(edit display.state, "row 6\n")
   _ = display.press(right + "{enter}y")
   expect display.saved == [Change { row: 6, bobbin: 1, leftover: 94 }]
   expect display.state.walk?.bobbins() == [0]
@@ -353,9 +348,9 @@ test "a change that's entered late can be dated back, as far as the one before i
 test "a change on a forgotten walk can be dated forward, as far as when the question opened" {
   var display = Display.new(plain_job(), "row 60\n")
   expect display.press(" ").contains("Under way, back in 24s  R1 R2")
-  display.hear("row 100\n")
+  hear(edit display.state, "row 100\n")
   expect display.press(enter).contains("R1 red · 400 left over at row 60")
-  display.hear("row 105\n")
+  hear(edit display.state, "row 105\n")
   question = display.press(page_up)
   expect question.contains("R1 red · 0 left over at row 100") and question.contains(" 5s ago")
   _ = display.press("y")
@@ -366,7 +361,7 @@ test "a change on a forgotten walk can be dated forward, as far as when the ques
 test "the row that's given applies to every bobbin of the walk" {
   var display = Display.new(plain_job(), "row 60\n")
   _ = display.press(" ")
-  display.hear("row 85\n")
+  hear(edit display.state, "row 85\n")
   expect not display.press("a" + up + "y").contains("Under way")
   expect display.saved
     == [Change { row: 70, bobbin: 0, leftover: 300 }, Change { row: 70, bobbin: 1, leftover: 500 }]
@@ -433,7 +428,7 @@ test "however late a change is entered, the record and the rack can be made the 
     set_off_at = display.state.walk?.row else woven
     _ = display.press(if rng.below(2) == 0 { " " } else { "n" })
     woven += rng.below(150)
-    display.hear("row {woven}\n")
+    hear(edit display.state, "row {woven}\n")
 
     walk: List<Bobbin> = display.state.walk?.bobbins() else []
     is_whole_walk = not walk.is_empty() and rng.below(2) == 0
@@ -444,7 +439,7 @@ test "however late a change is entered, the record and the rack can be made the 
     var row = if walk.has(bobbins[0]) { set_off_at } else { woven }
     for _ in 0..rng.below(5) {
       woven += rng.below(3)
-      display.hear("row {woven}\n")
+      hear(edit display.state, "row {woven}\n")
       (key, rows) = row_keys[rng.below(6)]
       _ = display.press(key)
       row = (row + rows).clamp(first, last)
@@ -480,7 +475,7 @@ test "a change that was acknowledged by mistake can be taken back" {
   var display = Display.new(sample_job(), "row 27\n")
   expect not display.press("u").contains("Take back")
   _ = display.press("{enter}y")
-  display.hear("row 28\n")
+  hear(edit display.state, "row 28\n")
   expect display.press("u").contains("Take back this change?")
   expect display.press("y").contains("◆ R1 red · 11 left") and display.saved.is_empty()
 }
@@ -493,7 +488,7 @@ test "taking back any bobbin's change leaves all else as if it had never been en
   var display = Display.new(job), record = List<Change>(), changed = List<(Bobbin, Int)>()
   for row in 0..25 {
     bobbin = rng.below(6)
-    display.hear("row {row}\n")
+    hear(edit display.state, "row {row}\n")
     _ = display.press(up + left.repeat(2) + down.repeat(bobbin / 3) + right.repeat(bobbin % 3))
     match [Correction.enter, :enter, :take_back, :undo][rng.below(4)] {
       :enter => {
@@ -525,7 +520,7 @@ test "whatever is pressed, the rack is what the saved changes make it" (choices:
   _ = display.press()
   for (choice, weaves) in choices.first_items(60) {
     if weaves { rows += 9 }
-    display.hear("row {rows}\n")
+    hear(edit display.state, "row {rows}\n")
     events = display.session.active_events()
     display.session.send_event(events[choice % events.size])
     _ = display.press()
@@ -583,7 +578,7 @@ test "a bobbin that's due names the carpet of the first row that it can't finish
       .sorted()
     == [0, 2, 3]
 
-  display.hear("row 250\n")
+  hear(edit display.state, "row 250\n")
   expect display.press(down).contains("N2 navy · 0 left · can't finish this row, in Porch")
 }
 
@@ -625,9 +620,9 @@ test "c swaps the rounds for the unfinished carpets, which stay current" {
   expect not display.press().contains("Rounds") and display.press("c") == rounds
 
   _ = display.press("c")
-  display.hear("row 100\n")
+  hear(edit display.state, "row 100\n")
   expect listed(display.press()) == ["2 2m30s Stair · 1 red", "3 5m00s Porch · 1 red, 4 navy"]
-  display.hear(each("row 400\n", "row 401\n"))
+  hear(edit display.state, each("row 400\n", "row 401\n"))
   expect display.press().contains("There's no carpet left to weave.")
 }
 
@@ -679,13 +674,13 @@ test "the last of a long queue can be scrolled to, and the list keeps its place 
   var display = Display.new(Job { ..demo, queue: Queue.new(List.filled(50, carpet)) })
   expect not display.press(each("c", " c")).contains("Carpet 50")
   for _ in 0..50 { _ = display.press(page_down) }
-  display.hear("row 1\n")
+  hear(edit display.state, "row 1\n")
   screen = display.press()
   for part in ["44h26m  Carpet 50", "next round: ", "c rounds", "r read the job again", "q quit"] {
     expect screen.contains(part)
   }
 
   expect screen.contains("│                681 cream")
-  display.hear("row 156800\n")
+  hear(edit display.state, "row 156800\n")
   expect listed(display.press())[0].starts_with("50 53m20s Carpet 50")
 }
