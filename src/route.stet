@@ -4,20 +4,32 @@ import ./job { Attendant, Bobbin }
 import ./plan { Due, Proposal, screen_place, visit_time, walk_time }
 
 // One round. It takes `duration`, and is in time if it leaves by `latest`.
-type Tour { dues: List<Due> = [], duration: Int = 0, latest: Int = Int.max_value() }
+type Tour {
+  dues: List<Due> = [],
+  duration: Int = 0,
+  latest: Int = Int.max_value(),
+  // As `latest`, if its first bobbin's deadline is left out.
+  latest_but_for_first: Int = Int.max_value(),
+}
 
 // A position in a tour, the time that a bobbin adds there, and the time then left to spare.
 type Slot { at: Size, delay: Int, spare: Int }
 
 fn Tour.new(attendant: Attendant, take dues: List<Due>) -> Tour {
-  var place = screen_place, elapsed = 0, latest = Int.max_value()
-  for due in dues {
+  var place = screen_place, elapsed = 0
+  var latest = Int.max_value(), latest_but_for_first = Int.max_value()
+  for at, due in dues {
     elapsed += visit_time(attendant, place, due)
     latest = min(latest, due.deadline - elapsed)
+    if at > 0 {
+      latest_but_for_first = min(latest_but_for_first, due.deadline - elapsed)
+    }
+
     place = due.place
   }
 
-  Tour { dues, duration: elapsed + walk_time(attendant, place, screen_place), latest }
+  duration = elapsed + walk_time(attendant, place, screen_place)
+  Tour { dues, duration, latest, latest_but_for_first }
 }
 
 // Finds where a bobbin adds the least walking without making any change late. The tour may come
@@ -157,17 +169,11 @@ pub fn Route.bobbins(self) -> List<List<Bobbin>> {
 // Returns the least time in hand, up to the margin. The very first bobbin is left out, since no
 // route could give it more, and it mustn't set how little is enough for the others.
 pub fn Route.margin_kept(self) -> Int {
-  var least: Int = @attendant.margin_ms, time = @starts
-  for tour in @tours {
-    var place: Size = screen_place
-    for due in tour.dues {
-      is_first = time == @starts
-      time += visit_time(@attendant, place, due)
-      if not is_first { least = min(least, due.deadline - time) }
-      place = due.place
-    }
-
-    time += walk_time(@attendant, place, screen_place)
+  var least: Int = @attendant.margin_ms, leaves = @starts
+  for index, tour in @tours {
+    latest = if index == 0 { tour.latest_but_for_first } else { tour.latest }
+    least = min(least, latest - leaves)
+    leaves += tour.duration
   }
 
   least
