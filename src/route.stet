@@ -179,6 +179,8 @@ pub fn Route.margin_kept(self) -> Int {
   least
 }
 
+pub fn Route.has_whole_margin(self) -> Bool { @margin_kept() == @attendant.margin_ms }
+
 // No margin makes up for a bobbin that's lost.
 pub fn Route.improves_on(self, other: Route) -> Bool {
   @bobbin_count() >= other.bobbin_count() and @margin_kept() > other.margin_kept()
