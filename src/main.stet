@@ -10,13 +10,13 @@ import terminal
 import extra/term_ui as ui
 import ./app { App }
 import ./carpets_file { CarpetsFile, Damaged, write_carpets }
-import ./changes_file
+import ./changes_csv
 import ./job { InvalidJob, Job, fits_rack }
 import ./log_file { LogFile }
 import ./log_watch { LatestReading, LogWatch, Reading, poll_interval }
 import ./queue { keeps_row }
 import ./rack { Rack }
-import ./record_file { RecordFile }
+import ./changes_file { ChangesFile }
 import ./view
 import ./walk_file { WalkFile, write_walk }
 import ./wording { clash_text }
@@ -34,10 +34,10 @@ const time_to_stop = 5s
 type Failure { message: LogLine }
 
 // Nothing else writes a file, so the job and the loom's log are never touched.
-claim never uses files except [files.read, io.lock, RecordFile.save, write_walk, write_carpets]
+claim never uses files except [files.read, io.lock, ChangesFile.save, write_walk, write_carpets]
 
 // No record is saved that would bring back a walk on the disk.
-claim before RecordFile.save(_, _, changes) {
+claim before ChangesFile.save(_, _, changes) {
   last WalkFile.prepare_for(_, _, record) returned _ and record == changes
 }
 
@@ -52,10 +52,10 @@ fn read_job(folder: Path) -> Job {
   Job.parse(io.read("{folder}/job.json"))
 }
 
-fn load(folder: Path) -> (Rack, RecordFile) {
+fn load(folder: Path) -> (Rack, ChangesFile) {
   // The next save would erase any change that's left out.
   claim if succeeds {
-    every changes_file.parse(_, _) returned changes { result.0.changes == changes }
+    every changes_csv.parse(_, _) returned changes { result.0.changes == changes }
   }
 
   job = read_job(folder) catch InvalidJob(invalid) {
@@ -63,9 +63,9 @@ fn load(folder: Path) -> (Rack, RecordFile) {
   }
 
   var rack = Rack.new(job)
-  record = RecordFile.open(folder)
+  record = ChangesFile.open(folder)
   saved = record.text else return (rack, record)
-  changes = changes_file.parse(rack.job, saved) catch line {
+  changes = changes_csv.parse(rack.job, saved) catch line {
     fail Failure { message: "changes.csv: line {line.number} isn't valid for this job" }
   }
 
@@ -152,11 +152,11 @@ fn follow_log(edit state: App, reading: Reading, now: Duration) {
 fn run_screen(
   folder: Path,
   edit state: App,
-  edit record: RecordFile,
+  edit record: ChangesFile,
   edit walks: WalkFile,
 ) -> ui.Ending {
   // A disk may hang, and a screen that waits for it can't warn. Only a save and `r` have to wait.
-  claim never uses files except [RecordFile.save, write_walk, write_carpets, reread_job]
+  claim never uses files except [ChangesFile.save, write_walk, write_carpets, reread_job]
 
   // This is only for the bobbins' names, which no new queue changes.
   job = copy state.rack.job
