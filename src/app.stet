@@ -18,7 +18,7 @@ pub type Warning =
 
 // What the attendant is asked to confirm. Only a key can alter it, so a row that's woven meanwhile
 // can't change what's agreed to.
-pub type Question = record(Entry) | undo(Change)
+pub type Question = acknowledge(Entry) | undo(Change)
 
 // Changes that were made at `row`, and asked about when `asked_at` rows had been woven.
 pub data Entry { row: RowCount, asked_at: RowCount, changes: List<Change> }
@@ -37,11 +37,12 @@ pub type Refusal =
 // However long a question stays open, it's about the bobbins that are mounted and their real yarn.
 spec fn is_true_of(rack: Rack, question: Question) -> Bool {
   match question {
-    :record(entry) => entry.row <= entry.asked_at <= rack.woven and every change in entry.changes {
-      change.bobbin < rack.mounted.size
-        and rack.mounted[change.bobbin].since <= change.row == entry.row
-        and change.leftover == left_after(rack, change.bobbin, change.row)
-    }
+    :acknowledge(entry) => entry.row <= entry.asked_at <= rack.woven
+      and every change in entry.changes {
+        change.bobbin < rack.mounted.size
+          and rack.mounted[change.bobbin].since <= change.row == entry.row
+          and change.leftover == left_after(rack, change.bobbin, change.row)
+      }
     :undo(latest) => rack.changes.last_where(change => change.bobbin == latest.bobbin) == latest
   }
 }
@@ -74,7 +75,7 @@ pub type App {
   claim every method except [offer_job, refuse_job] { @verdict == old @verdict }
   // Only the log takes yarn, and only a yes changes a bobbin.
   claim every method except [follow] { @rack.woven == old @rack.woven }
-  claim every method except [confirm, record, undo] {
+  claim every method except [confirm, add_changes, undo] {
     @rack.changes == old @rack.changes and @rack.mounted == old @rack.mounted
   }
   // No key can silence a warning.
@@ -359,7 +360,7 @@ spec fn is_about(entry: Entry, bobbins: [Bobbin]) -> Bool {
 // The row of a bobbin on the walk starts at setting off. If it's left there, the new bobbin never
 // has less yarn than the forecast says, however late it's acknowledged.
 pub fn App.ask_about_selected(edit self) {
-  claim @question is some(:record(entry))
+  claim @question is some(:acknowledge(entry))
     and is_about(entry, [@selected])
     and entry.asked_at == @rack.woven
     and entry.row == match @walk {
@@ -370,12 +371,12 @@ pub fn App.ask_about_selected(edit self) {
   claim self == App { ..old self, question: @question }
 
   row = if @walk is some(walk) and walk.has(@selected) { walk.row } else { @rack.woven }
-  @question = :record(Entry.new(@rack, [@selected], row, @rack.woven))
+  @question = :acknowledge(Entry.new(@rack, [@selected], row, @rack.woven))
 }
 
 pub fn App.ask_about_walk(edit self) {
   claim if @walk is some(walk) {
-    @question is some(:record(entry))
+    @question is some(:acknowledge(entry))
       and is_about(entry, walk.stops.map(stop => stop.bobbin))
       and entry.asked_at == @rack.woven
       and entry.row == walk.row
@@ -384,7 +385,7 @@ pub fn App.ask_about_walk(edit self) {
   claim self == App { ..old self, question: @question }
 
   if @walk is some(walk) {
-    @question = :record(Entry.new(@rack, walk.bobbins(), walk.row, @rack.woven))
+    @question = :acknowledge(Entry.new(@rack, walk.bobbins(), walk.row, @rack.woven))
   }
 }
 
@@ -407,8 +408,8 @@ pub fn App.ask_about_undoing_selected(edit self) {
 // Moves the row of the changes that are asked about.
 pub fn App.move_row(edit self, rows: Int) {
   // It goes all the way, unless it meets the question's opening, an earlier change or row 0.
-  claim if (old @question) is some(:record(before)) {
-    @question is some(:record(entry))
+  claim if (old @question) is some(:acknowledge(before)) {
+    @question is some(:acknowledge(entry))
       and is_about(entry, before.changes.map(change => change.bobbin))
       and entry.asked_at == before.asked_at
       and if entry.row > before.row + rows {
@@ -423,11 +424,11 @@ pub fn App.move_row(edit self, rows: Int) {
 
   claim self == App { ..old self, question: @question }
 
-  some(:record(entry)) = @question else return
+  some(:acknowledge(entry)) = @question else return
   bobbins = entry.changes.map(change => change.bobbin)
   earliest = bobbins.map(bobbin => @rack.mounted[bobbin].since).max() else 0
   row = (entry.row + rows).clamp(earliest, entry.asked_at)
-  @question = :record(Entry.new(@rack, bobbins, row, entry.asked_at))
+  @question = :acknowledge(Entry.new(@rack, bobbins, row, entry.asked_at))
 }
 
 fn Entry.new(rack: Rack, bobbins: [Bobbin], row: RowCount, asked_at: RowCount) -> Entry {
@@ -452,7 +453,7 @@ pub fn App.confirm(edit self, save: fn([Change]) fails io.Error) {
   }
 
   // That record differs by just what was agreed to.
-  claim if old @question is some(:record(entry)) and @question is none {
+  claim if old @question is some(:acknowledge(entry)) and @question is none {
     @rack.changes == old @rack.changes + entry.changes
   }
 
@@ -462,7 +463,7 @@ pub fn App.confirm(edit self, save: fn([Change]) fails io.Error) {
 
   question = @question else return
   record = match question {
-    :record(entry) => @rack.changes + entry.changes
+    :acknowledge(entry) => @rack.changes + entry.changes
     :undo(latest) => @rack.without_latest(latest.bobbin)
   }
 
@@ -473,7 +474,7 @@ pub fn App.confirm(edit self, save: fn([Change]) fails io.Error) {
 
   @dismiss()
   match question {
-    :record(entry) => @record(entry.changes)
+    :acknowledge(entry) => @add_changes(entry.changes)
     :undo(latest) => @undo(latest)
   }
 }
@@ -481,14 +482,14 @@ pub fn App.confirm(edit self, save: fn([Change]) fails io.Error) {
 // A claim can't name a closure's calls, so it names this function's.
 fn save_record(record: [Change], save: fn([Change]) fails io.Error) { save(record) }
 
-fn App.record(edit self, changes: [Change]) {
+fn App.add_changes(edit self, changes: [Change]) {
   proved require @question is none
   proved require every change in changes { change.row <= @rack.woven }
 
   claim @rack.changes == old @rack.changes + changes
   claim @question is none
 
-  for change in changes { @rack.record(change) }
+  for change in changes { @rack.add_change(change) }
   refresh(edit @to_fetch, @rack)
   take_off_walk(edit @walk, changes)
   @forecast = Forecast.new(@rack, @walk, itinerary(@walk, @forecast, changes))

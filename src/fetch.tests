@@ -37,7 +37,7 @@ test "the count is that of a loom which uses each bobbin to its last unit" (seed
 
   var rack = Rack.new(job)
   rack.weave_to(rng.below(40))
-  rack.record(rack.change_at(rng.below(6), rng.below(rack.woven + 1)))
+  rack.add_change(rack.change_at(rng.below(6), rng.below(rack.woven + 1)))
   loom = PlainLoom.new(job)
   var left = List.filled_by(6, bobbin => Int(rack.outlook(bobbin).left))
   var fetched: List<i128> = [0, 0]

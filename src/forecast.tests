@@ -17,7 +17,7 @@ test "a bobbin that's left too long is flagged, until it's changed" {
   expect Forecast.new(rack).plan.flagged.is_empty()
   rack.weave_to(each(29, 30, 31))
   expect Forecast.new(rack).plan.flagged == [Due { bobbin: 0, place: 1, deadline: 0 }]
-  rack.record(rack.change_at(0, rack.woven))
+  rack.add_change(rack.change_at(0, rack.woven))
   expect Forecast.new(rack).plan.flagged.is_empty()
 }
 

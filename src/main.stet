@@ -69,7 +69,7 @@ fn load(folder: Path) -> (Rack, ChangesFile) {
     fail Failure { message: "changes.csv: line {line.number} isn't valid for this job" }
   }
 
-  for change in changes { rack.record(change) }
+  for change in changes { rack.add_change(change) }
   (rack, record)
 }
 

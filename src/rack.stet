@@ -256,7 +256,7 @@ pub fn Rack.change_at(self, bobbin: Bobbin, row: RowCount) -> Change {
 }
 
 // A change also shows that its row has been woven, even if the log hasn't said so.
-pub fn Rack.record(edit self, change: Change) {
+pub fn Rack.add_change(edit self, change: Change) {
   require change.bobbin < @mounted.size
 
   claim @changes == old @changes + [change]

@@ -31,7 +31,7 @@ test "a bobbin that outlasts the carpet isn't due, unless the loom weaves on" {
 test "a change records the leftover, and mounts a full bobbin" {
   var rack = Rack.new(sample_job())
   rack.weave_to(28)
-  rack.record(rack.change_at(0, 27))
+  rack.add_change(rack.change_at(0, 27))
   expect rack.changes == [Change { row: 27, bobbin: 0, leftover: 21 }]
   expect rack.outlook(0).left == 8990
 }
@@ -42,12 +42,12 @@ test "undoing a change leaves the rack as if it had never been made" (
 ) {
   var rack = Rack.new(sample_job())
   for bobbin in bobbins {
-    rack.record(rack.change_at(bobbin, rack.woven))
+    rack.add_change(rack.change_at(bobbin, rack.woven))
     rack.weave_to(rack.woven + 2)
   }
 
   before = copy rack
-  rack.record(rack.change_at(last, rack.woven))
+  rack.add_change(rack.change_at(last, rack.woven))
   rack.undo(last)
   expect rack.mounted == before.mounted and rack.changes == before.changes
 }
@@ -89,7 +89,7 @@ test "the rack agrees with a loom that weaves one row at a time" (
         rack.weave_to(plain.woven)
       }
       :change(bobbin) => {
-        rack.record(rack.change_at(bobbin, rack.woven))
+        rack.add_change(rack.change_at(bobbin, rack.woven))
         expect rack.changes.last()?.leftover == plain.left[bobbin]
         plain.mount_full(bobbin)
       }
@@ -108,7 +108,7 @@ test "the rack agrees with a loom that weaves one row at a time" (
 test "a new queue counts the rows past the old end afresh, and leaves the record as it was" {
   var rack = Rack.new(Job.parse(queue_json([])))
   rack.weave_to(106)
-  rack.record(rack.change_at(0, 106))
+  rack.add_change(rack.change_at(0, 106))
   expect rack.outlook(3).left == 240
 
   rack.requeue(queue_job().queue)

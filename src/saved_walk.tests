@@ -60,7 +60,7 @@ test "a walk doesn't fit if it has more than the attendant carries" {
 
 test "a walk doesn't fit if its bobbin was mounted after it began" {
   var rack = rack_at(70)
-  rack.record(rack.change_at(0, 61))
+  rack.add_change(rack.change_at(0, 61))
   walk = SavedWalk { ..saved("R1", 12_000), bobbins: [SavedBobbin { name: "R1", changes: 1 }] }
   expect walk.resume(rack) fails :unfit
 }
@@ -93,7 +93,7 @@ test "what's left of any round reads back the same, whichever of its saves was t
         expect json.decode_strict<SavedWalk>(text).resume(rack) == walk
       }
 
-      rack.record(rack.change_at(stops.remove(rng.below(stops.size)).bobbin, rack.woven))
+      rack.add_change(rack.change_at(stops.remove(rng.below(stops.size)).bobbin, rack.woven))
     }
 
     for text in texts {

@@ -64,7 +64,7 @@ fn confirmation(
   save: fn([Change]) fails io.Error,
 ) {
   (title, changes): (Str, List<Change>) = match question {
-    :record(entry) => ("Replaced with a full bobbin?", copy entry.changes)
+    :acknowledge(entry) => ("Replaced with a full bobbin?", copy entry.changes)
     :undo(latest) => ("Take back this change?", [latest])
   }
 
@@ -73,7 +73,7 @@ fn confirmation(
       ui.text("Not saved: {failure_text(error)}", style: alarm)
     }
 
-    if question is :record(entry) { row_choice(edit state, entry.row) }
+    if question is :acknowledge(entry) { row_choice(edit state, entry.row) }
     change_list(state, changes, room)
     if ui.is_pressed(:char('y'), help: "yes") { state.confirm(save) }
     if ui.is_pressed(:char('n'), help: "no") or ui.is_pressed(:escape) { state.dismiss() }

@@ -526,7 +526,7 @@ test "whatever is pressed, the rack is what the saved changes make it" (choices:
     _ = display.press()
 
     var restarted = Rack.new(sample_job())
-    for change in display.saved { restarted.record(change) }
+    for change in display.saved { restarted.add_change(change) }
     expect restarted.mounted == display.state.rack.mounted
     expect display.state.forecast == forecast.Forecast.new(display.state.rack, display.state.walk)
   }
