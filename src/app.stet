@@ -113,9 +113,21 @@ pub fn App.follow(edit self, log: LoomLog, now: Duration) {
   (@log, @log_failure) = (log, none)
   if log.highest_row > @rack.woven {
     @rack.weave_to(log.highest_row)
-    refresh(edit @to_fetch, @rack)
-    @forecast = Forecast.new(@rack, @walk, itinerary(@walk, @forecast))
+    follow_rack(edit @forecast, edit @to_fetch, @rack, @walk)
   }
+}
+
+// Works out the forecast again, and the list of what to fetch if that's open, after any change to
+// the rack. It can't be a method, since App's claims don't hold until it's done.
+fn follow_rack(
+  edit forecast: Forecast,
+  edit to_fetch: List<Unfinished>?,
+  rack: Rack,
+  walk: Walk?,
+  changed: [Bobbin] = [],
+) {
+  forecast.update(rack, walk, changed)
+  if to_fetch is not none { to_fetch = fetch.list(rack) }
 }
 
 pub fn App.lose_log(edit self, take reason: Text) {
@@ -156,8 +168,7 @@ pub fn App.offer_job(edit self, take job: Job, logged: RowCount) {
 
   @verdict = :taken(woven)
   @rack.requeue(job.queue)
-  refresh(edit @to_fetch, @rack)
-  @forecast = Forecast.new(@rack, @walk, itinerary(@walk, @forecast))
+  follow_rack(edit @forecast, edit @to_fetch, @rack, @walk)
 }
 
 fn App.find_refusal(self, job: Job, woven: RowCount) -> Refusal? {
@@ -213,16 +224,11 @@ pub fn App.is_stopped(self) -> Bool { not @log.is_running and not @is_finished()
 // Returns the bobbins of the round that's under way or comes next, in the order to change them.
 pub fn App.next_bobbins(self) -> List<Bobbin> {
   if @walk is some(walk) { return walk.bobbins() }
-  round = @forecast.plan.rounds.first() else return []
-  round.stops.map(stop => stop.due.bobbin)
+  @forecast.plan.rounds.first()?.bobbins() else []
 }
 
 pub fn App.swap_list(edit self) {
   @to_fetch = if @to_fetch is none { fetch.list(@rack) } else { none }
-}
-
-fn refresh(edit to_fetch: List<Unfinished>?, rack: Rack) {
-  if to_fetch is not none { to_fetch = fetch.list(rack) }
 }
 
 // The selection stops at the edges of the rack.
@@ -272,7 +278,7 @@ fn App.to_do(self) -> List<Bobbin> {
     for stop in walk.stops { bobbins.push_unique(stop.bobbin) }
   }
 
-  for round in @forecast.plan.rounds { bobbins.append(round.stops.map(stop => stop.due.bobbin)) }
+  for round in @forecast.plan.rounds { bobbins.append(round.bobbins()) }
   bobbins
 }
 
@@ -314,7 +320,6 @@ pub fn App.set_off(edit self) {
     plan.no_way_is_quicker(@rack.job.attendant, round.leaves, round.stops, at)
   }
 
-  earlier = itinerary(@walk, @forecast)
   @walk = Walk {
     stops: round.stops.map(stop => WalkStop {
       bobbin: stop.due.bobbin,
@@ -324,10 +329,11 @@ pub fn App.set_off(edit self) {
     duration: round.returns - round.leaves,
   }
 
-  @forecast = Forecast.new(@rack, @walk, earlier)
+  @forecast.update(@rack, @walk)
 }
 
-// Takes up a walk that was under way before a restart.
+// Takes up a walk that was under way before a restart. No rounds have been shown yet, so there are
+// none to fall back on.
 pub fn App.resume(edit self, take walk: Walk) {
   proved require @walk is none and is_under_way_on(@rack, walk)
 
@@ -338,18 +344,8 @@ pub fn App.resume(edit self, take walk: Walk) {
 }
 
 pub fn App.call_off(edit self) {
-  earlier = itinerary(@walk, @forecast)
   @walk = none
-  @forecast = Forecast.new(@rack, @walk, earlier)
-}
-
-// Returns the bobbins of the walk and of each round, for the next forecast to fall back on. One
-// that has been `changed` is due at another time now, so it loses its place.
-fn itinerary(walk: Walk?, forecast: Forecast, changed: [Change] = []) -> List<List<Bobbin>> {
-  var rounds = forecast.plan.rounds.map(round => round.stops.map(stop => stop.due.bobbin))
-  if walk is some(current) { rounds.insert(0, current.bobbins()) }
-  for edit round in rounds { round.retain(bobbin => not is_changed(bobbin, changed)) }
-  rounds
+  @forecast.update(@rack, @walk)
 }
 
 spec fn is_about(entry: Entry, bobbins: [Bobbin]) -> Bool {
@@ -490,9 +486,9 @@ fn App.add_changes(edit self, changes: [Change]) {
   claim @question is none
 
   for change in changes { @rack.add_change(change) }
-  refresh(edit @to_fetch, @rack)
-  take_off_walk(edit @walk, changes)
-  @forecast = Forecast.new(@rack, @walk, itinerary(@walk, @forecast, changes))
+  changed = changes.map(change => change.bobbin)
+  take_off_walk(edit @walk, changed)
+  follow_rack(edit @forecast, edit @to_fetch, @rack, @walk, changed)
   @select_most_urgent()
 }
 
@@ -503,19 +499,14 @@ fn App.undo(edit self, latest: Change) {
   claim @question is none
 
   @rack.undo(latest.bobbin)
-  refresh(edit @to_fetch, @rack)
-  take_off_walk(edit @walk, [latest])
-  @forecast = Forecast.new(@rack, @walk, itinerary(@walk, @forecast, [latest]))
+  take_off_walk(edit @walk, [latest.bobbin])
+  follow_rack(edit @forecast, edit @to_fetch, @rack, @walk, [latest.bobbin])
   @selected = latest.bobbin
 }
 
 // A walk ends when it has no bobbin left.
-fn take_off_walk(edit walk: Walk?, changes: [Change]) {
+fn take_off_walk(edit walk: Walk?, changed: [Bobbin]) {
   edit current = walk else return
-  current.stops.retain(stop => not is_changed(stop.bobbin, changes))
+  current.stops.retain(stop => not changed.has(stop.bobbin))
   if current.stops.is_empty() { walk = none }
-}
-
-fn is_changed(bobbin: Bobbin, changes: [Change]) -> Bool {
-  changes.any(change => change.bobbin == bobbin)
 }

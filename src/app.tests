@@ -199,13 +199,6 @@ test "setting off doesn't flag a bobbin that a later round had room for" {
   expect app.forecast.plan.flagged == []
 }
 
-test "a bobbin that's changed out of turn loses its place in the rounds to fall back on" {
-  var app = App.new(Rack.new(sample_job(repeats: 100)))
-  app.set_off()
-  expect itinerary(app.walk, app.forecast) == [[0], [1, 3]]
-  expect itinerary(app.walk, app.forecast, [app.rack.change_at(1, 0)]) == [[0], [3]]
-}
-
 test "an attendant who keeps to the rounds never sees more flags than before" (seed: u64) {
   var rng = random.new(seed)
   lengths: List<Units> = List.filled_by(24, _ => 10 + rng.below(340))

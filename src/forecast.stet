@@ -43,8 +43,8 @@ fn Walk.is_in_time_for(self, rack: Rack, stop: WalkStop) -> Bool {
   stop.done <= (rack.rows_left_at(stop.bobbin, @row) - 1) * rack.job.loom.row_ms
 }
 
-// The plan begins at `free_at`, when the attendant is back from any walk.
-pub data Forecast { outlooks: List<Outlook>, free_at: Int, plan: Plan }
+// The plan begins at `free_at`, when the attendant is back from changing those that are `on_walk`.
+pub data Forecast { outlooks: List<Outlook>, on_walk: List<Bobbin>, free_at: Int, plan: Plan }
 
 spec fn time_left_on(walk: Walk, rack: Rack) -> Int {
   walk.row * rack.job.loom.row_ms + walk.duration - rack.woven * rack.job.loom.row_ms
@@ -102,7 +102,28 @@ pub fn Forecast.new(rack: Rack, walk: Walk? = none, earlier: [List<Bobbin>] = []
   dues = dues_to_plan(rack, walk, outlooks)
   free_at = if walk is some(current) { max(current.time_left(rack), 0) } else { 0 }
   proposals = rounds.propose(with_a_row_in_hand(rack.job), free_at, dues, earlier)
-  Forecast { outlooks, free_at, plan: Plan.new(rack.job.attendant, free_at, dues, proposals) }
+  Forecast {
+    outlooks,
+    on_walk: walk?.bobbins() else [],
+    free_at,
+    plan: Plan.new(rack.job.attendant, free_at, dues, proposals),
+  }
+}
+
+// Makes the next forecast, which can fall back on this one's walk and rounds.
+pub fn Forecast.update(edit self, rack: Rack, walk: Walk?, changed: [Bobbin] = []) {
+  claim is_forecast_for(rack, walk, self)
+
+  self = Forecast.new(rack, walk, @itinerary(changed))
+}
+
+// Returns the bobbins of the walk and of each round. One that has been `changed` is due at another
+// time now, so it loses its place.
+fn Forecast.itinerary(self, changed: [Bobbin]) -> List<List<Bobbin>> {
+  var trips = @plan.rounds.map(round => round.bobbins())
+  if not @on_walk.is_empty() { trips.insert(0, @on_walk) }
+  for edit trip in trips { trip.retain(bobbin => not changed.has(bobbin)) }
+  trips
 }
 
 // Time passes a whole row at once, so with a smaller margin a round could go from not yet due to

@@ -2,7 +2,7 @@ import ./job { Job, Units }
 import ./samples { one_carpet, plain_job, sample_job }
 
 fn bobbins_by_round(forecast: Forecast) -> List<List<Bobbin>> {
-  forecast.plan.rounds.map(round => round.stops.map(stop => stop.due.bobbin))
+  forecast.plan.rounds.map(round => round.bobbins())
 }
 
 test "only bobbins that empty before the carpet ends are planned" {
@@ -27,6 +27,13 @@ test "a walk's bobbins leave the plan, which waits for the attendant" {
   stops: List<WalkStop> = [WalkStop { bobbin: 1, done: 7000 }, WalkStop { bobbin: 3, done: 13_000 }]
   forecast = Forecast.new(rack, Walk { stops, row: 1, duration: 270_000 })
   expect bobbins_by_round(forecast) == [[0]] and forecast.plan.rounds[0].leaves == 260_000
+}
+
+test "a bobbin that's changed out of turn loses its place in the rounds to fall back on" {
+  walk = Walk { stops: [WalkStop { bobbin: 0, done: 6000 }], row: 0, duration: 7000 }
+  forecast = Forecast.new(Rack.new(sample_job(repeats: 100)), walk)
+  expect forecast.itinerary([]) == [[0], [1, 3]]
+  expect forecast.itinerary([1]) == [[0], [3]]
 }
 
 test "a walk that's never acknowledged can't hide a bobbin" {

@@ -13,6 +13,8 @@ pub data Stop { due: Due, done: Int }
 pub data Round { leaves: Int, stops: List<Stop>, returns: Int }
 pub data Plan { rounds: List<Round>, flagged: List<Due> }
 
+pub fn Round.bobbins(self) -> List<Bobbin> { @stops.map(stop => stop.due.bobbin) }
+
 pub fn walk_time(attendant: Attendant, from: Size, to: Size) -> Int {
   (to - from).abs() * attendant.step_ms
 }

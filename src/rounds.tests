@@ -162,7 +162,7 @@ test "among many bobbins, none that's flagged would fit anywhere in the rounds" 
   bobbins = List.filled_by(30, _ => (Size(1 + rng.below(30)), Int(rng.below(700))))
   var made = plan_for(walker, bobbins)
   if is_replanned {
-    earlier = made.rounds.map(round => round.stops.map(stop => stop.due.bobbin))
+    earlier = made.rounds.map(round => round.bobbins())
     later = bobbins.map(((place, deadline)) => (place, deadline - rng.below(3)))
     made = plan_for(walker, later, earlier: earlier)
   }

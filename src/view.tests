@@ -573,10 +573,7 @@ test "a bobbin that's due names the carpet of the first row that it can't finish
   expect display.press(down).contains("N1 navy · 1,500 left · 270 rows · due in 4m29s, in Porch")
   expect display.press(right).contains("N2 navy · 1,300 left · 250 rows · due in 4m09s, in Porch")
   expect display.press(up).contains("R2 red · 2,000 left · lasts to the end\n")
-  expect display.state.forecast.plan.rounds
-      .flat_map(round => round.stops.map(stop => stop.due.bobbin))
-      .sorted()
-    == [0, 2, 3]
+  expect display.state.forecast.plan.rounds.flat_map(round => round.bobbins()).sorted() == [0, 2, 3]
 
   hear(edit display.state, "row 250\n")
   expect display.press(down).contains("N2 navy · 0 left · can't finish this row, in Porch")
