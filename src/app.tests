@@ -14,12 +14,12 @@ pub fn hear(edit app: App, lines: Str, now: Duration = 0s) {
 fn App.acknowledge(edit self, bobbin: Bobbin) {
   @selected = bobbin
   @ask_about_selected()
-  @confirm(_ => {})
+  @confirm((_, _) => {})
 }
 
 fn App.acknowledge_walk(edit self) {
   @ask_about_walk()
-  @confirm(_ => {})
+  @confirm((_, _) => {})
 }
 
 fn sample_app() -> App { App.new(Rack.new(sample_job())) }
@@ -116,23 +116,23 @@ test "a walk can't hide a bobbin that an undo has brought back" {
   var app = App.new(Rack.new(job))
   hear(edit app, "row 29\n")
   app.ask_about_selected()
-  app.confirm(_ => {})
+  app.confirm((_, _) => {})
   app.set_off()
   expect app.walk?.has(0) == true and app.forecast.plan.flagged.is_empty()
 
   app.selected = 0
   if each(true, false) { app.ask_about_undo() } else { app.ask_about_undoing_selected() }
-  app.confirm(_ => {})
+  app.confirm((_, _) => {})
   expect app.forecast.plan.flagged == [Due { bobbin: 0, place: 1, deadline: 0 }]
 }
 
 test "taking back another bobbin's change leaves the walk alone" {
   var app = sample_app()
   app.ask_about_selected()
-  app.confirm(_ => {})
+  app.confirm((_, _) => {})
   app.set_off()
   app.ask_about_undo()
-  app.confirm(_ => {})
+  app.confirm((_, _) => {})
   expect app.rack.changes.is_empty() and app.walk?.bobbins() == [1, 3]
 }
 
@@ -154,7 +154,7 @@ test "the largest numbers that a job allows don't overflow" {
   app.set_off()
   hear(edit app, "row {most}\n")
   app.ask_about_selected()
-  app.confirm(_ => {})
+  app.confirm((_, _) => {})
   expect app.rack.changes.size == 1 and app.warning(0s) is none
 }
 

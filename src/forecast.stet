@@ -121,7 +121,7 @@ pub fn Forecast.update(edit self, rack: Rack, walk: Walk?, changed: [Bobbin] = [
 // time now, so it loses its place.
 fn Forecast.itinerary(self, changed: [Bobbin]) -> List<List<Bobbin>> {
   var trips = @plan.rounds.map(round => round.bobbins())
-  if not @on_walk.is_empty() { trips.insert(0, @on_walk) }
+  if not @on_walk.is_empty() { trips.insert(0, copy @on_walk) }
   for edit trip in trips { trip.retain(bobbin => not changed.has(bobbin)) }
   trips
 }

@@ -38,7 +38,7 @@ claim never uses files except [files.read, io.lock, ChangesFile.save, write_walk
 
 // No record is saved that would bring back a walk on the disk.
 claim before ChangesFile.save(_, _, changes) {
-  last WalkFile.prepare_for(_, _, record) returned _ and record == changes
+  last WalkFile.prepare_for(_, _, _, record) returned _ and record == changes
 }
 
 // The screen never starts on a job that alters a woven row of the carpets that are remembered.
@@ -158,9 +158,7 @@ fn run_screen(
   // A disk may hang, and a screen that waits for it can't warn. Only a save and `r` have to wait.
   claim never uses files except [ChangesFile.save, write_walk, write_carpets, reread_job]
 
-  // This is only for the bobbins' names, which no new queue changes.
-  job = copy state.rack.job
-  walks.catch_up() catch _ {}  // The screen shows the failure.
+  walks.catch_up(state.rack, state.walk) catch _ {}  // The screen shows the failure.
   var memory = CarpetsFile.new(folder)
   memory.remember(state.rack.job.queue)
 
@@ -179,9 +177,9 @@ fn run_screen(
           reread_job(folder, edit current)
           if current.verdict is some(:taken(_)) { memory.remember(current.rack.job.queue) }
         },
-        changes => {
-          walks.prepare_for(job, changes)
-          record.save(job, changes)
+        (current, changes) => {
+          walks.prepare_for(current.rack, current.walk, changes)
+          record.save(current.rack.job, changes)
         },
       )
 
@@ -202,7 +200,7 @@ fn run(folder: Path) -> ui.Ending {
   follow_log(edit state, reading, 0s)
   check_past(folder, state.rack)
   var walks = WalkFile.open(folder, state.rack)
-  if walks.walk is some(walk) { state.resume(walk) }
+  if walks.ought_to_hold is some(walk) { state.resume(walk) }
   state.select_most_urgent()
   (ending, received) = terminal.full_screen(time_to_stop, screen => with ScreenIo = screen.io() {
     with LogWatch = LatestReading { reading, taken_at: Clock.monotonic() } {

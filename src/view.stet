@@ -21,7 +21,7 @@ pub fn show(
   edit state: App,
   notices: [Notice],
   reread_job: fn(edit App),
-  save: fn([Change]) fails io.Error,
+  save: fn(App, [Change]) fails io.Error,
 ) {
   ui.with_size(height: :fixed(1), (columns, _) => loom_status(state, columns))
   if state.warning(ui.elapsed()) is some(warning) { ui.text(warning_text(warning), style: alarm) }
@@ -61,7 +61,7 @@ fn confirmation(
   edit state: App,
   question: Question,
   room: Size,
-  save: fn([Change]) fails io.Error,
+  save: fn(App, [Change]) fails io.Error,
 ) {
   (title, changes): (Str, List<Change>) = match question {
     :acknowledge(entry) => ("Replaced with a full bobbin?", copy entry.changes)

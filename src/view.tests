@@ -25,7 +25,7 @@ fn Display.press(edit self, keys: Str = "") -> Text { @frame_after(keys).text() 
 fn Display.frame_after(edit self, keys: Str = "") -> tui.Frame {
   @session.send_keys(keys)
   @session.render((edit provider) => with ui.View = edit provider {
-    show(edit @state, [], (edit _) => {}, changes => @saved = copy changes)
+    show(edit @state, [], (edit _) => {}, (_, changes) => @saved = copy changes)
   })
 }
 

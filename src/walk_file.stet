@@ -1,23 +1,23 @@
 // Keeps the walk that's under way on the disk. When there's none, there's no file.
+//
+// The screen calls `catch_up` as it starts, `follow` after each frame, and `prepare_for` before it
+// saves the record of changes. Each is given the present rack and walk, so none relies on another.
 import file_details
 import io
 import json
 import ./forecast { Walk, is_under_way_on }
-import ./job { Job }
 import ./notice { Notice }
 import ./rack { Change, Rack }
 import ./saved_walk { Flaw, SavedBobbin, SavedWalk }
 
 pub type WalkFile {
   folder: Path,
-  // The walk that the file ought to have, and that walk as it's written.
-  pub readonly walk: Walk? = none,
-  contents: SavedWalk? = none,
+  // The file is behind until a write of this walk has worked.
+  pub readonly ought_to_hold: Walk? = none,
   is_behind: Bool = false,
-  // The bobbins that the file may have. A save that failed may have left the old ones or the new.
-  listed: List<SavedBobbin> = [],
-  // Those of them that only the record of changes keeps off the walk.
-  released: List<SavedBobbin> = [],
+  // Every bobbin that a restart may find in it. A failed write may leave the old or the new.
+  may_hold: Set<SavedBobbin> = Set(),
+  // Why the walk that was found at the start was dropped, and why the latest write failed.
   flaw: Flaw? = none,
   failure: Text? = none,
 }
@@ -26,77 +26,81 @@ fn walk_path(folder: Path) -> Path { "{folder}/walk.json" }
 
 // Nothing is written yet, so a walk is only dropped by a display that gets as far as saying so.
 pub fn WalkFile.open(take folder: Path, rack: Rack) -> WalkFile {
-  claim if result.walk is some(walk) { is_under_way_on(rack, walk) }
+  claim if result.ought_to_hold is some(walk) { is_under_way_on(rack, walk) }
 
   saved = read_walk(folder) catch e {
     if e is io.Error(error) and error.reason is :missing { return WalkFile { folder } }
     return WalkFile { folder, is_behind: true, flaw: :damaged }
   }
 
-  var file = WalkFile { folder, listed: saved.bobbins }
-  file.walk = saved.resume(rack) catch flaw {
-    file.flaw = flaw
-    none
+  may_hold = Set.of(saved.bobbins)
+  walk = saved.resume(rack) catch flaw {
+    return WalkFile { folder, is_behind: true, may_hold, flaw }
   }
 
-  file.contents = file.walk.map(walk => SavedWalk.new(rack, walk))
-  file.is_behind = file.contents != saved
-  file.find_released(rack)
-  file
+  WalkFile { folder, ought_to_hold: walk, is_behind: as_saved(rack, walk) != saved, may_hold }
+}
+
+fn as_saved(rack: Rack, walk: Walk?) -> SavedWalk? {
+  walk.map(current => SavedWalk.new(rack, current))
 }
 
 fn read_walk(folder: Path) -> SavedWalk {
   json.decode_strict<SavedWalk>(file_details.open_regular_file(walk_path(folder)).read_all())
 }
 
-// Call this after anything that may have changed the walk or the record.
-pub fn WalkFile.follow(edit self, rack: Rack, walk: Walk?) {
-  // A new walk is always saved, and nothing else makes the screen wait for the disk.
-  claim if walk == old @walk { write_walk never called } else { write_walk called }
-  claim @walk == walk
-
-  if walk != @walk {
-    if walk is not none { @flaw = none }
-    @walk = walk
-    @contents = walk.map(current => SavedWalk.new(rack, current))
-    if @contents is some(saved) { @listed.extend(saved.bobbins) }
-    @is_behind = true
-    @catch_up() catch _ {}  // The walk goes on, and `notices` has the failure.
-  }
-
-  @find_released(rack)
-}
-
-fn WalkFile.find_released(edit self, rack: Rack) {
-  @released = if @is_behind {
-    @listed.filter(saved => not saved.is_waiting(rack.job, rack.changes))
+// Writes the file, unless it's known to hold this walk already.
+pub fn WalkFile.catch_up(edit self, rack: Rack, walk: Walk?) {
+  claim @ought_to_hold == walk
+  claim if old @is_behind or walk != old @ought_to_hold {
+    write_walk called and (@is_behind or write_walk returned _) and (@failure is not none) == fails
   } else {
-    []
+    write_walk never called
   }
-}
 
-// Call this before saving a record. It fails only if the file can't be brought up to date, and the
-// new record would put a bobbin back on the walk that it has, as taking back a change can.
-pub fn WalkFile.prepare_for(edit self, job: Job, record: [Change]) {
-  claim if succeeds and @is_behind { @released.all(saved => not saved.is_waiting(job, record)) }
-
-  @catch_up() catch e {
-    if @released.any(saved => saved.is_waiting(job, record)) { fail e }
+  if walk != @ought_to_hold {
+    (@ought_to_hold, @is_behind) = (walk, true)
+    if walk is not none { @flaw = none }
   }
-}
-
-pub fn WalkFile.catch_up(edit self) {
-  claim if old @is_behind and not @is_behind { write_walk returned _ }
-  claim (@failure is not none) == fails or not old @is_behind
 
   if not @is_behind { return }
-  write_walk(@folder, @contents) catch e {
+  contents = as_saved(rack, walk)
+  bobbins = contents?.bobbins else []
+  write_walk(@folder, contents) catch e {
+    @may_hold.extend(bobbins)
     @failure = "{e}"
     fail e
   }
 
-  (@is_behind, @failure) = (false, none)
-  @listed = if @contents is some(saved) { saved.bobbins } else { [] }
+  (@is_behind, @may_hold, @failure) = (false, Set.of(bobbins), none)
+}
+
+// Unlike `catch_up`, this doesn't try again after a write that failed.
+pub fn WalkFile.follow(edit self, rack: Rack, walk: Walk?) {
+  // A new walk is always saved, and nothing else makes the screen wait for the disk.
+  claim if walk == old @ought_to_hold { write_walk never called } else { write_walk called }
+  claim @ought_to_hold == walk
+
+  if walk == @ought_to_hold { return }
+  @catch_up(rack, walk) catch _ {}  // The walk goes on, and `notices` has the failure.
+}
+
+// `record` is about to replace the rack's. This fails only if the file can't be brought up to date,
+// and that record would put a bobbin back on a walk that it may hold, as taking back a change can.
+pub fn WalkFile.prepare_for(edit self, rack: Rack, walk: Walk?, record: [Change]) {
+  claim if succeeds and @is_behind {
+    every saved in @may_hold {
+      saved.is_waiting(rack.job, rack.changes) or not saved.is_waiting(rack.job, record)
+    }
+  }
+
+  @catch_up(rack, walk) catch e {
+    if @may_hold.any(saved => is_brought_back(saved, rack, record)) { fail e }
+  }
+}
+
+fn is_brought_back(saved: SavedBobbin, rack: Rack, record: [Change]) -> Bool {
+  not saved.is_waiting(rack.job, rack.changes) and saved.is_waiting(rack.job, record)
 }
 
 pub fn write_walk(folder: Path, contents: SavedWalk?) {
@@ -117,7 +121,9 @@ pub fn WalkFile.notices(self) -> List<Notice> {
   var notices = List<Notice>()
   if @flaw is some(flaw) { notices.push(:walk_dropped(flaw)) }
   if @failure is some(reason) {
-    notices.push(if @walk is none { :walk_end_not_saved(reason) } else { :walk_not_saved(reason) })
+    notices.push(
+      if @ought_to_hold is none { :walk_end_not_saved(reason) } else { :walk_not_saved(reason) }
+    )
   }
 
   notices

@@ -106,9 +106,9 @@ pub fn App.move_row(edit self, rows: Int) {
 
 pub fn App.dismiss(edit self) { (@question, @save_failure) = (none, none) }
 
-// `save` is given the whole record of changes. If it fails, the question stays open, and the
-// forecast stays as it was.
-pub fn App.confirm(edit self, save: fn([Change]) fails io.Error) {
+// `save` is given the state as it is, and the whole record of changes as it's to be. If it fails,
+// the question stays open, and the forecast stays as it was.
+pub fn App.confirm(edit self, save: fn(App, [Change]) fails io.Error) {
   claim if old @question is none { self == old self and save_record never called }
   claim if @question is not none {
     save_record failed _
@@ -118,7 +118,7 @@ pub fn App.confirm(edit self, save: fn([Change]) fails io.Error) {
 
   // A question is only closed by a save, and what was saved is the record that the rack then has.
   claim if old @question is not none and @question is none {
-    save_record never failed and last save_record(saved, _) returned _ and saved == @rack.changes
+    save_record never failed and last save_record(_, saved, _) returned _ and saved == @rack.changes
   }
 
   // That record differs by just what was agreed to.
@@ -136,7 +136,7 @@ pub fn App.confirm(edit self, save: fn([Change]) fails io.Error) {
     :undo(latest) => @rack.without_latest(latest.bobbin)
   }
 
-  save_record(record, save) catch e {
+  save_record(self, record, save) catch e {
     @save_failure = e
     return
   }
@@ -149,7 +149,9 @@ pub fn App.confirm(edit self, save: fn([Change]) fails io.Error) {
 }
 
 // A claim can't name a closure's calls, so it names this function's.
-fn save_record(record: [Change], save: fn([Change]) fails io.Error) { save(record) }
+fn save_record(app: App, record: [Change], save: fn(App, [Change]) fails io.Error) {
+  save(app, record)
+}
 
 fn App.add_changes(edit self, changes: [Change]) {
   proved require @question is none
