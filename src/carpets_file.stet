@@ -3,23 +3,58 @@ import file_details
 import io
 import json { Json }
 import ./notice { Notice }
-import ./queue { Carpet, Queue }
+import ./queue { Carpet, Queue, keeps_row }
+import ./rack { Rack }
+import ./wording { clash_text }
 
 data SavedCarpets { carpets: List<Carpet> }
 
 SavedCarpets is Json { is_saved = true }
 
-pub data Damaged {}
+data Damaged {}
 
+// Why the display mustn't start, and what to do about it.
+pub data Objection { reason: Text }
+
+const to_forget = "remove carpets.json from the folder to have the job believed."
+
+// `failure` says why the carpets that were last taken aren't in the file.
 pub type CarpetsFile { folder: Path, failure: Text? = none }
 
 pub fn CarpetsFile.new(take folder: Path) -> CarpetsFile { CarpetsFile { folder } }
 
 fn carpets_path(folder: Path) -> Path { "{folder}/carpets.json" }
 
+// If the job alters a woven row, there's no telling whether it or the memory is right.
+pub fn CarpetsFile.check_past(self, rack: Rack) {
+  claim never uses files except [files.read]
+  claim succeeds
+    == (rack.woven == 0
+      or (last CarpetsFile.recall(_) returned memory
+        and if memory is some(taken) {
+          every row in 0..rack.woven { keeps_row(taken, rack.job.queue, row) }
+        }))
+
+  if rack.woven == 0 { return }
+  memory = @recall() catch e {
+    problem = match e {
+      Damaged(_) => "carpets.json is damaged"
+      io.Error(error) => "{error}"
+    }
+
+    fail Objection {
+      reason: "{problem}, so the job can't be checked against the rows woven. Restore it, or {to_forget}",
+    }
+  }
+
+  if memory?.find_clash(rack.job.queue, rack.woven) is some(clash) {
+    fail Objection { reason: "job.json: {clash_text(clash)} Put the edit back, or {to_forget}" }
+  }
+}
+
 // Returns none only if there's no file.
-pub fn recall(folder: Path) -> Queue? {
-  bytes = read_bytes(folder) catch io.Error { reason: :missing, .. } { return none }
+fn CarpetsFile.recall(self) -> Queue? {
+  bytes = read_bytes(@folder) catch io.Error { reason: :missing, .. } { return none }
   saved = json.decode_saved<SavedCarpets>(bytes) catch _ { fail Damaged {} }
   Queue.of(saved.carpets) else fail Damaged {}
 }

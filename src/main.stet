@@ -9,17 +9,15 @@ import tasks
 import terminal
 import extra/term_ui as ui
 import ./app { App }
-import ./carpets_file { CarpetsFile, Damaged, write_carpets }
+import ./carpets_file { CarpetsFile, write_carpets }
 import ./changes_csv
 import ./job { InvalidJob, Job, fits_rack }
 import ./log_file { LogFile }
 import ./log_watch { LatestReading, LogWatch, Reading, poll_interval }
-import ./queue { keeps_row }
 import ./rack { Rack }
 import ./changes_file { ChangesFile }
 import ./view
 import ./walk_file { WalkFile, write_walk }
-import ./wording { clash_text }
 
 // Forecasts when each bobbin of a carpet loom will empty. FOLDER holds job.json and the loom's
 // woven.log. The changes that you acknowledge are kept there in changes.csv, a round that's under
@@ -42,8 +40,8 @@ claim before ChangesFile.save(_, _, changes) {
 }
 
 // The screen never starts on a job that alters a woven row of the carpets that are remembered.
-claim before run_screen(_, state, _, _) {
-  last check_past(_, checked) returned _ and checked == state.rack
+claim before run_screen(_, state, _, _, _) {
+  last CarpetsFile.check_past(_, checked) returned _ and checked == state.rack
 }
 
 fn read_job(folder: Path) -> Job {
@@ -58,48 +56,17 @@ fn load(folder: Path) -> (Rack, ChangesFile) {
     every changes_csv.parse(_, _) returned changes { result.0.changes == changes }
   }
 
-  job = read_job(folder) catch InvalidJob(invalid) {
-    fail Failure { message: "job.json: {system.unquoted_line(invalid.reason)}" }
-  }
+  job = read_job(folder) catch InvalidJob(invalid) { refuse_start("job.json: {invalid.reason}") }
 
   var rack = Rack.new(job)
   record = ChangesFile.open(folder)
   saved = record.text else return (rack, record)
   changes = changes_csv.parse(rack.job, saved) catch line {
-    fail Failure { message: "changes.csv: line {line.number} isn't valid for this job" }
+    refuse_start("changes.csv: line {line.number} isn't valid for this job")
   }
 
   for change in changes { rack.add_change(change) }
   (rack, record)
-}
-
-const to_forget = "remove carpets.json from the folder to have the job believed."
-
-// If the job alters a woven row, there's no telling whether it or the memory is right.
-fn check_past(folder: Path, rack: Rack) {
-  claim never uses files except [files.read]
-  claim succeeds
-    == (rack.woven == 0
-      or (last carpets_file.recall(_) returned memory
-        and if memory is some(taken) {
-          every row in 0..rack.woven { keeps_row(taken, rack.job.queue, row) }
-        }))
-
-  if rack.woven == 0 { return }
-  memory = carpets_file.recall(folder) catch e {
-    problem = match e {
-      Damaged(_) => "carpets.json is damaged"
-      io.Error(error) => "{error}"
-    }
-
-    refuse_start(
-      "{problem}, so the job can't be checked against the rows woven. Restore it, or {to_forget}"
-    )
-  }
-
-  if memory?.find_clash(rack.job.queue, rack.woven) is some(clash) {
-    refuse_start("job.json: {clash_text(clash)} Put the edit back, or {to_forget}")
-  }
 }
 
 fn refuse_start(reason: Str) -> never { fail Failure { message: "{system.unquoted_line(reason)}" } }
@@ -154,12 +121,12 @@ fn run_screen(
   edit state: App,
   edit record: ChangesFile,
   edit walks: WalkFile,
+  edit memory: CarpetsFile,
 ) -> ui.Ending {
   // A disk may hang, and a screen that waits for it can't warn. Only a save and `r` have to wait.
   claim never uses files except [ChangesFile.save, write_walk, write_carpets, reread_job]
 
   walks.catch_up(state.rack, state.walk) catch _ {}  // The screen shows the failure.
-  var memory = CarpetsFile.new(folder)
   memory.remember(state.rack.job.queue)
 
   // After a panic it's better to end than to keep showing a forecast that has stopped moving.
@@ -191,21 +158,22 @@ fn run_screen(
 fn run(folder: Path) -> ui.Ending {
   // Once either of two displays had saved a change, the other couldn't.
   _lock = io.lock("{folder}/", 0s) catch io.Error { reason: :busy, .. } {
-    fail Failure { message: "another display is using that folder" }
+    refuse_start("another display is using that folder")
   }
 
   var (loaded, record) = load(folder)
   var state = App.new(loaded), log = LogFile.new(log_path(folder))
   reading = log_watch.take_reading(edit log)
   follow_log(edit state, reading, 0s)
-  check_past(folder, state.rack)
+  var memory = CarpetsFile.new(folder)
+  memory.check_past(state.rack) catch objection { refuse_start(objection.reason) }
   var walks = WalkFile.open(folder, state.rack)
   if walks.ought_to_hold is some(walk) { state.resume(walk) }
   state.select_most_urgent()
   (ending, received) = terminal.full_screen(time_to_stop, screen => with ScreenIo = screen.io() {
     with LogWatch = LatestReading { reading, taken_at: Clock.monotonic() } {
       tasks.cancel_when(
-        () => run_screen(folder, edit state, edit record, edit walks),
+        () => run_screen(folder, edit state, edit record, edit walks, edit memory),
         () => log_watch.keep_reading(log),
       )
     }
