@@ -295,8 +295,8 @@ test "however the orders change, a bobbin has the yarn that the rows really wove
     carpets.truncate(rng.below(carpets.size + 1))
     if edit carpets.last() is some(last) { last.repeats = 1 + rng.below(8) }
     if carpets.is_empty() or rng.below(2) == 0 { carpets.append(random_carpets(edit rng, 6)) }
-    app.offer_job(Job { ..loom.job, queue: Queue.new(carpets) }, logged: 0)
-    if app.verdict is some(:taken(_)) { loom.job.queue = Queue.new(carpets) }
+    offered = Job { ..loom.job, queue: Queue.new(carpets) }
+    if app.offer_job(offered, logged: 0) { loom.job = offered }
 
     expect app.rack.job == loom.job
     expect app.forecast.outlooks.map(outlook => Int(outlook.left)) == loom.left
@@ -333,7 +333,7 @@ test "however the orders change during a walk, a bobbin that really runs out was
     if app.is_finished() or rng.below(4) == 0 {
       before = copy app
       loom.job.queue = with_new_orders(edit rng, app.rack)
-      app.offer_job(loom.job, logged: row)
+      expect app.offer_job(loom.job, logged: row)
       expect app.verdict == :taken(row) and app.walk == before.walk
       expect app.forecast.free_at == before.forecast.free_at
     }

@@ -14,6 +14,8 @@ pub type LogFile {
   last_seen: io.Stat? = none,
 }
 
+pub fn log_path(folder: Path) -> Path { "{folder}/woven.log" }
+
 pub fn LogFile.new(take path: Path) -> LogFile { LogFile { path, log: LoomLog.new() } }
 
 // Reads what has been added since the last call, or all of a file that has been cut or replaced.

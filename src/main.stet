@@ -11,8 +11,9 @@ import extra/term_ui as ui
 import ./app { App }
 import ./carpets_file { CarpetsFile, write_carpets }
 import ./changes_csv
-import ./job { InvalidJob, Job, fits_rack }
-import ./log_file { LogFile }
+import ./job { InvalidJob }
+import ./job_file { read_job, reread_job }
+import ./log_file { LogFile, log_path }
 import ./log_watch { LatestReading, LogWatch, Reading, poll_interval }
 import ./rack { Rack }
 import ./changes_file { ChangesFile }
@@ -44,12 +45,6 @@ claim before run_screen(_, state, _, _, _) {
   last CarpetsFile.check_past(_, checked) returned _ and checked == state.rack
 }
 
-fn read_job(folder: Path) -> Job {
-  claim if succeeds { fits_rack(result) }
-
-  Job.parse(io.read("{folder}/job.json"))
-}
-
 fn load(folder: Path) -> (Rack, ChangesFile) {
   // The next save would erase any change that's left out.
   claim if succeeds {
@@ -70,38 +65,6 @@ fn load(folder: Path) -> (Rack, ChangesFile) {
 }
 
 fn refuse_start(reason: Str) -> never { fail Failure { message: "{system.unquoted_line(reason)}" } }
-
-fn reread_job(folder: Path, edit state: App) {
-  claim never uses files except [files.read]
-  claim state.walk == old state.walk and state.rack.changes == old state.rack.changes
-
-  // A job is only checked against the total of a log that has just been read.
-  claim before App.offer_job(_, _, logged) {
-    last log_watch.take_reading(_) returned :read(log) and logged == log.highest_row
-  }
-
-  claim after read_job(_) returned _ { log_watch.take_reading called }
-  claim after log_watch.take_reading(_) returned :read(_) { App.offer_job called }
-  claim if log_watch.take_reading returned :failed(_) {
-    state.verdict is some(:refused(:unreadable_log(_))) and state.rack == old state.rack
-  }
-
-  job = read_job(folder) catch e {
-    return state.refuse_job(:invalid(match e {
-      InvalidJob(invalid) => invalid.reason
-      io.Error(error) => "{error}"
-    }))
-  }
-
-  // After a wait for the disk, the screen's count may be well behind the loom's.
-  var file = LogFile.new(log_path(folder))
-  match log_watch.take_reading(edit file) {
-    :read(log) => state.offer_job(job, log.highest_row)
-    :failed(reason) => state.refuse_job(:unreadable_log(reason))
-  }
-}
-
-fn log_path(folder: Path) -> Path { "{folder}/woven.log" }
 
 // The loom won't wait for its log, so a failure is shown and the display carries on.
 fn follow_log(edit state: App, reading: Reading, now: Duration) {
@@ -141,8 +104,7 @@ fn run_screen(
         edit state,
         record.notices() + walks.notices() + memory.notices(),
         (edit current) => {
-          reread_job(folder, edit current)
-          if current.verdict is some(:taken(_)) { memory.remember(current.rack.job.queue) }
+          if reread_job(folder, edit current) { memory.remember(current.rack.job.queue) }
         },
         (current, changes) => {
           walks.prepare_for(current.rack, current.walk, changes)

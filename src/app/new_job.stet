@@ -18,33 +18,34 @@ spec fn can_take(app: App, job: Job, woven: Int) -> Bool {
     and every row in 0..woven { keeps_row(app.rack.job.queue, job.queue, row) }
 }
 
-// Takes a job that has been read again, if it can. The loom may have woven on while it was read,
-// and `logged` is the log's total since.
-pub fn App.offer_job(edit self, take job: Job, logged: RowCount) {
+// Takes a job that has been read again if it can, and returns whether it did. The loom may have
+// woven on while it was read, and `logged` is the log's total since.
+pub fn App.offer_job(edit self, take job: Job, logged: RowCount) -> Bool {
   proved require fits_rack(job)
 
   claim if old @question is not none {
-    self == old self
+    not result and self == old self
   } else if can_take(old self, old job, max(old @rack.woven, logged)) {
-    @verdict is some(:taken(_)) and @rack.job == old job
+    result and @verdict is some(:taken(_)) and @rack.job == old job
   } else {
-    @verdict is some(:refused(_)) and self == App { ..old self, verdict: @verdict }
+    not result and @verdict is some(:refused(_)) and self == App { ..old self, verdict: @verdict }
   }
 
   // Whatever the job says, the past stays as it was, and so does any walk.
   claim has_same_past(old @rack, @rack) and @rack.changes == old @rack.changes
   claim @walk == old @walk
 
-  if @question is not none { return }
+  if @question is not none { return false }
   woven = max(@rack.woven, logged)
   if @find_refusal(job, woven) is some(refusal) {
     @verdict = :refused(refusal)
-    return
+    return false
   }
 
   @verdict = :taken(woven)
   @rack.requeue(job.queue)
   follow_rack(edit @forecast, edit @to_fetch, @rack, @walk)
+  true
 }
 
 fn App.find_refusal(self, job: Job, woven: RowCount) -> Refusal? {
