@@ -11,13 +11,14 @@ import extra/term_ui as ui
 import ./app { App }
 import ./carpets_file { CarpetsFile, write_carpets }
 import ./changes_csv
-import ./job { InvalidJob }
-import ./job_file { read_job, reread_job }
-import ./log_file { LogFile, log_path }
-import ./log_watch { LatestReading, LogWatch, Reading, poll_interval }
-import ./rack { Rack }
 import ./changes_file { ChangesFile }
-import ./view
+import ./job { InvalidJob }
+import ./job_file { read_job }
+import ./log_file { LogFile, log_path }
+import ./log_watch { LatestReading, LogWatch }
+import ./own_files { OwnFiles }
+import ./rack { Rack }
+import ./screen { follow_log, run_screen }
 import ./walk_file { WalkFile, write_walk }
 
 // Forecasts when each bobbin of a carpet loom will empty. FOLDER holds job.json and the loom's
@@ -41,9 +42,11 @@ claim before ChangesFile.save(_, _, changes) {
 }
 
 // The screen never starts on a job that alters a woven row of the carpets that are remembered.
-claim before run_screen(_, state, _, _, _) {
+claim before run_screen(_, state, _) {
   last CarpetsFile.check_past(_, checked) returned _ and checked == state.rack
 }
+
+fn refuse_start(reason: Str) -> never { fail Failure { message: "{system.unquoted_line(reason)}" } }
 
 fn load(folder: Path) -> (Rack, ChangesFile) {
   // The next save would erase any change that's left out.
@@ -54,67 +57,14 @@ fn load(folder: Path) -> (Rack, ChangesFile) {
   job = read_job(folder) catch InvalidJob(invalid) { refuse_start("job.json: {invalid.reason}") }
 
   var rack = Rack.new(job)
-  record = ChangesFile.open(folder)
-  saved = record.text else return (rack, record)
+  file = ChangesFile.open(folder)
+  saved = file.text else return (rack, file)
   changes = changes_csv.parse(rack.job, saved) catch line {
     refuse_start("changes.csv: line {line.number} isn't valid for this job")
   }
 
   for change in changes { rack.add_change(change) }
-  (rack, record)
-}
-
-fn refuse_start(reason: Str) -> never { fail Failure { message: "{system.unquoted_line(reason)}" } }
-
-// The loom won't wait for its log, so a failure is shown and the display carries on.
-fn follow_log(edit state: App, reading: Reading, now: Duration) {
-  claim match reading {
-    :read(log) => state.log == log
-    :failed(_) => state.warning(now) is some(:unreadable_log(_))
-  }
-
-  match reading {
-    :read(log) => state.follow(log, now)
-    :failed(reason) => state.lose_log(reason)
-  }
-}
-
-fn run_screen(
-  folder: Path,
-  edit state: App,
-  edit record: ChangesFile,
-  edit walks: WalkFile,
-  edit memory: CarpetsFile,
-) -> ui.Ending {
-  // A disk may hang, and a screen that waits for it can't warn. Only a save and `r` have to wait.
-  claim never uses files except [ChangesFile.save, write_walk, write_carpets, reread_job]
-
-  walks.catch_up(state.rack, state.walk) catch _ {}  // The screen shows the failure.
-  memory.remember(state.rack.job.queue)
-
-  // After a panic it's better to end than to keep showing a forecast that has stopped moving.
-  ui.run_without_undo(
-    ui.Options { uses_mouse: false },
-    (edit provider) => with ui.View = edit provider {
-      if ui.every("poll", poll_interval) {
-        follow_log(edit state, LogWatch.reading_at(Clock.monotonic()), ui.elapsed())
-      }
-
-      view.show(
-        edit state,
-        record.notices() + walks.notices() + memory.notices(),
-        (edit current) => {
-          if reread_job(folder, edit current) { memory.remember(current.rack.job.queue) }
-        },
-        (current, changes) => {
-          walks.prepare_for(current.rack, current.walk, changes)
-          record.save(current.rack.job, changes)
-        },
-      )
-
-      walks.follow(state.rack, state.walk)
-    },
-  )
+  (rack, file)
 }
 
 fn run(folder: Path) -> ui.Ending {
@@ -123,19 +73,22 @@ fn run(folder: Path) -> ui.Ending {
     refuse_start("another display is using that folder")
   }
 
-  var (loaded, record) = load(folder)
+  (loaded, changes) = load(folder)
   var state = App.new(loaded), log = LogFile.new(log_path(folder))
   reading = log_watch.take_reading(edit log)
   follow_log(edit state, reading, 0s)
-  var memory = CarpetsFile.new(folder)
-  memory.check_past(state.rack) catch objection { refuse_start(objection.reason) }
-  var walks = WalkFile.open(folder, state.rack)
+
+  carpets = CarpetsFile.new(folder)
+  carpets.check_past(state.rack) catch objection { refuse_start(objection.reason) }
+  walks = WalkFile.open(folder, state.rack)
   if walks.ought_to_hold is some(walk) { state.resume(walk) }
   state.select_most_urgent()
-  (ending, received) = terminal.full_screen(time_to_stop, screen => with ScreenIo = screen.io() {
+
+  var own_files = OwnFiles.new(changes, walks, carpets)
+  (ending, received) = terminal.full_screen(time_to_stop, console => with ScreenIo = console.io() {
     with LogWatch = LatestReading { reading, taken_at: Clock.monotonic() } {
       tasks.cancel_when(
-        () => run_screen(folder, edit state, edit record, edit walks, edit memory),
+        () => run_screen(folder, edit state, edit own_files),
         () => log_watch.keep_reading(log),
       )
     }

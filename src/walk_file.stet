@@ -1,7 +1,7 @@
 // Keeps the walk that's under way on the disk. When there's none, there's no file.
 //
-// The screen calls `catch_up` as it starts, `follow` after each frame, and `prepare_for` before it
-// saves the record of changes. Each is given the present rack and walk, so none relies on another.
+// OwnFiles calls `catch_up` as the screen starts, `follow` after each frame, and `prepare_for`
+// before each save of the record. All are given the present rack and walk, so any order is safe.
 import file_details
 import io
 import json
